@@ -1,0 +1,46 @@
+// The two ends of the stream of messages from one actor to another. Each end is part of its actor
+// and moves with it, so the numbering carries on across any number of moves.
+
+// What a message says, as an index into the scenario's words.
+pub type Word = distinct Size
+
+// A message, and its position in the stream.
+pub data Letter { number: Size, word: Word }
+
+// The sender's end. It keeps each letter until the receiver has it on disk.
+pub type Outbox { pub readonly sent: Size = 0, pub readonly unacked: Map<Size, Word> = Map() }
+
+pub fn Outbox.new() -> Outbox { Outbox {} }
+
+pub fn Outbox.send(edit self, word: Word) -> Letter {
+  letter = Letter { number: @sent, word }
+  @unacked[letter.number] = word
+  @sent += 1
+  letter
+}
+
+pub fn Outbox.acknowledge(edit self, number: Size) { _ = @unacked.swap_remove(number) }
+
+// Returns a letter that still has to be sent again, or none if it has been acknowledged.
+pub fn Outbox.letter(self, number: Size) -> Letter? {
+  Letter { number, word: try @unacked.get(number) }
+}
+
+// The receiver's end. It drops repeats, and holds a letter back until those before it have come.
+pub type Inbox { pub readonly released: Size = 0, pub readonly held: Map<Size, Word> = Map() }
+
+pub fn Inbox.new() -> Inbox { Inbox {} }
+
+// Returns false for a repeat. Either way, the letter can be acknowledged.
+pub fn Inbox.accept(edit self, letter: Letter) -> Bool {
+  if letter.number < @released or @held.has(letter.number) { return false }
+  @held[letter.number] = letter.word
+  true
+}
+
+// Returns the next letter of the stream, if it has come.
+pub fn Inbox.release(edit self) -> Letter? {
+  letter = Letter { number: @released, word: try @held.swap_remove(@released) }
+  @released += 1
+  letter
+}

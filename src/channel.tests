@@ -1,0 +1,22 @@
+fn letter(number: Size, word: Size) -> Letter { Letter { number, word: Word(word) } }
+
+test "a letter is kept until it's acknowledged" {
+  var outbox = Outbox()
+  expect outbox.send(Word(7)) == letter(0, 7)
+  expect outbox.send(Word(8)) == letter(1, 8)
+  outbox.acknowledge(1)
+  outbox.acknowledge(1)
+  expect outbox.letter(0) == letter(0, 7) and outbox.letter(1) is none
+}
+
+test "an early letter waits, and a repeat is dropped" {
+  var inbox = Inbox()
+  expect inbox.accept(letter(1, 8))
+  expect not inbox.accept(letter(1, 8))
+  expect inbox.release() is none
+  expect inbox.accept(letter(0, 7))
+  expect inbox.release() == letter(0, 7)
+  expect inbox.release() == letter(1, 8)
+  expect not inbox.accept(letter(0, 7))
+  expect inbox.release() is none
+}
