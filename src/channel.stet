@@ -2,7 +2,7 @@
 // and moves with it, so the numbering carries on across any number of moves.
 
 // What a message says, as an index into the scenario's words.
-pub type Word = distinct Size
+pub type Word = distinct Int
 
 // A message, and its position in the stream.
 pub data Letter { number: Size, word: Word }

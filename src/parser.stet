@@ -1,0 +1,157 @@
+// Reads a scenario file. README.md describes the format.
+import ./channel { Word }
+import ./scenario {
+  Action, ActorId, Comparison, Condition, HostId, Rule, Scenario, Script, Traffic,
+}
+import ./tokens { Mistake, Tokens }
+
+pub data ParseError { line: Int, message: Text }
+
+pub fn parse(text: Str) -> Scenario {
+  var parser = Parser {}
+  lines = text.lines()
+
+  // Scripts name each other, so all the actors get their ids before any line is read in full.
+  for line in lines {
+    var words = Tokens(line)
+    if not words.accept("actor") { continue }
+    name = words.name() catch _ { continue }  // The second pass reports it.
+    id = ActorId(parser.actor_ids.size)
+    _ = parser.actor_ids.get_or_insert(name, id)
+  }
+
+  for index, line in lines {
+    var words = Tokens(line)
+    if words.is_at_end() { continue }
+    parser.statement(edit words) catch e { fail ParseError { line: index + 1, message: e.message } }
+  }
+
+  parser.scenario
+}
+
+type Parser {
+  scenario: Scenario = Scenario {},
+  actor_ids: Map<Text, ActorId> = Map(),
+  settings_seen: Set<Text> = Set(),
+}
+
+fn Parser.statement(edit self, edit words: Tokens) {
+  keyword = words.name()
+  match keyword {
+    "hosts" => @hosts(edit words)
+    "actor" => @actor(edit words)
+    "on" => @rule(edit words)
+    "traffic" => @traffic(edit words)
+    else => @setting(keyword, edit words)
+  }
+
+  words.end()
+}
+
+fn Parser.setting(edit self, keyword: Str, edit words: Tokens) {
+  if @settings_seen.has(keyword) { fail Mistake { message: "`{keyword}` is given twice" } }
+  @settings_seen.add(keyword)
+  match keyword {
+    "run" => @scenario.length = words.period()
+    else => fail Mistake { message: "a line can't begin with `{keyword}`" }
+  }
+}
+
+// hosts NAME...
+fn Parser.hosts(edit self, edit words: Tokens) {
+  loop {
+    name = words.name()
+    if @scenario.hosts.has(name) { fail Mistake { message: "there's already a host `{name}`" } }
+    @scenario.hosts.push(name)
+    if words.is_at_end() { return }
+  }
+}
+
+// actor NAME at HOST [takes TIME]
+fn Parser.actor(edit self, edit words: Tokens) {
+  name = words.name()
+  if Int(@actor_ids[name]) < @scenario.actors.size {
+    fail Mistake { message: "there's already an actor `{name}`" }
+  }
+
+  words.keyword("at")
+  var script = Script { name, home: @host_id(edit words) }
+  if words.accept("takes") { script.handling_time = words.period() }
+  @scenario.actors.push(script)
+}
+
+// on WORD [if VARIABLE COMPARISON NUMBER]: ACTION; ACTION...
+fn Parser.rule(edit self, edit words: Tokens) {
+  var rule = Rule { word: @word(edit words), condition: none, actions: [] }
+  if words.accept("if") {
+    rule.condition = Condition {
+      variable: @variable(edit words),
+      comparison: words.next("a comparison such as < or =", comparison_for),
+      value: words.integer(),
+    }
+  }
+
+  words.keyword(":")
+  rule.actions.push(@action(edit words))
+  while words.accept(";") { rule.actions.push(@action(edit words)) }
+  @current_script().rules.push(rule)
+}
+
+fn comparison_for(symbol: Str) -> Comparison? {
+  Comparison.all.first_where(comparison => comparison.symbol == symbol)
+}
+
+fn Parser.action(edit self, edit words: Tokens) -> Action {
+  if words.accept("send") { return :send(@actor_id(edit words), @word(edit words)) }
+  if words.accept("reply") { return :reply(@word(edit words)) }
+  if words.accept("after") { return :after(words.time(), @word(edit words)) }
+  if words.accept("add") { return :add(@variable(edit words), words.integer()) }
+  if words.accept("set") { return :set(@variable(edit words), words.integer()) }
+  fail words.unexpected("send, reply, after, add or set")
+}
+
+// traffic ACTOR WORD every TIME [from TIME] [until TIME]
+fn Parser.traffic(edit self, edit words: Tokens) {
+  to = @actor_id(edit words)
+  word = @word(edit words)
+  words.keyword("every")
+  interval = words.period()
+  start = if words.accept("from") { words.time() } else { 0s }
+  end: Duration? = if words.accept("until") { words.time() } else { none }
+  if end is some(time) and time <= start {
+    fail Mistake { message: "the traffic has to end after it starts" }
+  }
+
+  @current_script().traffic.push(Traffic { to, word, interval, start, end })
+}
+
+fn Parser.current_script(self) -> edit Script fails Mistake {
+  @scenario.actors.last() else fail Mistake { message: "this line needs an `actor` line above it" }
+}
+
+fn Parser.host_id(self, edit words: Tokens) -> HostId {
+  name = words.name()
+  position = @scenario.hosts.find(name)
+    else fail Mistake { message: "no `hosts` line above this one has `{name}`" }
+  HostId(position)
+}
+
+fn Parser.actor_id(self, edit words: Tokens) -> ActorId {
+  name = words.name()
+  @actor_ids.get(name) else fail Mistake { message: "there's no actor `{name}`" }
+}
+
+fn Parser.word(edit self, edit words: Tokens) -> Word {
+  Word(intern(edit @scenario.words, words.name()))
+}
+
+fn Parser.variable(edit self, edit words: Tokens) -> Size {
+  intern(edit @current_script().variables, words.name())
+}
+
+// Returns the name's position in the list, and adds it if it's new.
+fn intern(edit names: List<Text>, take name: Text) -> Size {
+  if names.find(name) is some(position) { return position }
+  names.push(name)
+  names.size - 1
+}

@@ -1,0 +1,65 @@
+const shop = """
+  hosts east west  # two machines
+  run 3s
+
+  actor ann at east
+    traffic cart put every 10ms from 1s until 2s
+  actor cart at west takes 2ms
+    on put if items >= 3: set items 0; send ann full
+    on put: add items 1; reply ok; after 1s put
+  """
+
+test "reads hosts, actors, rules and traffic" {
+  scenario = parse(shop)
+  expect scenario.hosts == ["east", "west"] and scenario.length == 3s
+  expect scenario.words == ["put", "full", "ok"]
+  expect scenario.actors[0].traffic
+    == [Traffic { to: ActorId(1), word: Word(0), interval: 10ms, start: 1s, end: 2s }]
+  expect scenario.actors[1] == Script {
+    name: "cart",
+    home: HostId(1),
+    handling_time: 2ms,
+    variables: ["items"],
+    rules: [
+      Rule {
+        word: Word(0),
+        condition: Condition { variable: 0, comparison: :at_least, value: 3 },
+        actions: [:set(0, 0), :send(ActorId(0), Word(1))],
+      },
+      Rule {
+        word: Word(0),
+        condition: none,
+        actions: [:add(0, 1), :reply(Word(2)), :after(1s, Word(0))],
+      },
+    ],
+  }
+}
+
+// Returns the complaint about a line that follows two good ones.
+fn complaint(line: Str) -> Text {
+  _ = parse("hosts east west\nactor ann at east\n{line}") catch e { return e.message }
+  "accepted"
+}
+
+test complaint {
+  "hosts east"                               => "there's already a host `east`"
+  "actor ann at west"                        => "there's already an actor `ann`"
+  "actor 7 at west"                          => "expected a name, but found `7`"
+  "actor bo at north"                        => "no `hosts` line above this one has `north`"
+  "actor bo at east fast"                    => "expected the end of the line, but found `fast`"
+  "on hi: send bo hi"                        => "there's no actor `bo`"
+  "on hi: reply hi;"                         => "expected send, reply, after, add or set, but the line ends"
+  "on hi if n ~ 1: reply hi"                 => "expected a comparison such as < or =, but found `~`"
+  "on hi: add n 9223372036854775808"         => "expected a whole number, but found `9223372036854775808`"
+  "traffic ann hi every 0s"                  => "expected a time above zero, such as 250ms or 3s, but found `0s`"
+  "traffic ann hi every 1s from 2s until 2s" => "the traffic has to end after it starts"
+  "run 1s\nrun 2s"                           => "`run` is given twice"
+  "walk 1s"                                  => "a line can't begin with `walk`"
+}
+
+test "a mistake comes with its line" {
+  expect parse("\n# a comment\non hi: reply hi") fails ParseError {
+    line: 3,
+    message: "this line needs an `actor` line above it",
+  }
+}
