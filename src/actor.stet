@@ -1,0 +1,119 @@
+// An actor: everything that goes along when it moves. It knows nothing of hosts or of the network.
+import ./channel { Inbox, Letter, Outbox, Word }
+import ./scenario { Action, ActorId, Condition, Script }
+
+pub type Actor {
+  // A script adds 64-bit numbers, so no run is long enough to overflow these.
+  pub readonly variables: List<i128>,
+  pub readonly mailbox: Deque<Mail> = Deque(),
+  pub readonly timers: Heap<Timer> = Heap(),
+  pub readonly outboxes: Map<ActorId, Outbox> = Map(),
+  pub readonly inboxes: Map<ActorId, Inbox> = Map(),
+  timers_set: Size = 0,
+}
+
+pub type Mail = message(from: ActorId, letter: Letter) | reminder(timer: Size, word: Word)
+
+pub data Timer { id: Size, due: Duration, purpose: Purpose }
+pub type Purpose = reminder(word: Word) | traffic(index: Size)
+
+// What an actor did that its host has to follow up.
+pub type Deed = sent(to: ActorId, letter: Letter) | set_timer(Timer)
+
+pub fn Actor.new(script: Script) -> Actor {
+  var actor = Actor { variables: List.filled(script.variables.size, i128(0)) }
+  for index, traffic in script.traffic { _ = actor.set_timer(traffic.start, :traffic(index)) }
+  actor
+}
+
+// Puts a letter in the mailbox, once those before it have come. Returns false for a repeat.
+pub fn Actor.accept(edit self, from: ActorId, letter: Letter) -> Bool {
+  edit inbox = @inboxes.get_or_insert(from, Inbox())
+  is_new = inbox.accept(letter)
+  while inbox.release() is some(next) { @mailbox.push_back(:message(from, next)) }
+  is_new
+}
+
+pub fn Actor.acknowledge(edit self, by_actor: ActorId, number: Size) {
+  @outboxes[by_actor].acknowledge(number)
+}
+
+// Takes the oldest mail, and runs the first rule that fits it. With no such rule, it's just read.
+pub fn Actor.handle_next(edit self, script: Script, now: Duration) -> (Mail, List<Deed>)? {
+  mail = try @mailbox.pop_front()
+  word = match mail {
+    :message(_, letter) => letter.word
+    :reminder(_, reminded) => reminded
+  }
+
+  var deeds = List<Deed>()
+  if script.rules.first_where(each => each.word == word and @meets(each.condition)) is some(rule) {
+    for action in rule.actions {
+      if @perform(action, mail, now) is some(deed) { deeds.push(deed) }
+    }
+  }
+
+  (mail, deeds)
+}
+
+// Rings every timer that's due, earliest first. Traffic that a restart or a move held up catches
+// up.
+pub fn Actor.ring_timers(edit self, script: Script, now: Duration) -> List<Deed> {
+  var deeds = List<Deed>()
+  while @pop_due_timer(now) is some(timer) {
+    match timer.purpose {
+      :reminder(word) => @mailbox.push_back(:reminder(timer.id, word))
+      :traffic(index) => {
+        traffic = script.traffic[index]
+        deeds.push(@send(traffic.to, traffic.word))
+        next = timer.due + traffic.interval
+        is_over = traffic.end is some(end) and next >= end
+        if not is_over { deeds.push(@set_timer(next, timer.purpose)) }
+      }
+    }
+  }
+
+  deeds
+}
+
+fn Actor.meets(self, condition: Condition?) -> Bool {
+  Condition { variable, comparison, value } = condition else return true
+  actual = @variables[variable]
+  match comparison {
+    :less => actual < value
+    :at_most => actual <= value
+    :equal => actual == value
+    :not_equal => actual != value
+    :at_least => actual >= value
+    :greater => actual > value
+  }
+}
+
+fn Actor.perform(edit self, action: Action, cause: Mail, now: Duration) -> Deed? {
+  match action {
+    :send(to, word) => return @send(to, word)
+    :reply(word) => if cause is :message(from, _) { return @send(from, word) }
+    :after(delay, word) => return @set_timer(now + delay, :reminder(word))
+    :add(variable, amount) => @variables[variable] += amount
+    :set(variable, value) => @variables[variable] = value
+  }
+
+  none
+}
+
+fn Actor.send(edit self, to: ActorId, word: Word) -> Deed {
+  :sent(to, @outboxes.get_or_insert(to, Outbox()).send(word))
+}
+
+fn Actor.set_timer(edit self, due: Duration, purpose: Purpose) -> Deed {
+  timer = Timer { id: @timers_set, due, purpose }
+  @timers_set += 1
+  @timers.push(timer, rings_before)
+  :set_timer(timer)
+}
+
+fn Actor.pop_due_timer(edit self, now: Duration) -> Timer? {
+  if (try @timers.peek()).due <= now { @timers.pop(rings_before) } else { none }
+}
+
+fn rings_before(a: Timer, b: Timer) -> Bool { (a.due, a.id) < (b.due, b.id) }
