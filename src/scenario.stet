@@ -13,7 +13,9 @@ pub data Scenario {
   actors: List<Script> = [],
   words: List<Text> = [],
   length: Period = 10s,
-}
+  min_delay: Period = 1ms,
+  max_delay: Period = 5ms,
+} where min_delay <= max_delay
 
 pub fn Scenario.host_name(self, host: HostId) -> Str { @hosts[Int(host)] }
 pub fn Scenario.script(self, actor: ActorId) -> read Script { @actors[Int(actor)] }

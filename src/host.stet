@@ -1,0 +1,127 @@
+// The rules that each host follows. A host takes one input at a time, and returns what it wants
+// done. It uses no clock and no network, and sees no other host.
+//
+// A step's changes to `disk` are saved together, before any of its effects are carried out.
+part host/delivery
+
+import ./actor { Actor, Deed }
+import ./channel { Letter }
+import ./custody { Custody }
+import ./protocol { Content, Envelope, Event, Packet }
+import ./scenario { ActorId, HostId, Scenario }
+
+pub type Host {
+  id: HostId,
+  scenario: Frozen<Scenario>,
+  disk: Map<ActorId, Custody> = Map(),
+  stays: Map<ActorId, Stay> = Map(),
+  now: Duration = 0s,
+  effects: List<Effect> = [],
+}
+
+// What a host keeps in memory about an actor that's active on it.
+type Stay { is_working: Bool = false, retries: Map<ActorId, Retry> = Map() }
+
+pub type Input = start | packet(Packet) | alarm(Alarm)
+pub type Effect = transmit(to: HostId, packet: Packet) | alarm(at: Duration, Alarm) | event(Event)
+
+pub type Alarm { actor: ActorId, chore: Chore }
+type Chore = finish_work | ring_timers | retry(peer: ActorId)
+
+pub fn Host.new(id: HostId, scenario: Frozen<Scenario>) -> Host {
+  var host = Host { id, scenario }
+  for index, script in scenario.actors {
+    if script.home == id { host.disk[ActorId(index)] = Custody(id, script) }
+  }
+
+  host
+}
+
+pub fn Host.step(edit self, now: Duration, take input: Input) -> List<Effect> {
+  @now = now
+  match take input {
+    :start => for id in @disk.keys() { @resume(id) }
+    :packet(:envelope(envelope)) => @receive(envelope)
+    :alarm(alarm) => @attend(alarm)
+  }
+
+  replace(edit @effects, [])
+}
+
+// Returns the actor if it's active on this host.
+pub fn Host.active(self, id: ActorId) -> read Actor? { (try @disk.get(id)).actor }
+
+// Starts on whatever the disk says is unfinished.
+fn Host.resume(edit self, id: ActorId) {
+  actor = @active(id) else return
+  due_times = actor.timers.unordered().map(timer => timer.due)
+  peers = actor.outboxes.keys()
+  @stays[id] = Stay {}
+  for due in due_times { @set_alarm(due, id, :ring_timers) }
+  for peer in peers { @watch_outbox(id, peer) }
+  @start_work(id)
+}
+
+fn Host.attend(edit self, alarm: Alarm) {
+  id = alarm.actor
+  scenario = @scenario
+  match alarm.chore {
+    :finish_work => @finish_work(id)
+    :ring_timers => @follow_up(id, @resident(id).ring_timers(scenario.script(id), @now))
+    :retry(peer) => @retry(id, peer)
+  }
+}
+
+// Mail stays in the mailbox while it's being worked on, and takes effect all at once at the end. So
+// work that's interrupted has done nothing, and can simply start again.
+fn Host.start_work(edit self, id: ActorId) {
+  if @stays[id].is_working or @resident(id).mailbox.is_empty() { return }
+  @stays[id].is_working = true
+  @set_alarm(@now + @scenario.script(id).handling_time, id, :finish_work)
+}
+
+fn Host.finish_work(edit self, id: ActorId) {
+  scenario = @scenario
+  (mail, deeds) = @resident(id).handle_next(scenario.script(id), @now)
+    else panic("work only starts when there's mail")
+  @stays[id].is_working = false
+  @announce(:handled(id, mail))
+  @follow_up(id, deeds)
+}
+
+fn Host.follow_up(edit self, id: ActorId, deeds: List<Deed>) {
+  for deed in deeds {
+    match deed {
+      :sent(to, letter) => @send_letter(id, to, letter)
+      :set_timer(timer) => {
+        @announce(:set_timer(id, timer))
+        @set_alarm(timer.due, id, :ring_timers)
+      }
+    }
+  }
+
+  @start_work(id)
+}
+
+// An actor that this host has never dealt with is taken to be at its home.
+fn Host.custody(edit self, id: ActorId) -> edit Custody {
+  if not @disk.has(id) { @disk[id] = Custody(@id, @scenario.script(id)) }
+  @disk[id]
+}
+
+fn Host.resident(self, id: ActorId) -> edit Actor {
+  @disk[id].resident() else panic("the caller knows that the actor is here")
+}
+
+fn Host.set_alarm(edit self, at: Duration, actor: ActorId, chore: Chore) {
+  @effects.push(:alarm(max(at, @now), Alarm { actor, chore }))
+}
+
+fn Host.transmit(edit self, to: HostId, take packet: Packet) {
+  @effects.push(:transmit(to, packet))
+}
+
+fn Host.announce(edit self, take event: Event) { @effects.push(:event(event)) }
+
+// Long enough for a packet and its answer, even if each of them is forwarded once.
+fn Host.timeout(self) -> Duration { @scenario.max_delay * 4 }
