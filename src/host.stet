@@ -124,4 +124,4 @@ fn Host.transmit(edit self, to: HostId, take packet: Packet) {
 fn Host.announce(edit self, take event: Event) { @effects.push(:event(event)) }
 
 // Long enough for a packet and its answer, even if each of them is forwarded once.
-fn Host.timeout(self) -> Duration { @scenario.max_delay * 4 }
+fn Host.timeout(self) -> Duration { @scenario.delay.max * 4 }

@@ -1,7 +1,7 @@
 // Reads a scenario file. README.md describes the format.
 import ./channel { Word }
 import ./scenario {
-  Action, ActorId, Comparison, Condition, HostId, Rule, Scenario, Script, Traffic,
+  Action, ActorId, Comparison, Condition, Delay, HostId, Rule, Scenario, Script, Traffic,
 }
 import ./tokens { Mistake, Tokens }
 
@@ -53,8 +53,19 @@ fn Parser.setting(edit self, keyword: Str, edit words: Tokens) {
   @settings_seen.add(keyword)
   match keyword {
     "run" => @scenario.length = words.period()
+    "delay" => @scenario.delay = delay(edit words)
+    "loss" => @scenario.loss = words.percent()
+    "duplicate" => @scenario.duplication = words.percent()
     else => fail Mistake { message: "a line can't begin with `{keyword}`" }
   }
+}
+
+// delay TIME [to TIME]
+fn delay(edit words: Tokens) -> Delay {
+  shortest = words.period()
+  longest = if words.accept("to") { words.period() } else { shortest }
+  if longest < shortest { fail Mistake { message: "the shorter delay comes first" } }
+  Delay { min: shortest, max: longest }
 }
 
 // hosts NAME...

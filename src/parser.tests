@@ -54,6 +54,8 @@ test complaint {
   "traffic ann hi every 0s"                  => "expected a time above zero, such as 250ms or 3s, but found `0s`"
   "traffic ann hi every 1s from 2s until 2s" => "the traffic has to end after it starts"
   "run 1s\nrun 2s"                           => "`run` is given twice"
+  "delay 5ms to 1ms"                         => "the shorter delay comes first"
+  "loss 101%"                                => "expected a percentage from 0% to 100%, but found `101%`"
   "walk 1s"                                  => "a line can't begin with `walk`"
 }
 

@@ -23,3 +23,20 @@ pub type Event =
   | sent(from: ActorId, to: ActorId, letter: Letter)
   | set_timer(actor: ActorId, timer: Timer)
   | handled(actor: ActorId, mail: Mail)
+
+// The kinds of traffic between hosts. Each packet is of exactly one.
+pub table Purpose | label: Str {
+  message         | "messages"
+  ack             | "acknowledgements"
+  retry           | "retries"
+}
+
+pub fn Packet.purpose(self) -> Purpose {
+  match self {
+    :envelope(envelope) => match envelope.content {
+      :letter(_) => :message
+      :retry(_) => :retry
+      :ack(_) => :ack
+    }
+  }
+}

@@ -8,14 +8,20 @@ pub type ActorId = distinct Int
 // A step that took no time could repeat forever without the clock moving.
 pub type Period = Duration where it > 0s
 
+pub type Percent = Int where 0 <= it <= 100
+
 pub data Scenario {
   hosts: List<Text> = [],
   actors: List<Script> = [],
   words: List<Text> = [],
   length: Period = 10s,
-  min_delay: Period = 1ms,
-  max_delay: Period = 5ms,
-} where min_delay <= max_delay
+  delay: Delay = Delay { min: 1ms, max: 5ms },
+  loss: Percent = 0,
+  duplication: Percent = 0,
+}
+
+// How long a packet takes between two hosts.
+pub data Delay { min: Period, max: Period } where min <= max
 
 pub fn Scenario.host_name(self, host: HostId) -> Str { @hosts[Int(host)] }
 pub fn Scenario.script(self, actor: ActorId) -> read Script { @actors[Int(actor)] }

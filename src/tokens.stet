@@ -1,5 +1,5 @@
 // Reads the words of one line of a scenario file, from left to right.
-import ./scenario { Period }
+import ./scenario { Percent, Period }
 
 // What's wrong with the line. The caller knows its number.
 pub data Mistake { message: Text }
@@ -52,6 +52,12 @@ pub fn Tokens.time(edit self) -> Duration { @next("a time such as 250ms or 3s", 
 
 pub fn Tokens.period(edit self) -> Period {
   @next("a time above zero, such as 250ms or 3s", word => Period.of(try parse_time(word)))
+}
+
+pub fn Tokens.percent(edit self) -> Percent {
+  @next("a percentage from 0% to 100%", word => {
+    Percent.of(try (try word.strip_suffix("%")).to_int())
+  })
 }
 
 fn is_name(word: Str) -> Bool {

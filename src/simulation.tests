@@ -1,0 +1,51 @@
+import ./parser
+
+type Run { simulation: Simulation, entries: List<Entry> }
+
+fn Run.new(text: Str, seed: Int = 1) -> Run {
+  var entries = List<Entry>()
+  simulation = run(parser.parse(text), seed, entry => entries.push(entry))
+  Run { simulation, entries }
+}
+
+fn Run.variables(self, id: ActorId) -> List<i128> {
+  (_, actor) = @simulation.find(id) else panic("the actor isn't active")
+  actor.variables
+}
+
+// The cart counts a message only if it's the one that has to come next.
+const alternating = """
+  hosts east west
+  actor cart at west
+    on open if is_open = 0: set is_open 1; add in_order 1
+    on close if is_open = 1: set is_open 0; add in_order 1
+  actor ann at east
+    traffic cart open every 2ms until 100ms
+    traffic cart close every 2ms from 1ms until 100ms
+  """
+
+const cart = ActorId(0)
+
+test "a perfect network carries each message once, with its acknowledgement" {
+  result = Run(alternating)
+  network = result.simulation.network
+  expect result.variables(cart) == [0, 100]
+  expect network.packets(:message) == 100 and network.packets(:ack) == 100
+  expect network.all_packets() == 200
+}
+
+test "losses, repeats and reordering don't change what's handled" (seed: Int) {
+  result = Run("{alternating}\nloss 30%\nduplicate 30%\ndelay 1ms to 20ms\nrun 1m", seed)
+  expect result.variables(cart) == [0, 100]
+  expect result.simulation.network.lost > 0 and result.simulation.network.duplicated > 0
+}
+
+test "a seed repeats a run, and another seed changes it" {
+  expect Run(alternating, 5).entries == Run(alternating, 5).entries
+  expect Run(alternating, 5).entries != Run(alternating, 6).entries
+}
+
+test "a run that would never go quiet stops when its time is up" {
+  result = Run("hosts h\nrun 50ms\nactor a at h\ntraffic a go every 1h\non go: add n 1; send a go")
+  expect result.variables(ActorId(0)) == [49]
+}
