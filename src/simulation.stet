@@ -1,5 +1,6 @@
 // Runs a scenario's hosts on a simulated clock and network.
 import ./actor { Actor }
+import ./audit { Audit }
 import ./host { Effect, Host, Input }
 import ./network { Network }
 import ./protocol { Event }
@@ -11,6 +12,7 @@ pub type Simulation {
   pub readonly scenario: Frozen<Scenario>,
   pub readonly hosts: List<Host>,
   pub readonly network: Network,
+  pub readonly audit: Audit = Audit(),
   agenda: Heap<Appointment> = Heap(),
   appointments_made: Int = 0,
 }
@@ -20,27 +22,34 @@ data Appointment { at: Duration, serial: Int, host: HostId, input: Input }
 
 fn is_sooner(a: Appointment, b: Appointment) -> Bool { (a.at, a.serial) < (b.at, b.serial) }
 
-// Runs until the scenario's time is up, and shows `watch` each thing that happens.
+// Runs until the scenario's time is up, and shows `watch` each thing that happens. It fails if the
+// audit finds a broken promise. It uses no port, so only the scenario and the seed decide a run.
 pub fn run<E>(take scenario: Scenario, seed: Int, watch: fn(Entry) fails E) -> Simulation
     uses nothing {
   var simulation = Simulation(Frozen.of(scenario), seed)
   while simulation.agenda.pop(is_sooner) is some(next) {
     Appointment { at, host, input, .. } = take next
     for effect in take simulation.hosts[Int(host)].step(at, input) {
-      if simulation.carry_out(at, host, effect) is some(event) { watch(Entry { at, host, event }) }
+      event = simulation.carry_out(at, host, effect) else continue
+      watch(Entry { at, host, event })
+      simulation.audit.observe(at, event)
     }
   }
 
+  count = simulation.scenario.actors.size
+  simulation.audit.close(List.filled_by(count, index => simulation.find(ActorId(index)).actor))
   simulation
 }
 
-// Returns an actor and the host that it's active on.
-pub fn Simulation.find(self, id: ActorId) -> (HostId, read Actor)? {
+pub data Found { host: HostId, actor: read Actor }
+
+// Returns an actor and the host that has it.
+pub fn Simulation.find(self, id: ActorId) -> Found {
   for index, host in @hosts {
-    if host.active(id) is some(actor) { return (HostId(index), actor) }
+    if host.active(id) is some(actor) { return Found { host: HostId(index), actor } }
   }
 
-  none
+  panic("an actor is never lost")
 }
 
 fn Simulation.new(scenario: Frozen<Scenario>, seed: Int) -> Simulation {

@@ -8,10 +8,7 @@ fn Run.new(text: Str, seed: Int = 1) -> Run {
   Run { simulation, entries }
 }
 
-fn Run.variables(self, id: ActorId) -> List<i128> {
-  (_, actor) = @simulation.find(id) else panic("the actor isn't active")
-  actor.variables
-}
+fn Run.variables(self, id: ActorId) -> List<i128> { @simulation.find(id).actor.variables }
 
 // The cart counts a message only if it's the one that has to come next.
 const alternating = """
@@ -48,4 +45,9 @@ test "a seed repeats a run, and another seed changes it" {
 test "a run that would never go quiet stops when its time is up" {
   result = Run("hosts h\nrun 50ms\nactor a at h\ntraffic a go every 1h\non go: add n 1; send a go")
   expect result.variables(ActorId(0)) == [49]
+}
+
+test "a run that's cut short has lost nothing" {
+  result = Run("{alternating}\nloss 30%\nrun {each(1..100)}ms")
+  expect result.simulation.audit.sent > result.simulation.audit.handled
 }

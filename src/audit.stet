@@ -1,0 +1,91 @@
+// Checks the runtime's promises on every run. The audit keeps its own books, from what it has seen
+// happen, and no host can read them.
+import ./actor { Actor, Mail, Timer }
+import ./channel { Letter }
+import ./protocol { Event }
+import ./scenario { ActorId }
+
+// Only a bug in the runtime can cause one of these.
+pub table Broken | message: Str {
+  order          | "handled a message twice, or out of order"
+  timer          | "had a timer ring twice, or early"
+  lost_mail      | "lost a message"
+  lost_timer     | "lost a timer"
+}
+
+pub data Violation { actor: ActorId, broken: Broken }
+
+pub type Audit {
+  pub readonly sent: Int = 0,
+  pub readonly handled: Int = 0,
+  unhandled: Map<Pair, Deque<Letter>> = Map(),
+  reminders: Map<(ActorId, Size), Timer> = Map(),
+}
+
+data Pair { from: ActorId, to: ActorId }
+
+pub fn Audit.new() -> Audit { Audit {} }
+
+pub fn Audit.observe(edit self, now: Duration, event: Event) {
+  match event {
+    :sent(from, to, letter) => {
+      @sent += 1
+      @unhandled.get_or_insert(Pair { from, to }, Deque()).push_back(letter)
+    }
+    :set_timer(actor, timer) => if timer.purpose is :reminder(_) {
+      @reminders[(actor, timer.id)] = timer
+    }
+    :handled(actor, :message(from, letter)) => {
+      @handled += 1
+      oldest = @unhandled.get_or_insert(Pair { from, to: actor }, Deque()).pop_front()
+      if oldest != letter { fail Violation { actor, broken: :order } }
+    }
+    :handled(actor, :reminder(id, word)) => {
+      timer = @reminders.swap_remove((actor, id)) else fail Violation { actor, broken: :timer }
+      if timer.due > now or timer.purpose != :reminder(word) {
+        fail Violation { actor, broken: :timer }
+      }
+    }
+  }
+}
+
+// Checks that whatever hasn't been handled by the end of a run is still kept by some actor.
+pub fn Audit.close(self, actors: [Actor]) {
+  var letters = Set<(Pair, Letter)>(), timers = Set<(ActorId, Size)>()
+  for index, actor in actors {
+    id = ActorId(index)
+    for timer in actor.timers.unordered() { timers.add((id, timer.id)) }
+    for mail in actor.mailbox {
+      match mail {
+        :message(from, letter) => letters.add((Pair { from, to: id }, letter))
+        :reminder(timer, _) => timers.add((id, timer))
+      }
+    }
+
+    for from, inbox in actor.inboxes {
+      for number, word in inbox.held {
+        letters.add((Pair { from, to: id }, Letter { number, word }))
+      }
+    }
+
+    for to, outbox in actor.outboxes {
+      // The receiver would drop a letter below this number as a repeat.
+      wanted = actors[Int(to)].inboxes.get(id)?.released else 0
+      for number, word in outbox.unacked {
+        if number >= wanted {
+          letters.add((Pair { from: id, to }, Letter { number, word }))
+        }
+      }
+    }
+  }
+
+  for pair, waiting in @unhandled {
+    if waiting.any(letter => not letters.has((pair, letter))) {
+      fail Violation { actor: pair.to, broken: :lost_mail }
+    }
+  }
+
+  for (actor, id), _ in @reminders {
+    if not timers.has((actor, id)) { fail Violation { actor, broken: :lost_timer } }
+  }
+}
