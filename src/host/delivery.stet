@@ -20,7 +20,7 @@ fn Host.post(edit self, from: ActorId, to: ActorId, content: Content) {
   if aim.host == @id { @deliver(envelope) } else { @transmit(aim.host, :envelope(envelope)) }
 }
 
-fn Host.receive(edit self, take envelope: Envelope) { @deliver(envelope) }
+fn Host.receive(edit self, envelope: Envelope) { @deliver(envelope) }
 
 fn Host.deliver(edit self, envelope: Envelope) {
   Envelope { from, to, .. } = envelope
