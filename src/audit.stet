@@ -46,6 +46,7 @@ pub fn Audit.observe(edit self, now: Duration, event: Event) {
         fail Violation { actor, broken: :timer }
       }
     }
+    :crashed | :started => {}
   }
 }
 

@@ -40,12 +40,21 @@ pub fn Host.new(id: HostId, scenario: Frozen<Scenario>) -> Host {
 pub fn Host.step(edit self, now: Duration, take input: Input) -> List<Effect> {
   @now = now
   match take input {
-    :start => for id in @disk.keys() { @resume(id) }
+    :start => {
+      @announce(:started)
+      for id in @disk.keys() { @resume(id) }
+    }
     :packet(:envelope(envelope)) => @receive(envelope)
     :alarm(alarm) => @attend(alarm)
   }
 
   replace(edit @effects, [])
+}
+
+// Forgets everything but the disk. The host's alarms are lost too, and its next input is `start`.
+pub fn Host.crash(edit self) -> List<Effect> {
+  self = Host { id: @id, scenario: @scenario, disk: @disk }
+  [:event(:crashed)]
 }
 
 // Returns the actor if it's active on this host.

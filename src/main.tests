@@ -17,8 +17,8 @@ fn with_tool(scene: fn()) {
 
 const shop_report = """
   Ran 2 actors on 2 hosts for 1s.
-  Messages: 50 sent, 50 handled once and in order, 0 still on their way.
-  Faults: 0 packets lost, 0 duplicated.
+  Messages: 50 sent, 50 handled once and in order, 0 still waiting.
+  Faults: 0 packets lost, 0 duplicated, 0 crashes.
 
   Actors
     actor  host  state

@@ -1,7 +1,8 @@
 // Reads a scenario file. README.md describes the format.
 import ./channel { Word }
 import ./scenario {
-  Action, ActorId, Comparison, Condition, Delay, HostId, Rule, Scenario, Script, Traffic,
+  Action, ActorId, Comparison, Condition, Crash, Cut, Delay, HostId, Rule, Scenario, Script, Span,
+  Traffic,
 }
 import ./tokens { Mistake, Tokens }
 
@@ -42,6 +43,8 @@ fn Parser.statement(edit self, edit words: Tokens) {
     "actor" => @actor(edit words)
     "on" => @rule(edit words)
     "traffic" => @traffic(edit words)
+    "crash" => @crash(edit words)
+    "cut" => @cut(edit words)
     else => @setting(keyword, edit words)
   }
 
@@ -134,6 +137,29 @@ fn Parser.traffic(edit self, edit words: Tokens) {
   }
 
   @current_script().traffic.push(Traffic { to, word, interval, start, end })
+}
+
+// crash HOST at TIME for TIME
+fn Parser.crash(edit self, edit words: Tokens) {
+  crash = Crash { host: @host_id(edit words), span: span(edit words) }
+  @scenario.crashes.push(crash)
+}
+
+// cut HOST HOST at TIME for TIME
+fn Parser.cut(edit self, edit words: Tokens) {
+  cut = Cut { one: @host_id(edit words), other: @host_id(edit words), span: span(edit words) }
+  if cut.one == cut.other {
+    fail Mistake { message: "a host can't be cut off from itself" }
+  }
+
+  @scenario.cuts.push(cut)
+}
+
+fn span(edit words: Tokens) -> Span {
+  words.keyword("at")
+  start = words.time()
+  words.keyword("for")
+  Span { start, end: start + words.period() }
 }
 
 fn Parser.current_script(self) -> edit Script fails Mistake {

@@ -56,6 +56,8 @@ test complaint {
   "run 1s\nrun 2s"                           => "`run` is given twice"
   "delay 5ms to 1ms"                         => "the shorter delay comes first"
   "loss 101%"                                => "expected a percentage from 0% to 100%, but found `101%`"
+  "crash east at 1s"                         => "expected `for`, but the line ends"
+  "cut east east at 1s for 1s"               => "a host can't be cut off from itself"
   "walk 1s"                                  => "a line can't begin with `walk`"
 }
 

@@ -23,6 +23,8 @@ pub type Event =
   | sent(from: ActorId, to: ActorId, letter: Letter)
   | set_timer(actor: ActorId, timer: Timer)
   | handled(actor: ActorId, mail: Mail)
+  | crashed
+  | started
 
 // The kinds of traffic between hosts. Each packet is of exactly one.
 pub table Purpose | label: Str {

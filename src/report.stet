@@ -7,13 +7,18 @@ import ./simulation { Simulation }
 pub fn report(run: Simulation) -> Text { [summary(run), actors(run), traffic(run)].join("\n") }
 
 fn summary(run: Simulation) -> Text {
-  hosts = run.scenario.hosts.size.with_noun("host", "hosts")
-  residents = run.scenario.actors.size.with_noun("actor", "actors")
-  unhandled = run.audit.sent - run.audit.handled
+  host_count = run.scenario.hosts.size.with_noun("host", "hosts")
+  actor_count = run.scenario.actors.size.with_noun("actor", "actors")
+  sent = run.audit.sent.with_commas()
+  handled = run.audit.handled.with_commas()
+  unhandled = (run.audit.sent - run.audit.handled).with_commas()
+  lost = run.network.lost.with_noun("packet", "packets")
+  duplicated = run.network.duplicated.with_commas()
+  crashes = run.crashes.with_noun("crash", "crashes")
   """
-    Ran {residents} on {hosts} for {run.scenario.length}.
-    Messages: {run.audit.sent.with_commas()} sent, {run.audit.handled.with_commas()} handled once and in order, {unhandled.with_commas()} still on their way.
-    Faults: {run.network.lost.with_noun("packet", "packets")} lost, {run.network.duplicated.with_commas()} duplicated.
+    Ran {actor_count} on {host_count} for {run.scenario.length}.
+    Messages: {sent} sent, {handled} handled once and in order, {unhandled} still waiting.
+    Faults: {lost} lost, {duplicated} duplicated, {crashes}.
 
     """
 }

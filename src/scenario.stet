@@ -18,7 +18,18 @@ pub data Scenario {
   delay: Delay = Delay { min: 1ms, max: 5ms },
   loss: Percent = 0,
   duplication: Percent = 0,
+  crashes: List<Crash> = [],
+  cuts: List<Cut> = [],
 }
+
+// From `start` until just before `end`.
+pub data Span { start: Duration, end: Duration }
+
+// The host is down for the span, and then restarts.
+pub data Crash { host: HostId, span: Span }
+
+// Every packet sent between the two hosts during the span is lost, in both directions.
+pub data Cut { one: HostId, other: HostId, span: Span }
 
 // How long a packet takes between two hosts.
 pub data Delay { min: Period, max: Period } where min <= max

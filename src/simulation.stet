@@ -1,9 +1,9 @@
 // Runs a scenario's hosts on a simulated clock and network.
 import ./actor { Actor }
 import ./audit { Audit }
-import ./host { Effect, Host, Input }
-import ./network { Network }
-import ./protocol { Event }
+import ./host { Alarm, Effect, Host }
+import ./network { Network, Trip }
+import ./protocol { Event, Packet }
 import ./scenario { ActorId, HostId, Scenario }
 
 pub data Entry { at: Duration, host: HostId, event: Event }
@@ -13,12 +13,24 @@ pub type Simulation {
   pub readonly hosts: List<Host>,
   pub readonly network: Network,
   pub readonly audit: Audit = Audit(),
+  pub readonly crashes: Int = 0,
+  power: List<Power>,
   agenda: Heap<Appointment> = Heap(),
   appointments_made: Int = 0,
 }
 
+// Crashes may overlap, and a host is down until the last of them is over.
+data Power { outages: Int = 0, boot: Int = 0 }
+
+type Occasion =
+  | start
+  | packet(Packet)
+  | alarm(boot: Int, alarm: Alarm)
+  | outage_begins
+  | outage_ends
+
 // Appointments for the same time are kept in the order that they were made.
-data Appointment { at: Duration, serial: Int, host: HostId, input: Input }
+data Appointment { at: Duration, serial: Int, host: HostId, occasion: Occasion }
 
 fn is_sooner(a: Appointment, b: Appointment) -> Bool { (a.at, a.serial) < (b.at, b.serial) }
 
@@ -28,8 +40,8 @@ pub fn run<E>(take scenario: Scenario, seed: Int, watch: fn(Entry) fails E) -> S
     uses nothing {
   var simulation = Simulation(Frozen.of(scenario), seed)
   while simulation.agenda.pop(is_sooner) is some(next) {
-    Appointment { at, host, input, .. } = take next
-    for effect in take simulation.hosts[Int(host)].step(at, input) {
+    Appointment { at, host, occasion, .. } = take next
+    for effect in take simulation.happen(at, host, occasion) {
       event = simulation.carry_out(at, host, effect) else continue
       watch(Entry { at, host, event })
       simulation.audit.observe(at, event)
@@ -54,26 +66,59 @@ pub fn Simulation.find(self, id: ActorId) -> Found {
 
 fn Simulation.new(scenario: Frozen<Scenario>, seed: Int) -> Simulation {
   hosts = List.filled_by(scenario.hosts.size, index => Host(HostId(index), scenario))
-  var simulation = Simulation { scenario, hosts, network: Network(seed) }
+  power = List.filled(hosts.size, Power {})
+  var simulation = Simulation { scenario, hosts, power, network: Network(seed) }
   for index in 0..scenario.hosts.size { simulation.schedule(0s, HostId(index), :start) }
+  for crash in scenario.crashes {
+    simulation.schedule(crash.span.start, crash.host, :outage_begins)
+    simulation.schedule(crash.span.end, crash.host, :outage_ends)
+  }
+
   simulation
+}
+
+fn Simulation.happen(
+  edit self,
+  now: Duration,
+  id: HostId,
+  take occasion: Occasion,
+) -> List<Effect> {
+  edit host = @hosts[Int(id)]
+  edit power = @power[Int(id)]
+  match take occasion {
+    :start => host.step(now, :start)
+    :packet(packet) => if power.outages == 0 { host.step(now, :packet(packet)) } else { [] }
+    :alarm(boot, alarm) => if boot == power.boot { host.step(now, :alarm(alarm)) } else { [] }
+    :outage_begins => {
+      power.outages += 1
+      if power.outages > 1 { return [] }
+      power.boot += 1
+      @crashes += 1
+      host.crash()
+    }
+    :outage_ends => {
+      power.outages -= 1
+      if power.outages == 0 { host.step(now, :start) } else { [] }
+    }
+  }
 }
 
 // Returns the effect's event, if that's what it is.
 fn Simulation.carry_out(edit self, now: Duration, host: HostId, take effect: Effect) -> Event? {
   match take effect {
-    :transmit(to, packet) => for delay in @network.carry(@scenario, packet) {
-      @schedule(now + delay, to, :packet(packet))
+    :transmit(to, packet) => {
+      delays = @network.carry(@scenario, Trip { from: host, to, sent_at: now }, packet)
+      for delay in delays { @schedule(now + delay, to, :packet(packet)) }
     }
-    :alarm(at, alarm) => @schedule(at, host, :alarm(alarm))
+    :alarm(at, alarm) => @schedule(at, host, :alarm(@power[Int(host)].boot, alarm))
     :event(event) => return event
   }
 
   none
 }
 
-fn Simulation.schedule(edit self, at: Duration, host: HostId, take input: Input) {
+fn Simulation.schedule(edit self, at: Duration, host: HostId, take occasion: Occasion) {
   if at >= @scenario.length { return }
-  @agenda.push(Appointment { at, serial: @appointments_made, host, input }, is_sooner)
+  @agenda.push(Appointment { at, serial: @appointments_made, host, occasion }, is_sooner)
   @appointments_made += 1
 }

@@ -51,3 +51,26 @@ test "a run that's cut short has lost nothing" {
   result = Run("{alternating}\nloss 30%\nrun {each(1..100)}ms")
   expect result.simulation.audit.sent > result.simulation.audit.handled
 }
+
+test "a crash or a cut at any moment changes nothing that's handled" {
+  fault = each("crash east", "crash west", "cut east west")
+  result = Run("{alternating}\n{fault} at {each(0..110)}ms for 30ms")
+  expect result.variables(cart) == [0, 100]
+}
+
+fn Run.times_handled(self) -> List<Duration> {
+  @entries.filter(entry => entry.event is :handled(_, _)).map(entry => entry.at)
+}
+
+const alarm_clock = "hosts h\nactor a at h\ntraffic a wind every 1h\non wind: after 100ms ring"
+
+test "a timer outlives a restart, and waits for the last of two crashes that overlap" {
+  expect Run("{alarm_clock}\ncrash h at 20ms for 30ms").times_handled() == [1ms, 102ms]
+  overlapping = Run("{alarm_clock}\ncrash h at 20ms for 100ms\ncrash h at 50ms for 150ms")
+  expect overlapping.times_handled() == [1ms, 201ms] and overlapping.simulation.crashes == 1
+}
+
+test "nothing crosses a cut, in either direction" {
+  result = Run("{alternating}\ncut {each("east west", "west east")} at 0s for 1s")
+  expect result.times_handled().size == 100 and result.times_handled()[0] > 1s
+}
