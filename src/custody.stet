@@ -1,6 +1,7 @@
 // What one host has on disk about one actor: the actor itself, or else where it went. A host can
 // only run an actor that `resident` gives it, so these few rules decide where an actor is active.
 import ./actor { Actor }
+import ./placement { Move }
 import ./scenario { HostId, Script }
 
 // Where an actor lived after it had moved `moves` times. Of two addresses, the one with more moves
@@ -30,11 +31,11 @@ pub fn Custody.resident(self) -> edit Actor? { @actor }
 
 // Stops the actor and packs it up. There's no way back, since once the parcel has been sent, this
 // host can't tell whether it was adopted.
-pub fn Custody.depart(edit self, to: HostId) {
-  require to != @host
+pub fn Custody.depart(edit self, move: Move) {
+  require move.from == @host
 
   actor = @actor.take() else panic("only a resident actor departs")
-  @address = Address { host: to, moves: @address.moves + 1 }
+  @address = Address { host: move.to, moves: @address.moves + 1 }
   @parcel = Parcel { to: @address, actor: Frozen.of(actor) }
 }
 

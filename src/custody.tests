@@ -1,3 +1,6 @@
+import ./placement { Correspondent, approve }
+import ./scenario { ActorId }
+
 const east = HostId(0)
 const west = HostId(1)
 const north = HostId(2)
@@ -5,7 +8,8 @@ const north = HostId(2)
 fn custody_at(host: HostId) -> Custody { Custody(host, Script { name: "cart", home: east }) }
 
 fn depart(edit custody: Custody, to: HostId) -> Parcel {
-  custody.depart(to)
+  tally = [Correspondent { actor: ActorId(0), host: to, messages: 1 }]
+  custody.depart(approve(tally, custody.host, to, 0) else panic("a free move pays"))
   custody.parcel else panic("a departure leaves a parcel")
 }
 

@@ -4,6 +4,7 @@
 // since it leaves a Custody as it was. The claims hold after every step.
 import ../actor { Actor }
 import ../custody { Address, Custody, Parcel }
+import ../placement { Move }
 import ../scenario { HostId, Script }
 
 pub type Journey {
@@ -97,12 +98,13 @@ pub fn Journey.work(edit self, host: Size, changed: Actor) {
   @latest = changed
 }
 
-pub fn Journey.move(edit self, from: Size, to: Size) {
-  require from < @hosts.size and to < @hosts.size
+pub fn Journey.move(edit self, approved: Move) {
+  require 0 <= Int(approved.from) < @hosts.size and 0 <= Int(approved.to) < @hosts.size
 
-  if from == to or @hosts[from].actor is none { return }
-  @hosts[from].depart(HostId(to))
-  @route.push(to)
+  from = Int(approved.from)
+  if @hosts[from].actor is none { return }
+  @hosts[from].depart(approved)
+  @route.push(Int(approved.to))
 }
 
 pub fn Journey.send_parcel(edit self, host: Size) {
