@@ -46,7 +46,7 @@ pub fn Audit.observe(edit self, now: Duration, event: Event) {
         fail Violation { actor, broken: :timer }
       }
     }
-    :crashed | :started => {}
+    :departed(_, _, _) | :arrived(_) | :caught_up(_, _) | :crashed | :started => {}
   }
 }
 

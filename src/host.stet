@@ -2,12 +2,13 @@
 // done. It uses no clock and no network, and sees no other host.
 //
 // A step's changes to `disk` are saved together, before any of its effects are carried out.
-part host/delivery
+part host/delivery, host/moving
 
 import ./actor { Actor, Deed }
 import ./channel { Letter }
-import ./custody { Custody }
-import ./protocol { Content, Envelope, Event, Packet }
+import ./custody { Address, Custody, Parcel }
+import ./placement { Bid, Correspondent, Move }
+import ./protocol { Answer, Content, Envelope, Event, Luggage, Offer, Packet, Shipment }
 import ./scenario { ActorId, HostId, Scenario }
 
 pub type Host {
@@ -15,18 +16,32 @@ pub type Host {
   scenario: Frozen<Scenario>,
   disk: Map<ActorId, Custody> = Map(),
   stays: Map<ActorId, Stay> = Map(),
+  waiting: Map<ActorId, List<Envelope>> = Map(),  // For actors that are on their way here.
   now: Duration = 0s,
   effects: List<Effect> = [],
 }
 
 // What a host keeps in memory about an actor that's active on it.
-type Stay { is_working: Bool = false, retries: Map<ActorId, Retry> = Map() }
+type Stay {
+  is_working: Bool = false,
+  retries: Map<ActorId, Retry> = Map(),
+  counts: Map<ActorId, Size> = Map(),  // Messages to and from each correspondent, in this window.
+  proposal: Proposal? = none,
+}
 
 pub type Input = start | packet(Packet) | alarm(Alarm)
 pub type Effect = transmit(to: HostId, packet: Packet) | alarm(at: Duration, Alarm) | event(Event)
 
-pub type Alarm { actor: ActorId, chore: Chore }
-type Chore = finish_work | ring_timers | retry(peer: ActorId)
+// An alarm is ignored if its actor has moved since it was set.
+pub type Alarm { actor: ActorId, moves: Size, chore: Chore }
+
+type Chore =
+  | finish_work
+  | ring_timers
+  | retry(peer: ActorId)
+  | close_window
+  | expire_proposal(made_at: Duration)
+  | send_parcel
 
 pub fn Host.new(id: HostId, scenario: Frozen<Scenario>) -> Host {
   var host = Host { id, scenario }
@@ -45,6 +60,10 @@ pub fn Host.step(edit self, now: Duration, take input: Input) -> List<Effect> {
       for id in @disk.keys() { @resume(id) }
     }
     :packet(:envelope(envelope)) => @receive(envelope)
+    :packet(:offer(offer)) => @answer_offer(offer)
+    :packet(:answer(answer)) => @take_answer(answer)
+    :packet(:parcel(shipment)) => @take_parcel(shipment)
+    :packet(:receipt(actor, address)) => @custody(actor).learn(address)
     :alarm(alarm) => @attend(alarm)
   }
 
@@ -60,8 +79,12 @@ pub fn Host.crash(edit self) -> List<Effect> {
 // Returns the actor if it's active on this host.
 pub fn Host.active(self, id: ActorId) -> read Actor? { (try @disk.get(id)).actor }
 
+// Returns the actor's parcel, if this host has sent one and doesn't yet know that it arrived.
+pub fn Host.parcel(self, id: ActorId) -> read Parcel? { (try @disk.get(id)).parcel }
+
 // Starts on whatever the disk says is unfinished.
 fn Host.resume(edit self, id: ActorId) {
+  @send_parcel(id)
   actor = @active(id) else return
   due_times = actor.timers.unordered().map(timer => timer.due)
   peers = actor.outboxes.keys()
@@ -73,11 +96,15 @@ fn Host.resume(edit self, id: ActorId) {
 
 fn Host.attend(edit self, alarm: Alarm) {
   id = alarm.actor
+  if @disk[id].address.moves != alarm.moves { return }
   scenario = @scenario
   match alarm.chore {
     :finish_work => @finish_work(id)
     :ring_timers => @follow_up(id, @resident(id).ring_timers(scenario.script(id), @now))
     :retry(peer) => @retry(id, peer)
+    :close_window => @close_window(id)
+    :expire_proposal(made_at) => @withdraw(id, made_at)
+    :send_parcel => @send_parcel(id)
   }
 }
 
@@ -118,12 +145,15 @@ fn Host.custody(edit self, id: ActorId) -> edit Custody {
   @disk[id]
 }
 
+fn Host.address_of(edit self, id: ActorId) -> Address { @custody(id).address }
+
 fn Host.resident(self, id: ActorId) -> edit Actor {
   @disk[id].resident() else panic("the caller knows that the actor is here")
 }
 
 fn Host.set_alarm(edit self, at: Duration, actor: ActorId, chore: Chore) {
-  @effects.push(:alarm(max(at, @now), Alarm { actor, chore }))
+  alarm = Alarm { actor, moves: @disk[actor].address.moves, chore }
+  @effects.push(:alarm(max(at, @now), alarm))
 }
 
 fn Host.transmit(edit self, to: HostId, take packet: Packet) {

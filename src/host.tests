@@ -58,8 +58,8 @@ const cart = ActorId(0)
 fn three_letters(cart_home: Str) -> Rig {
   Rig("""
     hosts east west
-    actor cart at {cart_home} takes 2ms
-    actor ann at east
+    actor cart at {cart_home} pinned takes 2ms
+    actor ann at east pinned
       traffic cart put every 1ms until 3ms
     """)
 }

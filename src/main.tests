@@ -5,9 +5,9 @@ const shop = """
   hosts east west
   delay 2ms
   run 1s
-  actor ann at east
+  actor ann at east pinned
     traffic cart put every 10ms until 500ms
-  actor cart at west
+  actor cart at west cost 50
     on put: add items 1
   """
 
@@ -29,6 +29,8 @@ const shop_report = """
     messages           50
     acknowledgements   50
     retries             0
+    forwarding hops     0
+    arranging moves     0
     all packets       100
 
   """

@@ -56,6 +56,8 @@ fn Parser.setting(edit self, keyword: Str, edit words: Tokens) {
   @settings_seen.add(keyword)
   match keyword {
     "run" => @scenario.length = words.period()
+    "window" => @scenario.window = words.period()
+    "cost" => @scenario.cost = words.count()
     "delay" => @scenario.delay = delay(edit words)
     "loss" => @scenario.loss = words.percent()
     "duplicate" => @scenario.duplication = words.percent()
@@ -81,7 +83,7 @@ fn Parser.hosts(edit self, edit words: Tokens) {
   }
 }
 
-// actor NAME at HOST [takes TIME]
+// actor NAME at HOST [pinned | cost NUMBER] [takes TIME]
 fn Parser.actor(edit self, edit words: Tokens) {
   name = words.name()
   if Int(@actor_ids[name]) < @scenario.actors.size {
@@ -90,6 +92,8 @@ fn Parser.actor(edit self, edit words: Tokens) {
 
   words.keyword("at")
   var script = Script { name, home: @host_id(edit words) }
+  script.is_pinned = words.accept("pinned")
+  if not script.is_pinned and words.accept("cost") { script.cost = words.count() }
   if words.accept("takes") { script.handling_time = words.period() }
   @scenario.actors.push(script)
 }

@@ -58,6 +58,7 @@ test complaint {
   "loss 101%"                                => "expected a percentage from 0% to 100%, but found `101%`"
   "crash east at 1s"                         => "expected `for`, but the line ends"
   "cut east east at 1s for 1s"               => "a host can't be cut off from itself"
+  "cost -1"                                  => "expected a number of messages, but found `-1`"
   "walk 1s"                                  => "a line can't begin with `walk`"
 }
 

@@ -1,28 +1,46 @@
 // What hosts say to each other, and what they tell whoever is watching.
 import ./actor { Mail, Timer }
 import ./channel { Letter }
-import ./custody { Address }
-import ./scenario { ActorId }
+import ./custody { Address, Parcel }
+import ./placement { Bid, Move }
+import ./scenario { ActorId, HostId }
 
-pub type Packet = envelope(Envelope)
+pub type Packet =
+  | envelope(Envelope)
+  | offer(Offer)
+  | answer(Answer)
+  | parcel(Shipment)
+  | receipt(actor: ActorId, address: Address)
 
 // Something from one actor to another.
 pub data Envelope {
   from: ActorId,
   to: ActorId,
   content: Content,
-  origin: Address,  // Where `from` was when it sent this.
-  aim: Address,     // Where `to` is thought to be.
+  origin: Address,           // Where `from` was when it sent this.
+  aim: Address,              // Where `to` is thought to be.
+  trail: List<HostId> = [],  // The hosts that have forwarded this.
 }
 
 // A retry is treated just as a letter is. It's only counted separately.
 pub type Content = letter(Letter) | retry(Letter) | ack(number: Size)
+
+// An actor has one offer at a time, so the time at which it was made identifies it.
+pub data Offer { bid: Bid, from: HostId, made_at: Duration, peers: List<ActorId> }
+pub data Answer { actor: ActorId, made_at: Duration, staying: Set<ActorId> }
+pub data Shipment { actor: ActorId, from: HostId, parcel: Parcel }
+
+// How much unread mail an actor took along, and how many timers.
+pub data Luggage { mail: Size, timers: Size }
 
 // What happened on a host. No rule depends on these.
 pub type Event =
   | sent(from: ActorId, to: ActorId, letter: Letter)
   | set_timer(actor: ActorId, timer: Timer)
   | handled(actor: ActorId, mail: Mail)
+  | departed(actor: ActorId, move: Move, luggage: Luggage)
+  | arrived(actor: ActorId)
+  | caught_up(actor: ActorId, trail: List<HostId>)  // A forwarded envelope reached its actor.
   | crashed
   | started
 
@@ -31,10 +49,14 @@ pub table Purpose | label: Str {
   message         | "messages"
   ack             | "acknowledgements"
   retry           | "retries"
+  forward         | "forwarding hops"
+  moving          | "arranging moves"
 }
 
 pub fn Packet.purpose(self) -> Purpose {
   match self {
+    :offer(_) | :answer(_) | :parcel(_) | :receipt(_, _) => :moving
+    :envelope(envelope) if not envelope.trail.is_empty() => :forward
     :envelope(envelope) => match envelope.content {
       :letter(_) => :message
       :retry(_) => :retry

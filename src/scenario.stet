@@ -15,6 +15,8 @@ pub data Scenario {
   actors: List<Script> = [],
   words: List<Text> = [],
   length: Period = 10s,
+  window: Period = 500ms,  // How long an actor's messages are counted for, before each decision.
+  cost: Size = 20,         // What a move costs, in messages.
   delay: Delay = Delay { min: 1ms, max: 5ms },
   loss: Percent = 0,
   duplication: Percent = 0,
@@ -37,10 +39,14 @@ pub data Delay { min: Period, max: Period } where min <= max
 pub fn Scenario.host_name(self, host: HostId) -> Str { @hosts[Int(host)] }
 pub fn Scenario.script(self, actor: ActorId) -> read Script { @actors[Int(actor)] }
 
+pub fn Scenario.cost_of(self, actor: ActorId) -> Size { @script(actor).cost else @cost }
+
 // The part of an actor that never changes, and that every host knows.
 pub data Script {
   name: Text,
   home: HostId,
+  is_pinned: Bool = false,
+  cost: Size? = none,  // In place of the scenario's.
   handling_time: Period = 1ms,
   variables: List<Text> = [],
   rules: List<Rule> = [],

@@ -1,6 +1,7 @@
 // Runs a scenario's hosts on a simulated clock and network.
 import ./actor { Actor }
 import ./audit { Audit }
+import ./custody { Parcel }
 import ./host { Alarm, Effect, Host }
 import ./network { Network, Trip }
 import ./protocol { Event, Packet }
@@ -55,13 +56,21 @@ pub fn run<E>(take scenario: Scenario, seed: Int, watch: fn(Entry) fails E) -> S
 
 pub data Found { host: HostId, actor: read Actor }
 
-// Returns an actor and the host that has it.
+// Returns an actor and the host that it's on, or on its way to.
 pub fn Simulation.find(self, id: ActorId) -> Found {
   for index, host in @hosts {
     if host.active(id) is some(actor) { return Found { host: HostId(index), actor } }
   }
 
-  panic("an actor is never lost")
+  // A host that missed its receipt may still have a parcel from an earlier move.
+  var newest: read Parcel? = none
+  for host in @hosts {
+    parcel = host.parcel(id) else continue
+    if parcel.to.moves > (newest?.to.moves else 0) { newest = parcel }
+  }
+
+  parcel = newest else panic("an actor is never lost")
+  Found { host: parcel.to.host, actor: parcel.actor.value }
 }
 
 fn Simulation.new(scenario: Frozen<Scenario>, seed: Int) -> Simulation {

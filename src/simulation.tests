@@ -13,6 +13,7 @@ fn Run.variables(self, id: ActorId) -> List<i128> { @simulation.find(id).actor.v
 // The cart counts a message only if it's the one that has to come next.
 const alternating = """
   hosts east west
+  cost 100
   actor cart at west
     on open if is_open = 0: set is_open 1; add in_order 1
     on close if is_open = 1: set is_open 0; add in_order 1
@@ -73,4 +74,95 @@ test "a timer outlives a restart, and waits for the last of two crashes that ove
 test "nothing crosses a cut, in either direction" {
   result = Run("{alternating}\ncut {each("east west", "west east")} at 0s for 1s")
   expect result.times_handled().size == 100 and result.times_handled()[0] > 1s
+}
+
+data Moved { actor: ActorId, to: HostId, saved: Int }
+
+fn Run.moves(self) -> List<Moved> {
+  @entries.filter_map(entry => {
+    :departed(actor, move, _) = entry.event else return none
+    Moved { actor, to: move.to, saved: move.saved }
+  })
+}
+
+const east = HostId(0)
+
+// Lines for an actor that sends the cart `count` messages, all in the first window.
+fn burst(name: Str, host: Str, count: Int) -> Text {
+  "actor {name} at {host} pinned\ntraffic cart put every 1ms until {count}ms\n"
+}
+
+test "an actor moves exactly when its savings exceed its cost" {
+  there = each(1..8)
+  here = each(1..4)
+  cost = each(0..4)
+  result = Run(
+    "hosts east west\nactor cart at west cost {cost}\n"
+      + burst("far", "east", there)
+      + burst("near", "west", here)
+  )
+  if there - here > cost {
+    expect result.moves() == [Moved { actor: cart, to: east, saved: there - here }]
+  } else {
+    expect result.moves() == []
+  }
+}
+
+test "retries, repeats and messages to oneself aren't counted" (seed: Int) {
+  text = "hosts east west\nloss 10%\nduplicate 100%\nactor cart at west cost 30\n"
+  expect Run(text + burst("far", "east", 30), seed).moves() == []
+
+  musing = "hosts east west\nactor cart at west\non put: send cart think; send cart think\n"
+  expect Run(musing + burst("far", "east", 30), seed).moves()[0].saved == 30
+}
+
+test "two actors that want to join each other don't swap places" (seed: Int) {
+  result = Run(
+    """
+      hosts east west
+      loss {each(0, 20)}%
+      window 100ms
+      run 3s
+      actor a at east
+        traffic b hello every 4ms
+      actor b at west
+        traffic a hello every 4ms
+      """,
+    seed,
+  )
+  expect result.moves().size == 1
+}
+
+// The cart is slow, so it has unread mail and timers when it leaves, at about 45ms.
+const busy_move = """
+  hosts east west
+  window 30ms
+  cost 5
+  actor cart at west takes 3ms
+    on open if is_open = 0: set is_open 1; add in_order 1; after 50ms ring
+    on close if is_open = 1: set is_open 0; add in_order 1
+    on ring: add rings 1
+  actor ann at east pinned
+    traffic cart open every 2ms until 100ms
+    traffic cart close every 2ms from 1ms until 100ms
+  """
+
+test "an actor takes its state, unread mail and timers along" {
+  result = Run(busy_move)
+  expect result.entries.any(entry => {
+    entry.event is :departed(_, _, luggage) and luggage.mail > 0 and luggage.timers > 0
+  })
+
+  expect result.simulation.find(cart).host == east and result.variables(cart) == [0, 100, 50]
+}
+
+test "a move survives a crash or a cut at any moment" {
+  fault = each("crash east", "crash west", "cut east west")
+  result = Run("{busy_move}\n{fault} at {each(25..60)}ms for {each(1, 30)}ms")
+  expect result.variables(cart) == [0, 100, 50]
+}
+
+test "a run that ends during a move has lost nothing" {
+  result = Run("{busy_move}\nrun {each(25..60)}ms")
+  expect result.variables(cart)[1] == result.simulation.audit.handled
 }

@@ -48,6 +48,10 @@ pub fn Tokens.name(edit self) -> Text {
 
 pub fn Tokens.integer(edit self) -> Int { @next("a whole number", word => word.to_int()) }
 
+pub fn Tokens.count(edit self) -> Size {
+  @next("a number of messages", word => Size.of(try word.to_int()))
+}
+
 pub fn Tokens.time(edit self) -> Duration { @next("a time such as 250ms or 3s", parse_time) }
 
 pub fn Tokens.period(edit self) -> Period {

@@ -10,23 +10,37 @@ type Retry {
 
 fn Host.send_letter(edit self, from: ActorId, to: ActorId, letter: Letter) {
   @announce(:sent(from, to, letter))
+  @count_message(from, to)
   @post(from, to, :letter(letter))
   @watch_outbox(from, to)
 }
 
 fn Host.post(edit self, from: ActorId, to: ActorId, content: Content) {
-  aim = @custody(to).address
+  aim = @address_of(to)
   envelope = Envelope { from, to, content, origin: @disk[from].address, aim }
   if aim.host == @id { @deliver(envelope) } else { @transmit(aim.host, :envelope(envelope)) }
 }
 
-fn Host.receive(edit self, envelope: Envelope) { @deliver(envelope) }
+// What's waiting is only kept in memory. It hasn't been acknowledged, so its sender still has it.
+fn Host.receive(edit self, envelope: Envelope) {
+  @custody(envelope.from).learn(envelope.origin)
+  match @custody(envelope.to).route(envelope.aim) {
+    :deliver => {
+      if not envelope.trail.is_empty() { @announce(:caught_up(envelope.to, envelope.trail)) }
+      @deliver(envelope)
+    }
+    :forward(aim) => {
+      @transmit(aim.host, :envelope(Envelope { ..envelope, aim, trail: envelope.trail + [@id] }))
+    }
+    :wait => @waiting.get_or_insert(envelope.to, []).push(envelope)
+  }
+}
 
 fn Host.deliver(edit self, envelope: Envelope) {
   Envelope { from, to, .. } = envelope
   match envelope.content {
     :letter(letter) | :retry(letter) => {
-      _ = @resident(to).accept(from, letter)
+      if @resident(to).accept(from, letter) { @count_message(to, from) }
       @post(to, from, :ack(letter.number))
       @start_work(to)
     }
