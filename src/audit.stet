@@ -46,7 +46,12 @@ pub fn Audit.observe(edit self, now: Duration, event: Event) {
         fail Violation { actor, broken: :timer }
       }
     }
-    :departed(_, _, _) | :arrived(_) | :caught_up(_, _) | :crashed | :started => {}
+    :departed(_, _, _)
+      | :arrived(_)
+      | :caught_up(_, _)
+      | :shortened(_, _)
+      | :crashed
+      | :started => {}
   }
 }
 

@@ -2,7 +2,7 @@
 // done. It uses no clock and no network, and sees no other host.
 //
 // A step's changes to `disk` are saved together, before any of its effects are carried out.
-part host/delivery, host/moving
+part host/delivery, host/forwarding, host/moving
 
 import ./actor { Actor, Deed }
 import ./channel { Letter }
@@ -64,6 +64,7 @@ pub fn Host.step(edit self, now: Duration, take input: Input) -> List<Effect> {
     :packet(:answer(answer)) => @take_answer(answer)
     :packet(:parcel(shipment)) => @take_parcel(shipment)
     :packet(:receipt(actor, address)) => @custody(actor).learn(address)
+    :packet(:shortcut(actor, address)) => @take_shortcut(actor, address)
     :alarm(alarm) => @attend(alarm)
   }
 

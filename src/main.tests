@@ -26,12 +26,13 @@ const shop_report = """
     cart   west  items=50
 
   Traffic between hosts
-    messages           50
-    acknowledgements   50
-    retries             0
-    forwarding hops     0
-    arranging moves     0
-    all packets       100
+    messages            50
+    acknowledgements    50
+    retries              0
+    forwarding hops      0
+    shortening trails    0
+    arranging moves      0
+    all packets        100
 
   """
 

@@ -11,6 +11,7 @@ pub type Packet =
   | answer(Answer)
   | parcel(Shipment)
   | receipt(actor: ActorId, address: Address)
+  | shortcut(actor: ActorId, address: Address)
 
 // Something from one actor to another.
 pub data Envelope {
@@ -41,6 +42,7 @@ pub type Event =
   | departed(actor: ActorId, move: Move, luggage: Luggage)
   | arrived(actor: ActorId)
   | caught_up(actor: ActorId, trail: List<HostId>)  // A forwarded envelope reached its actor.
+  | shortened(actor: ActorId, to: HostId)
   | crashed
   | started
 
@@ -50,12 +52,14 @@ pub table Purpose | label: Str {
   ack             | "acknowledgements"
   retry           | "retries"
   forward         | "forwarding hops"
+  shortcut        | "shortening trails"
   moving          | "arranging moves"
 }
 
 pub fn Packet.purpose(self) -> Purpose {
   match self {
     :offer(_) | :answer(_) | :parcel(_) | :receipt(_, _) => :moving
+    :shortcut(_, _) => :shortcut
     :envelope(envelope) if not envelope.trail.is_empty() => :forward
     :envelope(envelope) => match envelope.content {
       :letter(_) => :message

@@ -21,21 +21,6 @@ fn Host.post(edit self, from: ActorId, to: ActorId, content: Content) {
   if aim.host == @id { @deliver(envelope) } else { @transmit(aim.host, :envelope(envelope)) }
 }
 
-// What's waiting is only kept in memory. It hasn't been acknowledged, so its sender still has it.
-fn Host.receive(edit self, envelope: Envelope) {
-  @custody(envelope.from).learn(envelope.origin)
-  match @custody(envelope.to).route(envelope.aim) {
-    :deliver => {
-      if not envelope.trail.is_empty() { @announce(:caught_up(envelope.to, envelope.trail)) }
-      @deliver(envelope)
-    }
-    :forward(aim) => {
-      @transmit(aim.host, :envelope(Envelope { ..envelope, aim, trail: envelope.trail + [@id] }))
-    }
-    :wait => @waiting.get_or_insert(envelope.to, []).push(envelope)
-  }
-}
-
 fn Host.deliver(edit self, envelope: Envelope) {
   Envelope { from, to, .. } = envelope
   match envelope.content {

@@ -1,0 +1,35 @@
+// Passes stragglers along the trail that an actor has left, and shortens that trail.
+//
+// Every envelope has its sender's address, so an acknowledgement tells the first host where to
+// write next time. A shortcut does the same for the hosts in between.
+part of host
+
+// What's waiting is only kept in memory. It hasn't been acknowledged, so its sender still has it.
+fn Host.receive(edit self, envelope: Envelope) {
+  @custody(envelope.from).learn(envelope.origin)
+  match @custody(envelope.to).route(envelope.aim) {
+    :deliver => {
+      if not envelope.trail.is_empty() { @shorten_trail(envelope.to, envelope.trail) }
+      @deliver(envelope)
+    }
+    :forward(aim) => {
+      @transmit(aim.host, :envelope(Envelope { ..envelope, aim, trail: envelope.trail + [@id] }))
+    }
+    :wait => @waiting.get_or_insert(envelope.to, []).push(envelope)
+  }
+}
+
+// The last host on the trail already points here. A shortcut isn't retried, because the next
+// straggler to take the long way causes another.
+fn Host.shorten_trail(edit self, id: ActorId, trail: List<HostId>) {
+  @announce(:caught_up(id, trail))
+  address = @address_of(id)
+  last = trail[trail.size - 1]
+  for host in Set.of(trail) {
+    if host != last and host != @id { @transmit(host, :shortcut(id, address)) }
+  }
+}
+
+fn Host.take_shortcut(edit self, id: ActorId, address: Address) {
+  if @custody(id).learn(address) { @announce(:shortened(id, address.host)) }
+}
