@@ -3,7 +3,7 @@
 import ./actor { Actor, Mail, Timer }
 import ./channel { Letter }
 import ./protocol { Event }
-import ./scenario { ActorId }
+import ./scenario { ActorId, HostId, Scenario }
 
 // Only a bug in the runtime can cause one of these.
 pub table Broken | message: Str {
@@ -11,6 +11,8 @@ pub table Broken | message: Str {
   timer          | "had a timer ring twice, or early"
   lost_mail      | "lost a message"
   lost_timer     | "lost a timer"
+  place          | "was active on a host that didn't have it"
+  cost           | "made a move that didn't pay"
 }
 
 pub data Violation { actor: ActorId, broken: Broken }
@@ -18,15 +20,25 @@ pub data Violation { actor: ActorId, broken: Broken }
 pub type Audit {
   pub readonly sent: Int = 0,
   pub readonly handled: Int = 0,
+  scenario: Frozen<Scenario>,
+  places: List<Place>,
   unhandled: Map<Pair, Deque<Letter>> = Map(),
   reminders: Map<(ActorId, Size), Timer> = Map(),
 }
 
 data Pair { from: ActorId, to: ActorId }
 
-pub fn Audit.new() -> Audit { Audit {} }
+type Place = active(HostId) | heading(HostId)
 
-pub fn Audit.observe(edit self, now: Duration, event: Event) {
+pub fn Audit.new(scenario: Frozen<Scenario>) -> Audit {
+  Audit { scenario, places: scenario.actors.map(script => Place.active(script.home)) }
+}
+
+pub fn Audit.observe(edit self, now: Duration, host: HostId, event: Event) {
+  if event is :sent(actor, _, _) | :set_timer(actor, _) | :handled(actor, _) {
+    if @places[Int(actor)] != :active(host) { fail Violation { actor, broken: :place } }
+  }
+
   match event {
     :sent(from, to, letter) => {
       @sent += 1
@@ -46,13 +58,22 @@ pub fn Audit.observe(edit self, now: Duration, event: Event) {
         fail Violation { actor, broken: :timer }
       }
     }
-    :departed(_, _, _)
-      | :arrived(_)
-      | :caught_up(_, _)
-      | :shortened(_, _)
-      | :crashed
-      | :started => {}
+    :departed(actor, move, _) => {
+      script = @scenario.script(actor)
+      if script.is_pinned or move.saved <= (script.cost else @scenario.cost) {
+        fail Violation { actor, broken: :cost }
+      }
+
+      @change_place(actor, :active(host), :heading(move.to))
+    }
+    :arrived(actor) => @change_place(actor, :heading(host), :active(host))
+    :caught_up(_, _) | :shortened(_, _) | :crashed | :started => {}
   }
+}
+
+fn Audit.change_place(edit self, actor: ActorId, before: Place, after: Place) {
+  if @places[Int(actor)] != before { fail Violation { actor, broken: :place } }
+  @places[Int(actor)] = after
 }
 
 // Checks that whatever hasn't been handled by the end of a run is still kept by some actor.

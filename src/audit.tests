@@ -1,6 +1,9 @@
 // An audit that passed everything would be worthless, so these show it each kind of fault.
 import ./channel { Word }
-import ./scenario { HostId, Script }
+import ./parser
+import ./placement { Correspondent, approve }
+import ./protocol { Luggage }
+import ./scenario { Script }
 
 const ann = ActorId(0)
 const cart = ActorId(1)
@@ -15,12 +18,21 @@ fn set_for(due: Duration) -> Event {
 
 fn reminded() -> Event { :handled(cart, :reminder(0, Word(0))) }
 
-// Every event happens at 1s, and the actors end with nothing.
+const east = HostId(0)
+const west = HostId(1)
+
+fn new_audit() -> Audit {
+  Audit(
+    Frozen.of(parser.parse("hosts east west\nactor ann at east pinned\nactor cart at east cost 5"))
+  )
+}
+
+// Every event happens at 1s on the actors' home, and they end with nothing.
 fn verdict(events: List<Event>) -> Broken? {
-  var audit = Audit()
+  var audit = new_audit()
   empty = Actor(Script { name: "empty", home: HostId(0) })
   {
-    for event in events { audit.observe(1s, event) }
+    for event in events { audit.observe(1s, east, event) }
     audit.close([empty, empty])
   } catch violation {
     return violation.broken
@@ -39,4 +51,30 @@ test verdict {
   [set_for(2s), reminded()]                  => :timer
   [set_for(1s), reminded(), reminded()]      => :timer
   [set_for(2s)]                              => :lost_timer
+}
+
+// A move from east to west that was approved as if it were free.
+fn departed(actor: ActorId, messages: Size) -> Event {
+  tally = [Correspondent { actor: ann, host: west, messages }]
+  move = approve(tally, east, west, 0) else panic("a free move pays")
+  :departed(actor, move, Luggage { mail: 0, timers: 0 })
+}
+
+fn verdict_on_moves(events: List<(HostId, Event)>) -> Broken? {
+  var audit = new_audit()
+  for (host, event) in events {
+    audit.observe(1s, host, event) catch violation { return violation.broken }
+  }
+
+  none
+}
+
+test verdict_on_moves {
+  [(east, departed(cart, 6)), (west, :arrived(cart)), (west, set_for(1s))] => none
+  [(east, departed(cart, 5))]                      => :cost
+  [(east, departed(ann, 99))]                      => :cost
+  [(west, :arrived(cart))]                         => :place
+  [(west, set_for(1s))]                            => :place
+  [(east, departed(cart, 6)), (east, set_for(1s))] => :place
+  [(east, departed(cart, 6)), (west, :arrived(cart)), (west, :arrived(cart))] => :place
 }

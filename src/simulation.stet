@@ -13,7 +13,7 @@ pub type Simulation {
   pub readonly scenario: Frozen<Scenario>,
   pub readonly hosts: List<Host>,
   pub readonly network: Network,
-  pub readonly audit: Audit = Audit(),
+  pub readonly audit: Audit,
   pub readonly crashes: Int = 0,
   power: List<Power>,
   agenda: Heap<Appointment> = Heap(),
@@ -45,7 +45,7 @@ pub fn run<E>(take scenario: Scenario, seed: Int, watch: fn(Entry) fails E) -> S
     for effect in take simulation.happen(at, host, occasion) {
       event = simulation.carry_out(at, host, effect) else continue
       watch(Entry { at, host, event })
-      simulation.audit.observe(at, event)
+      simulation.audit.observe(at, host, event)
     }
   }
 
@@ -76,7 +76,14 @@ pub fn Simulation.find(self, id: ActorId) -> Found {
 fn Simulation.new(scenario: Frozen<Scenario>, seed: Int) -> Simulation {
   hosts = List.filled_by(scenario.hosts.size, index => Host(HostId(index), scenario))
   power = List.filled(hosts.size, Power {})
-  var simulation = Simulation { scenario, hosts, power, network: Network(seed) }
+  var simulation = Simulation {
+    scenario,
+    hosts,
+    power,
+    network: Network(seed),
+    audit: Audit(scenario),
+  }
+
   for index in 0..scenario.hosts.size { simulation.schedule(0s, HostId(index), :start) }
   for crash in scenario.crashes {
     simulation.schedule(crash.span.start, crash.host, :outage_begins)
