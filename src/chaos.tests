@@ -1,0 +1,108 @@
+// Runs whole worlds that are made up from a seed: actors that pass messages on, reply and set
+// timers, traffic that shifts from host to host, and every kind of fault. The audit watches each
+// run. Every world goes quiet in the end, so a model that knows nothing of hosts can say exactly
+// what each actor must have counted.
+import random
+import ./parser
+import ./scenario { ActorId }
+import ./simulation
+
+type World { text: Text, expected: List<List<i128>> }
+
+// Each worker counts a job, replies, and reminds itself to pass the job to a later worker. There's
+// one more actor for each host, which is pinned there and sends jobs.
+fn World.new(seed: Int) -> World {
+  var rng = random.new(seed)
+  hosts = rng.between(2, 9)
+  workers = rng.between(1, 6)
+  var text = """
+    hosts {List.filled_by(hosts, host => "h{host}").join(" ")}
+    delay 1ms to {rng.between(1, 12)}ms
+    loss {rng.below(35)}%
+    duplicate {rng.below(50)}%
+    window {rng.between(1, 60)}ms
+    cost {rng.below(4)}
+    run 1h
+
+    """
+
+  var jobs = List.filled(workers, 0), replies = List.filled(workers + hosts, 0), senders = ""
+  for host in 0..hosts {
+    senders.add("actor s{host} at h{host} pinned\non done: add replies 1\n")
+    for _ in 0..6 {
+      worker = rng.below(workers)
+      count = rng.between(1, 20)
+      start = rng.below(600)
+      senders.add("traffic w{worker} job every 2ms from {start}ms until {start + 2 * count}ms\n")
+      jobs[worker] += count
+      replies[workers + host] += count
+    }
+  }
+
+  for worker in 0..workers {
+    text.add("actor w{worker} at h{rng.below(hosts)} takes {rng.between(1, 3)}ms\n")
+    text.add("on done: add replies 1\n")
+    text.add("on job: add jobs 1; reply done; after {rng.below(80)}ms pass\n")
+    if worker == workers - 1 { continue }
+    next = rng.between(worker + 1, workers - 1)
+    text.add("on pass: send w{next} job\n")
+    jobs[next] += jobs[worker]
+    replies[worker] = jobs[worker]
+  }
+
+  text.add(senders)
+  for _ in 0..rng.below(12) {
+    host = rng.below(hosts)
+    other = (host + rng.between(1, hosts - 1)) % hosts
+    fault = if rng.below(3) == 0 { "cut h{host} h{other}" } else { "crash h{host}" }
+    text.add("{fault} at {rng.below(900)}ms for {rng.between(1, 80)}ms\n")
+  }
+
+  expected = List.filled_by(workers + hosts, actor => {
+    var counts: List<i128> = [replies[actor]]
+    if actor < workers { counts.push(jobs[actor]) }
+    counts
+  })
+
+  World { text, expected }
+}
+
+// How much a run put the runtime through.
+data Workout { moves: Int = 0, longest_trail: Int = 0, shortcuts: Int = 0 }
+
+fn check_world(seed: Int) -> Workout {
+  world = World(seed)
+  var workout = Workout {}
+  outcome = simulation.run(parser.parse(world.text), seed, entry => {
+    expect entry.at < 10m  // The world goes quiet well before its time is up.
+    if entry.event is :arrived(_) { workout.moves += 1 }
+    if entry.event is :shortened(_, _) { workout.shortcuts += 1 }
+    if entry.event is :caught_up(_, trail) {
+      workout.longest_trail = max(workout.longest_trail, trail.size)
+    }
+  })
+
+  expect outcome.audit.handled == outcome.audit.sent
+  for index, counts in world.expected {
+    id = ActorId(index)
+    expect outcome.find(id).actor.variables == counts
+    expect outcome.hosts.count(host => host.active(id) is not none) == 1
+    expect outcome.hosts.all(host => host.parcel(id) is none)
+    expect outcome.find(id).actor.outboxes.all((_, outbox) => outbox.unacked.is_empty())
+  }
+
+  workout
+}
+
+test "every world ends as the model says, with nothing left over" (seed: Int) {
+  set_time_limit(120s)
+  _ = check_world(seed)
+}
+
+test "the worlds are hard enough to matter" {
+  set_time_limit(120s)
+  workouts = List.filled_by(20, seed => check_world(seed))
+  expect workouts.sum(workout => workout.moves) > 200
+  expect workouts.sum(workout => workout.shortcuts) > 20
+  expect workouts.any(workout => workout.longest_trail >= 3)
+}
