@@ -2,10 +2,11 @@
 import cli
 import io
 import system
+import ./history { History }
 import ./parser
 import ./report
 import ./scenario { Scenario }
-import ./simulation
+import ./simulation { Entry, Simulation }
 
 // Simulates actors that move toward their most frequent correspondents, and reports what that
 // saved.
@@ -24,14 +25,19 @@ fn read_scenario(file: cli.File?) -> Scenario {
   parser.parse(text) catch e { fail Failure.bad_input("line {e.line}: {e.message}") }
 }
 
-fn run(options: Options) {
-  scenario = read_scenario(options.file)
-  outcome = simulation.run(scenario, options.seed, _ => {}) catch violation {
+fn run_audited(scenario: Scenario, seed: Int, watch: fn(Entry)) -> Simulation {
+  simulation.run(scenario, seed, watch) catch violation {
     name = scenario.script(violation.actor).name
     fail Failure.broken_promise("a bug in the runtime: {name} {violation.broken.message}")
   }
+}
 
-  for line in report.report(outcome).lines() { Console.print(line) }
+fn run(options: Options) {
+  scenario = read_scenario(options.file)
+  var history = History()
+  outcome = run_audited(scenario, options.seed, entry => history.record(entry))
+  baseline = run_audited(scenario.without_moves(), options.seed, _ => {})
+  for line in report.report(outcome, history, baseline).lines() { Console.print(line) }
 }
 
 fn main() -> u8 {

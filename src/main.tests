@@ -5,34 +5,49 @@ const shop = """
   hosts east west
   delay 2ms
   run 1s
+  window 195ms
+  cost 10
   actor ann at east pinned
-    traffic cart put every 10ms until 500ms
-  actor cart at west cost 50
-    on put: add items 1
+    traffic cart put every 10ms until 300ms
+  actor cart at west takes 15ms
+    on put: add items 1; after 100ms check
   """
 
 fn with_tool(scene: fn()) {
   scenarios.run(main, autostart: false, files: [("shop", shop)], scene)
 }
 
+// The window closes at 197ms with 20 messages counted, and the offer and its answer take 4ms. The
+// next message is sent at 200ms, so it's a straggler. The nine after it are local.
 const shop_report = """
   Ran 2 actors on 2 hosts for 1s.
-  Messages: 50 sent, 50 handled once and in order, 0 still waiting.
+  Messages: 30 sent, 30 handled once and in order, 0 still waiting.
   Faults: 0 packets lost, 0 duplicated, 0 crashes.
+
+  Moves
+        at  actor  from  to    savings  cost  mail  timers  pause
+    0.201s  cart   west  east       20    10    13       6    2ms
+
+  Forwarding
+    stragglers delivered after 1 hop  1
+    shortcuts taken                   0
 
   Actors
     actor  host  state
     ann    east
-    cart   west  items=50
+    cart   east  items=30
 
   Traffic between hosts
-    messages            50
-    acknowledgements    50
-    retries              0
-    forwarding hops      0
-    shortening trails    0
-    arranging moves      0
-    all packets        100
+                       without moves  with moves  saved
+    messages                      30          21      9
+    acknowledgements              30          20     10
+    retries                        0           0      0
+    forwarding hops                0           1     -1
+    shortening trails              0           0      0
+    arranging moves                0           4     -4
+    all packets                   60          46     14
+
+  1 move saved 9 of the 30 messages between hosts, for a stated cost of 10.
 
   """
 
@@ -40,6 +55,39 @@ test "reports on a scenario from a file, or from standard input" with scenarios 
   with_tool(() => {
     expect run_command("shop") == CommandResult { stdout: shop_report }
     expect run_command("", input: shop) == CommandResult { stdout: shop_report }
+  })
+}
+
+test "a move that turns out badly is reported as a loss" with scenarios {
+  // The cart leaves for ann, who has finished. Then it takes a window to get back to bo.
+  fickle = """
+    hosts east west
+    actor cart at west
+    actor ann at east pinned
+      traffic cart put every 1ms until 30ms
+    actor bo at west pinned
+      traffic cart put every 1ms from 1s until 1100ms
+    """
+  with_tool(() => {
+    expect run_command("", input: fickle).stdout
+      .ends_with("2 moves added 100 to the 30 messages between hosts, for a stated cost of 40.\n")
+  })
+}
+
+test "the report says so if the two runs did different work" with scenarios {
+  rally = """
+    hosts east west
+    delay 4ms
+    run 1s
+    actor a at east
+      traffic b ball every 1h
+      on ball: reply ball
+    actor b at west
+      on ball: reply ball
+    """
+  with_tool(() => {
+    expect run_command("", input: rally).stdout
+      .ends_with("different amounts of work: without moves, the actors sent 200 messages.\n")
   })
 }
 

@@ -1,10 +1,21 @@
 // Puts the outcome of a run into words.
 import unicode { Align }
+import ./history { History, Relocation }
 import ./protocol { Purpose }
-import ./scenario { ActorId }
+import ./scenario { ActorId, Scenario }
 import ./simulation { Simulation }
 
-pub fn report(run: Simulation) -> Text { [summary(run), actors(run), traffic(run)].join("\n") }
+// `baseline` is a run of the same scenario in which no actor moved.
+pub fn report(run: Simulation, history: History, baseline: Simulation) -> Text {
+  [
+    summary(run),
+    moves(run.scenario, history),
+    forwarding(history),
+    actors(run),
+    traffic(run, baseline),
+    verdict(run, baseline, history),
+  ].join("\n")
+}
 
 fn summary(run: Simulation) -> Text {
   host_count = run.scenario.hosts.size.with_noun("host", "hosts")
@@ -35,14 +46,76 @@ fn actors(run: Simulation) -> Text {
   section("Actors", rows, [])
 }
 
-fn traffic(run: Simulation) -> Text {
-  var rows = List<List<Text>>()
-  for purpose in Purpose.all {
-    rows.push([purpose.label, run.network.packets(purpose).with_commas()])
+fn moves(scenario: Scenario, history: History) -> Text {
+  if history.relocations.is_empty() { return "Moves\n  none\n" }
+  var rows: List<List<Text>> = [
+    ["at", "actor", "from", "to", "savings", "cost", "mail", "timers", "pause"],
+  ]
+  for Relocation { actor, move, luggage, departed, arrived } in history.relocations {
+    rows.push([
+      "{departed.float_seconds().to_fixed(3)}s",
+      scenario.script(actor).name,
+      scenario.host_name(move.from),
+      scenario.host_name(move.to),
+      move.saved.with_commas(),
+      move.cost.with_commas(),
+      luggage.mail.with_commas(),
+      luggage.timers.with_commas(),
+      if arrived is some(time) { "{(time - departed).ms().with_commas()}ms" } else { "unfinished" },
+    ])
   }
 
-  rows.push(["all packets", run.network.all_packets().with_commas()])
-  section("Traffic between hosts", rows, [:left, :right])
+  section("Moves", rows, [:right, :left, :left, :left, :right, :right, :right, :right, :right])
+}
+
+fn forwarding(history: History) -> Text {
+  if history.stragglers.is_empty() { return "Forwarding\n  no stragglers delivered\n" }
+  var rows = List<List<Text>>()
+  for hops in history.stragglers.keys().sorted() {
+    label = "stragglers delivered after {hops.with_noun("hop", "hops")}"
+    rows.push([label, history.stragglers[hops].with_commas()])
+  }
+
+  rows.push(["shortcuts taken", history.shortcuts.with_commas()])
+  section("Forwarding", rows, [:left, :right])
+}
+
+fn traffic(run: Simulation, baseline: Simulation) -> Text {
+  var rows: List<List<Text>> = [["", "without moves", "with moves", "saved"]]
+  for purpose in Purpose.all {
+    rows.push(
+      compare(purpose.label, baseline.network.packets(purpose), run.network.packets(purpose))
+    )
+  }
+
+  rows.push(compare("all packets", baseline.network.all_packets(), run.network.all_packets()))
+  section("Traffic between hosts", rows, [:left, :right, :right, :right])
+}
+
+fn compare(label: Str, before: Int, after: Int) -> List<Text> {
+  [label, before.with_commas(), after.with_commas(), (before - after).with_commas()]
+}
+
+// Past traffic doesn't promise future traffic, so the moves may turn out to have been a loss.
+fn verdict(run: Simulation, baseline: Simulation, history: History) -> Text {
+  before = baseline.network.packets(:message)
+  saved = before - run.network.packets(:message)
+  cost = history.relocations.sum(relocation => relocation.move.cost).with_commas()
+  count = history.relocations.size.with_noun("move", "moves")
+  outcome = if saved < 0 {
+    "added {(-saved).with_commas()} to"
+  } else {
+    "saved {saved.with_commas()} of"
+  }
+
+  total = before.with_noun("message", "messages")
+  var text = "{count} {outcome} the {total} between hosts, for a stated cost of {cost}.\n"
+  if baseline.audit.sent != run.audit.sent {
+    sent = baseline.audit.sent.with_noun("message", "messages")
+    text.add("The runs did different amounts of work: without moves, the actors sent {sent}.\n")
+  }
+
+  text
 }
 
 fn section(title: Str, rows: [List<Text>], alignments: [Align]) -> Text {

@@ -41,6 +41,10 @@ pub fn Scenario.script(self, actor: ActorId) -> read Script { @actors[Int(actor)
 
 pub fn Scenario.cost_of(self, actor: ActorId) -> Size { @script(actor).cost else @cost }
 
+pub fn Scenario.without_moves(self) -> Scenario {
+  Scenario { ..self, actors: @actors.map(script => Script { ..script, is_pinned: true }) }
+}
+
 // The part of an actor that never changes, and that every host knows.
 pub data Script {
   name: Text,

@@ -1,0 +1,36 @@
+// Keeps what the report needs from the events of a run.
+import ./placement { Move }
+import ./protocol { Luggage }
+import ./scenario { ActorId }
+import ./simulation { Entry }
+
+pub data Relocation {
+  actor: ActorId,
+  move: Move,
+  luggage: Luggage,
+  departed: Duration,
+  arrived: Duration? = none,
+}
+
+pub type History {
+  pub readonly relocations: List<Relocation> = [],
+  // How many stragglers reached their actor after each number of hops.
+  pub readonly stragglers: Map<Size, Int> = Map(),
+  pub readonly shortcuts: Int = 0,
+  latest_relocation: Map<ActorId, Size> = Map(),
+}
+
+pub fn History.new() -> History { History {} }
+
+pub fn History.record(edit self, entry: Entry) {
+  match entry.event {
+    :departed(actor, move, luggage) => {
+      @latest_relocation[actor] = @relocations.size
+      @relocations.push(Relocation { actor, move, luggage, departed: entry.at })
+    }
+    :arrived(actor) => @relocations[@latest_relocation[actor]].arrived = entry.at
+    :caught_up(_, trail) => @stragglers.increment(trail.size)
+    :shortened(_, _) => @shortcuts += 1
+    :sent(_, _, _) | :set_timer(_, _) | :handled(_, _) | :crashed | :started => {}
+  }
+}
