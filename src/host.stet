@@ -27,6 +27,7 @@ type Stay {
   retries: Map<ActorId, Retry> = Map(),
   counts: Map<ActorId, Size> = Map(),  // Messages to and from each correspondent, in this window.
   proposal: Proposal? = none,
+  shortcut_times: Map<HostId, Duration> = Map(),  // When each host was last sent one.
 }
 
 pub type Input = start | packet(Packet) | alarm(Alarm)

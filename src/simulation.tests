@@ -204,6 +204,14 @@ test "a trail is walked once, and is then one hop long" {
   expect result.variables(cart) == [156]
 }
 
+test "a bunch of stragglers causes one shortcut" {
+  result = Run("{tour}\ndelay 5ms")
+  expect result.trails_after(400ms).count(trail => trail == "a b") > 10
+
+  // Host a is told once when d writes, and once when e does.
+  expect result.simulation.network.packets(:shortcut) == 2
+}
+
 test "an old host still forwards after a restart, and despite losses" (seed: Int) {
   crash = "crash {each("a", "c")} at {each(600, 990, 1002)}ms for 50ms"
   result = Run("{tour}\nloss 20%\n{crash}", seed)

@@ -19,14 +19,19 @@ fn Host.receive(edit self, envelope: Envelope) {
   }
 }
 
-// The last host on the trail already points here. A shortcut isn't retried, because the next
-// straggler to take the long way causes another.
+// The last host on the trail already points here. A shortcut isn't retried, because a later
+// straggler that takes the long way causes another.
 fn Host.shorten_trail(edit self, id: ActorId, trail: List<HostId>) {
   @announce(:caught_up(id, trail))
   address = @address_of(id)
   last = trail[trail.size - 1]
   for host in Set.of(trail) {
-    if host != last and host != @id { @transmit(host, :shortcut(id, address)) }
+    if host == last or host == @id { continue }
+
+    // Stragglers come in bunches, and one shortcut serves them all.
+    if @stays[id].shortcut_times.get(host) is some(sent) and @now < sent + @timeout() { continue }
+    @stays[id].shortcut_times[host] = @now
+    @transmit(host, :shortcut(id, address))
   }
 }
 
