@@ -1,4 +1,4 @@
-// movehouse [FILE] [--seed N]
+// movehouse [FILE] [--seed N] [--trace]
 import cli
 import io
 import system
@@ -7,12 +7,14 @@ import ./parser
 import ./report
 import ./scenario { Scenario }
 import ./simulation { Entry, Simulation }
+import ./tracing
 
 // Simulates actors that move toward their most frequent correspondents, and reports what that
 // saved.
 data Options {
   file: cli.File?,  // the scenario, or standard input if there's none
   seed: Int = 1,    // decides which packets are lost, repeated or late
+  trace: Bool,      // print each event, before the report
 }
 
 Options is cli.Cli { file as "FILE", seed as "--seed N" }
@@ -35,7 +37,12 @@ fn run_audited(scenario: Scenario, seed: Int, watch: fn(Entry)) -> Simulation {
 fn run(options: Options) {
   scenario = read_scenario(options.file)
   var history = History()
-  outcome = run_audited(scenario, options.seed, entry => history.record(entry))
+  outcome = run_audited(scenario, options.seed, entry => {
+    history.record(entry)
+    if options.trace { Console.print(tracing.describe(scenario, entry)) }
+  })
+
+  if options.trace { Console.print("") }
   baseline = run_audited(scenario.without_moves(), options.seed, _ => {})
   for line in report.report(outcome, history, baseline).lines() { Console.print(line) }
 }

@@ -58,6 +58,24 @@ test "reports on a scenario from a file, or from standard input" with scenarios 
   })
 }
 
+test "a trace comes before the same report" with scenarios {
+  with_tool(() => {
+    output = run_command("shop --trace").stdout
+    expect output.starts_with("0.000000s east: starts\n") and output.ends_with("\n\n{shop_report}")
+    for line in [
+      "0.000000s east: ann sends put #1 to cart",
+      "0.017000s west: cart handles put #1 from ann",
+      "0.017000s west: cart sets a timer for 0.117000s",
+      "0.197000s west: cart handles check from its timer",
+      "0.201000s west: cart leaves for east, to save 20 at a cost of 10",
+      "0.203000s east: cart arrives",
+      "0.204000s east: a straggler reaches cart by way of west",
+    ] {
+      expect output.contains("\n{line}\n")
+    }
+  })
+}
+
 test "a move that turns out badly is reported as a loss" with scenarios {
   // The cart leaves for ann, who has finished. Then it takes a window to get back to bo.
   fickle = """

@@ -37,6 +37,7 @@ pub data Cut { one: HostId, other: HostId, span: Span }
 pub data Delay { min: Period, max: Period } where min <= max
 
 pub fn Scenario.host_name(self, host: HostId) -> Str { @hosts[Int(host)] }
+pub fn Scenario.word(self, word: Word) -> Str { @words[Int(word)] }
 pub fn Scenario.script(self, actor: ActorId) -> read Script { @actors[Int(actor)] }
 
 pub fn Scenario.cost_of(self, actor: ActorId) -> Size { @script(actor).cost else @cost }

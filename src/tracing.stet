@@ -1,0 +1,42 @@
+// Describes one event of a run, for `--trace`.
+import ./scenario { ActorId, Scenario }
+import ./simulation { Entry }
+
+pub fn describe(scenario: Scenario, entry: Entry) -> Text {
+  what = match entry.event {
+    :sent(from, to, letter) => {
+      message = "{scenario.word(letter.word)} #{letter.number + 1}"
+      "{name(scenario, from)} sends {message} to {name(scenario, to)}"
+    }
+    :handled(actor, :message(from, letter)) => {
+      message = "{scenario.word(letter.word)} #{letter.number + 1}"
+      "{name(scenario, actor)} handles {message} from {name(scenario, from)}"
+    }
+    :handled(actor, :reminder(_, word)) => {
+      "{name(scenario, actor)} handles {scenario.word(word)} from its timer"
+    }
+    :set_timer(actor, timer) => "{name(scenario, actor)} sets a timer for {seconds(timer.due)}"
+    :departed(actor, move, _) => {
+      reason = "to save {move.saved} at a cost of {move.cost}"
+      "{name(scenario, actor)} leaves for {scenario.host_name(move.to)}, {reason}"
+    }
+    :arrived(actor) => "{name(scenario, actor)} arrives"
+    :caught_up(actor, trail) => {
+      hosts = trail.map(host => scenario.host_name(host)).join(", ")
+      "a straggler reaches {name(scenario, actor)} by way of {hosts}"
+    }
+    :shortened(actor, to) => {
+      "the trail of {name(scenario, actor)} now leads straight to {scenario.host_name(to)}"
+    }
+    :crashed => "crashes"
+    :started => "starts"
+  }
+
+  "{seconds(entry.at)} {scenario.host_name(entry.host)}: {what}"
+}
+
+fn name(scenario: Scenario, actor: ActorId) -> Str { scenario.script(actor).name }
+
+fn seconds(time: Duration) -> Text {
+  "{time.micros() / 1_000_000}.{(time.micros() % 1_000_000).zero_pad(6)}s"
+}
