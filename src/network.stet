@@ -1,23 +1,32 @@
 // The simulated network. It loses, repeats and delays packets, and so also reorders them.
 import random
 import ./protocol { Packet, Purpose }
-import ./scenario { Cut, HostId, Scenario }
+import ./scenario { Cut, HostId, Scenario, Span }
 
 pub type Network {
   rng: random.Rng,
+  cuts: Map<(HostId, HostId), List<Span>> = Map(),
   sent: Map<Purpose, Int> = Map(),
   pub readonly lost: Int = 0,
   pub readonly duplicated: Int = 0,
 }
 
-pub fn Network.new(seed: Int) -> Network { Network { rng: random.new(seed) } }
+pub fn Network.new(seed: Int, cuts: [Cut]) -> Network {
+  var network = Network { rng: random.new(seed) }
+  for cut in cuts {
+    network.cuts.get_or_insert((cut.one, cut.other), []).push(cut.span)
+    network.cuts.get_or_insert((cut.other, cut.one), []).push(cut.span)
+  }
+
+  network
+}
 
 pub data Trip { from: HostId, to: HostId, sent_at: Duration }
 
 // Returns how long each copy of a packet takes to arrive. There may be none, one or two.
 pub fn Network.carry(edit self, scenario: Scenario, trip: Trip, packet: Packet) -> List<Duration> {
   @sent.increment(packet.purpose())
-  if scenario.cuts.any(cut => severs(cut, trip)) or @rng.below(100) < scenario.loss {
+  if @is_cut(trip) or @rng.below(100) < scenario.loss {
     @lost += 1
     return []
   }
@@ -38,8 +47,7 @@ fn Network.draw_delay(edit self, scenario: Scenario) -> Duration {
   @rng.between(scenario.delay.min.micros(), scenario.delay.max.micros()) * 1us
 }
 
-fn severs(cut: Cut, trip: Trip) -> Bool {
-  ends = (trip.from, trip.to)
-  cut.span.start <= trip.sent_at < cut.span.end
-    and (ends == (cut.one, cut.other) or ends == (cut.other, cut.one))
+fn Network.is_cut(self, trip: Trip) -> Bool {
+  spans = @cuts.get((trip.from, trip.to)) else return false
+  spans.any(span => span.start <= trip.sent_at < span.end)
 }

@@ -33,6 +33,7 @@ pub fn parse(text: Str) -> Scenario {
 type Parser {
   scenario: Scenario = Scenario {},
   actor_ids: Map<Text, ActorId> = Map(),
+  word_ids: Map<Text, Word> = Map(),
   settings_seen: Set<Text> = Set(),
 }
 
@@ -183,16 +184,19 @@ fn Parser.actor_id(self, edit words: Tokens) -> ActorId {
 }
 
 fn Parser.word(edit self, edit words: Tokens) -> Word {
-  Word(intern(edit @scenario.words, words.name()))
+  name = words.name()
+  if not @word_ids.has(name) {
+    @word_ids[name] = Word(@scenario.words.size)
+    @scenario.words.push(name)
+  }
+
+  @word_ids[name]
 }
 
 fn Parser.variable(edit self, edit words: Tokens) -> Size {
-  intern(edit @current_script().variables, words.name())
-}
-
-// Returns the name's position in the list, and adds it if it's new.
-fn intern(edit names: List<Text>, take name: Text) -> Size {
-  if names.find(name) is some(position) { return position }
-  names.push(name)
-  names.size - 1
+  name = words.name()
+  edit variables = @current_script().variables
+  if variables.find(name) is some(position) { return position }
+  variables.push(name)
+  variables.size - 1
 }

@@ -80,7 +80,7 @@ fn Simulation.new(scenario: Frozen<Scenario>, seed: Int) -> Simulation {
     scenario,
     hosts,
     power,
-    network: Network(seed),
+    network: Network(seed, scenario.cuts),
     audit: Audit(scenario),
   }
 
