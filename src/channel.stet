@@ -21,9 +21,19 @@ pub fn Outbox.send(edit self, word: Word) -> Letter {
 
 pub fn Outbox.acknowledge(edit self, number: Size) { _ = @unacked.swap_remove(number) }
 
-// Returns a letter that still has to be sent again, or none if it has been acknowledged.
-pub fn Outbox.letter(self, number: Size) -> Letter? {
-  Letter { number, word: try @unacked.get(number) }
+// Returns at most `limit` letters to send again, from among those with numbers below `end`.
+pub fn Outbox.unacked_below(self, end: Size, limit: Size) -> List<Letter> {
+  claim every letter in result {
+    letter.number < end and @unacked.get(letter.number) == letter.word
+  }
+
+  var letters = List<Letter>()
+  for number, word in @unacked {
+    if letters.size == limit { break }
+    if number < end { letters.push(Letter { number, word }) }
+  }
+
+  letters
 }
 
 // The receiver's end. It drops repeats, and holds a letter back until those before it have come.

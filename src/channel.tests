@@ -4,9 +4,11 @@ test "a letter is kept until it's acknowledged" {
   var outbox = Outbox()
   expect outbox.send(Word(7)) == letter(0, 7)
   expect outbox.send(Word(8)) == letter(1, 8)
+  expect outbox.unacked_below(2, 2) == [letter(0, 7), letter(1, 8)]
+  expect outbox.unacked_below(1, 2) == [letter(0, 7)] and outbox.unacked_below(2, 1).size == 1
   outbox.acknowledge(1)
   outbox.acknowledge(1)
-  expect outbox.letter(0) == letter(0, 7) and outbox.letter(1) is none
+  expect outbox.unacked_below(2, 2) == [letter(0, 7)]
 }
 
 test "an early letter waits, and a repeat is dropped" {

@@ -67,9 +67,10 @@ pub fn Custody.route(self, aim: Address) -> Route {
   claim (result is :deliver) == (@actor is not none)
 
   // Each hop aims at a newer address than the last, so no message goes in a circle.
-  claim if result is :forward(to) { to.moves > aim.moves }
+  claim if result is :forward(to) { to == @address and to.moves > aim.moves }
 
-  // A message waits only if it has overtaken the actor, or its sender knows as much as this host.
+  // A message waits only if this host knows of nothing newer, which means that it overtook the
+  // actor.
   claim if result is :wait { aim.moves >= @address.moves }
 
   if @actor is not none { return :deliver }

@@ -47,13 +47,9 @@ fn Host.watch_outbox(edit self, id: ActorId, peer: ActorId) {
 // While the peer is silent, only one letter is sent again, so an outage doesn't cause a flood.
 fn Host.retry(edit self, id: ActorId, peer: ActorId) {
   retry = @stays[id].retries.swap_remove(peer) else panic("an alarm's outbox is being watched")
-  var overdue = List<Letter>()
-  for number, word in @resident(id).outboxes[peer].unacked {
-    if number >= retry.overdue_below { continue }
-    overdue.push(Letter { number, word })
-    if not retry.has_heard { break }
-  }
-
+  outbox = @resident(id).outboxes[peer]
+  limit = if retry.has_heard { outbox.unacked.size } else { 1 }
+  overdue = outbox.unacked_below(retry.overdue_below, limit)
   for letter in overdue { @post(id, peer, :retry(letter)) }
   @watch_outbox(id, peer)
 }

@@ -26,16 +26,18 @@ pub type Journey {
     if custody.actor is some(actor) { identical(actor, @latest) }
   }
 
-  // The rest say why.
   claim @route.size >= 1 and every host in @route { host < @hosts.size }
-  claim every i, custody in @hosts { Int(custody.host) == i and is_on(@route, custody.address) }
 
-  // Either it's active on the last host of its route, or the host before still has its parcel.
+  // It's never lost: it's on the last host of its route, or the host before still has its parcel.
   claim @hosts[@route[@route.size - 1]].actor is not none
     or (@route.size >= 2
       and @hosts[@route[@route.size - 2]].parcel is some(parcel)
       and parcel.to.moves == @route.size - 1
       and @hosts[@route[@route.size - 1]].address.moves < @route.size - 1)
+
+  // The rest say why.
+  claim every i, custody in @hosts { Int(custody.host) == i and is_on(@route, custody.address) }
+
   claim every i, custody in @hosts {
     if custody.actor is not none {
       custody.address.moves == @route.size - 1 and @route[@route.size - 1] == i
@@ -113,6 +115,13 @@ pub fn Journey.send_parcel(edit self, host: Size) {
 
 // The receiver sends a receipt whether or not the parcel is a repeat.
 pub fn Journey.deliver_parcel(edit self, which: Size) {
+  require which < @parcels.size
+
+  // The newest parcel is never turned away.
+  claim if @parcels[which].to.moves == @route.size - 1 {
+    @hosts[@route[@route.size - 1]].actor is not none
+  }
+
   parcel = @parcels[which]
   _ = @hosts[Int(parcel.to.host)].adopt(parcel)
   @sightings.push(parcel.to)

@@ -31,11 +31,16 @@ pub fn Stream.send(edit self, word: Word) {
   @sent.push(word)
 }
 
-pub fn Stream.resend(edit self, number: Size) {
-  if @outbox.letter(number) is some(letter) { @letters.push(letter) }
+pub fn Stream.resend(edit self, end: Size, limit: Size) {
+  @letters.append(@outbox.unacked_below(end, limit))
 }
 
 pub fn Stream.deliver_letter(edit self, which: Size) {
+  // A letter that arrives is never turned away.
+  claim if (old @letters).get(which) is some(arrived) {
+    arrived.number < @received.size or @inbox.held.has(arrived.number)
+  }
+
   letter = @letters.get(which) else return
   _ = @inbox.accept(letter)
   @acks.push(letter.number)
