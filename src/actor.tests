@@ -63,3 +63,10 @@ test "traffic that was held up catches up, and stops before its end" {
   cart.acknowledge(ann, 2)
   expect cart.outboxes[ann].unacked.size == 3
 }
+
+test "traffic at one time is one message" {
+  script = script_of("traffic ann put at 5ms")
+  var cart = Actor(script)
+  expect cart.ring_timers(script, 4ms) == []
+  expect cart.ring_timers(script, 1s) == [:sent(ann, put_number(0))]
+}

@@ -129,11 +129,19 @@ fn Parser.action(edit self, edit words: Tokens) -> Action {
   fail words.unexpected("send, reply, after, add or set")
 }
 
+// traffic ACTOR WORD at TIME
 // traffic ACTOR WORD every TIME [from TIME] [until TIME]
 fn Parser.traffic(edit self, edit words: Tokens) {
   to = @actor_id(edit words)
   word = @word(edit words)
-  words.keyword("every")
+  if words.accept("at") {
+    once = words.time()
+    @current_script().traffic
+      .push(Traffic { to, word, interval: 1us, start: once, end: once + 1us })
+    return
+  }
+
+  if not words.accept("every") { fail words.unexpected("`at` or `every`") }
   interval = words.period()
   start = if words.accept("from") { words.time() } else { 0s }
   end: Duration? = if words.accept("until") { words.time() } else { none }

@@ -59,6 +59,7 @@ test complaint {
   "crash east at 1s"                         => "expected `for`, but the line ends"
   "cut east east at 1s for 1s"               => "a host can't be cut off from itself"
   "cost -1"                                  => "expected a number of messages, but found `-1`"
+  "traffic ann hi"                           => "expected `at` or `every`, but the line ends"
   "walk 1s"                                  => "a line can't begin with `walk`"
 }
 
