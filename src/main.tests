@@ -121,3 +121,23 @@ test "bad input is refused" with scenarios {
     expect run_command("shop --seed many").exit_code == 2
   })
 }
+
+const shop_example: [u8] = embed "../examples/shop.txt"
+const sun_example: [u8] = embed "../examples/follow-the-sun.txt"
+
+fn report_on(example: [u8], options: Str = "") -> Text {
+  run_command(options, input: example.utf8_lossy()).stdout
+}
+
+test "the examples do what their comments say" with scenarios {
+  with_tool(() => {
+    shopping = report_on(shop_example)
+    expect shopping.contains("ann-cart    north  items=0 orders=160 receipts=160\n")
+    expect shopping.contains("bo-cart     west   items=0 orders=4 receipts=4\n")
+    expect report_on(shop_example) == shopping and report_on(shop_example, "--seed 2") != shopping
+
+    editing = report_on(sun_example, "--trace")
+    expect editing.contains("tokyo: the trail of document now leads straight to boston\n")
+    expect editing.contains("boston: a straggler reaches document by way of tokyo\n")
+  })
+}
