@@ -93,3 +93,100 @@ test "a silent peer gets one letter for each timeout, and the rest once it answe
   rig.wait_until(120ms)
   expect rig.wire.size == 2
 }
+
+// Takes the first packet that fits off the wire, so that it can be lost or delivered later.
+fn Rig.intercept(edit self, fits: fn(Packet) -> Bool) -> (HostId, Packet) {
+  @wire.remove(@wire.find_where(entry => fits(entry.1)) else panic("no such packet was sent"))
+}
+
+fn Rig.release(edit self, take held: (HostId, Packet)) { @step(held.0, :packet(held.1)) }
+
+fn Rig.departures(self) -> List<ActorId> {
+  @events.filter_map(event => if event is :departed(actor, _, _) { actor } else { none })
+}
+
+const ann = ActorId(1)
+
+// Each window is 50ms. The cart's first one opens at 0ms, and ann's when she hears from it, at 2ms.
+fn courting(ann_options: Str) -> Rig {
+  var rig = Rig("""
+    hosts east west north
+    window 50ms
+    cost 1
+    actor cart at west
+      traffic ann hello every 1ms until 3ms
+      traffic ann hello every 1ms from 100ms until 103ms
+    actor ann at east {ann_options}
+    actor bo at north pinned
+      traffic cart put at 51ms
+    """)
+  rig.wait_until(2ms)
+  rig.deliver_all()
+  rig.wait_until(50ms)
+  rig
+}
+
+test "what an actor sends counts toward its move" {
+  var rig = courting("pinned")
+  rig.deliver_all()
+  expect rig.departures() == [cart] and rig.hosts[0].active(cart) is not none
+}
+
+test "a straggler that overtakes its actor is handled without a retry" {
+  var rig = courting("pinned")
+  rig.deliver(0)
+  rig.deliver(0)
+  parcel = rig.intercept(packet => packet is :parcel(_))
+  rig.wait_until(51ms)
+  rig.deliver_all()
+  rig.release(parcel)
+  rig.wait_until(52ms)
+  expect rig.handled_by(cart) == [0]
+}
+
+test "a correspondent that has left the host doesn't count" {
+  var rig = courting("")
+  offer = rig.intercept(packet => packet is :offer(_))
+  rig.wait_until(52ms)
+
+  // The cart has priority, so ann can only leave once its proposal has expired.
+  second_offer = rig.intercept(packet => packet is :offer(_))
+  rig.wait_until(70ms)
+  rig.release(second_offer)
+  rig.deliver_all()
+  rig.release(offer)
+  expect rig.departures() == [ann]
+  expect rig.intercept(packet => packet is :answer(_)).1 is :answer(answer)
+    and answer.staying.is_empty()
+}
+
+test "an answer to an earlier offer is ignored" {
+  var rig = courting("pinned")
+  rig.deliver(0)
+  stale = rig.intercept(packet => packet is :answer(_))
+  rig.wait_until(150ms)
+  expect rig.wire.any(entry => entry.1 is :offer(_))
+  rig.release(stale)
+  expect rig.departures() == []
+}
+
+test "an actor that gives way stays, even if its own offer has been accepted" {
+  var rig = Rig("""
+    hosts east west
+    window 50ms
+    cost 1
+    actor cart at west
+    actor ann at east
+      traffic cart put every 1ms until 3ms
+    """)
+  rig.wait_until(2ms)
+  rig.deliver_all()
+  rig.wait_until(50ms)
+  rig.deliver(0)
+  answer_for_ann = rig.intercept(packet => packet is :answer(_))
+  rig.wait_until(52ms)
+  rig.deliver(0)
+  rig.release(answer_for_ann)
+  rig.deliver_all()
+  expect rig.departures() == [cart]
+}
