@@ -19,3 +19,26 @@
 5. A message sent to an old address still arrives, despite losses and restarts, and is never
    forwarded in a circle.
 6. The same scenario and seed always give the same report.
+
+## Other rules
+- An actor's window opens with the first message that's counted. Retries, repeats and messages to
+  itself aren't counted. A move or a restart starts the count again.
+- Each actor decides alone. A group that talks mostly among itself stays where it is, even if it
+  would gain by moving together.
+- Of two hosts that would save the same, an actor goes to the one that was declared first.
+- When two actors want to join each other, the one that would save more moves. In a tie, it's the one
+  that was declared first.
+- If the new host doesn't answer an offer within four times the longest delay, the actor stays, and
+  is considered again after its next window. Once it has set out, it waits for the new host however
+  long that's down.
+- A straggler whose trail leads through a host that's down waits until that host is back.
+- Handling a message takes effect all at once, at the end. If a move or a crash interrupts it, it has
+  done nothing, and starts again from the beginning.
+- Hosts share one clock. A timer or traffic that falls due during a move or an outage happens as soon
+  as the actor is active again.
+- A message that fits no rule is handled, and does nothing. Nor does a `reply` to a timer.
+- Crashes of one host that overlap count as one, which lasts until the last of them ends.
+- A run stops just before its `run` time, and traffic just before its `until`. Messages that are
+  left are reported as still waiting, and an actor that's in transit is listed at its new host.
+- Scripts that answer each other run faster on one host. So the run without moves may send a
+  different number of messages, and then the report says so.
