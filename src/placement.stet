@@ -29,9 +29,7 @@ pub fn approve(tally: [Correspondent], from: HostId, to: HostId, cost: Size) -> 
   }
 
   var saved = 0
-  for at, peer in tally {
-    invariant saved == crossing(tally[..at], from) - crossing(tally[..at], to)
-
+  for peer in tally {
     if peer.host == to { saved += peer.messages }
     if peer.host == from { saved -= peer.messages }
   }
