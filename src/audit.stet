@@ -76,11 +76,17 @@ fn Audit.change_place(edit self, actor: ActorId, before: Place, after: Place) {
   @places[Int(actor)] = after
 }
 
-// Checks that whatever hasn't been handled by the end of a run is still kept by some actor.
-pub fn Audit.close(self, actors: [Actor]) {
+// What the hosts' disks say of an actor at the end of a run.
+pub data Outcome { actor: Actor, active_on: List<HostId> }
+
+// Checks that each actor is only where it was seen to go, and that whatever hasn't been handled by
+// the end of a run is still kept by some actor.
+pub fn Audit.close(self, outcomes: [Outcome]) {
   var letters = Set<(Pair, Letter)>(), timers = Set<(ActorId, Size)>()
-  for index, actor in actors {
+  for index, Outcome { actor, active_on } in outcomes {
     id = ActorId(index)
+    expected: List<HostId> = if @places[index] is :active(host) { [host] } else { [] }
+    if active_on != expected { fail Violation { actor: id, broken: :place } }
     for timer in actor.timers.unordered() { timers.add((id, timer.id)) }
     for mail in actor.mailbox {
       match mail {
@@ -97,7 +103,7 @@ pub fn Audit.close(self, actors: [Actor]) {
 
     for to, outbox in actor.outboxes {
       // The receiver would drop a letter below this number as a repeat.
-      wanted = actors[Int(to)].inboxes.get(id)?.released else 0
+      wanted = outcomes[Int(to)].actor.inboxes.get(id)?.released else 0
       for number, word in outbox.unacked {
         if number >= wanted {
           letters.add((Pair { from: id, to }, Letter { number, word }))

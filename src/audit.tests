@@ -30,7 +30,7 @@ fn new_audit() -> Audit {
 // Every event happens at 1s on the actors' home, and they end with nothing.
 fn verdict(events: List<Event>) -> Broken? {
   var audit = new_audit()
-  empty = Actor(Script { name: "empty", home: HostId(0) })
+  empty = Outcome { actor: Actor(Script { name: "empty", home: east }), active_on: [east] }
   {
     for event in events { audit.observe(1s, east, event) }
     audit.close([empty, empty])

@@ -1,6 +1,6 @@
 // Runs a scenario's hosts on a simulated clock and network.
 import ./actor { Actor }
-import ./audit { Audit }
+import ./audit { Audit, Outcome }
 import ./custody { Parcel }
 import ./host { Alarm, Effect, Host }
 import ./network { Network, Trip }
@@ -39,19 +39,35 @@ fn is_sooner(a: Appointment, b: Appointment) -> Bool { (a.at, a.serial) < (b.at,
 // audit finds a broken promise. It uses no port, so only the scenario and the seed decide a run.
 pub fn run<E>(take scenario: Scenario, seed: Int, watch: fn(Entry) fails E) -> Simulation
     uses nothing {
+  // A run only succeeds if the audit found nothing, and was closed after the hosts' last step.
+  claim if succeeds { Audit.close returned _ and Audit.observe never failed }
+  claim before Host.step(_, _, _) { not Audit.close called }
+
   var simulation = Simulation(Frozen.of(scenario), seed)
-  while simulation.agenda.pop(is_sooner) is some(next) {
+  simulation.play(watch)
+  simulation
+}
+
+fn Simulation.play<E>(edit self, watch: fn(Entry) fails E) {
+  while @agenda.pop(is_sooner) is some(next) {
     Appointment { at, host, occasion, .. } = take next
-    for effect in take simulation.happen(at, host, occasion) {
-      event = simulation.carry_out(at, host, effect) else continue
+    for effect in take @happen(at, host, occasion) {
+      event = @carry_out(at, host, effect) else continue
       watch(Entry { at, host, event })
-      simulation.audit.observe(at, host, event)
+      @audit.observe(at, host, event)
     }
   }
 
-  count = simulation.scenario.actors.size
-  simulation.audit.close(List.filled_by(count, index => simulation.find(ActorId(index)).actor))
-  simulation
+  @audit.close(List.filled_by(@scenario.actors.size, index => @outcome(ActorId(index))))
+}
+
+fn Simulation.outcome(self, id: ActorId) -> Outcome {
+  var active_on = List<HostId>()
+  for index, host in @hosts {
+    if host.active(id) is not none { active_on.push(HostId(index)) }
+  }
+
+  Outcome { actor: @find(id).actor, active_on }
 }
 
 pub data Found { host: HostId, actor: read Actor }

@@ -1,3 +1,6 @@
+import ./actor { Timer }
+import ./audit { Broken, Violation }
+import ./channel { Letter, Word }
 import ./parser
 
 type Run { simulation: Simulation, entries: List<Entry> }
@@ -216,4 +219,26 @@ test "an old host still forwards after a restart, and despite losses" (seed: Int
   crash = "crash {each("a", "c")} at {each(600, 990, 1002)}ms for 50ms"
   result = Run("{tour}\nloss 20%\n{crash}", seed)
   expect result.variables(cart) == [156]
+}
+
+// The real hosts break no promise, so these tests tamper with a run before it starts.
+fn quiet_world() -> Simulation {
+  Simulation(Frozen.of(parser.parse("hosts east west\nactor cart at east")), 1)
+}
+
+test "a run fails if a message or a timer is missing at its end" {
+  var simulation = quiet_world()
+  (event, broken) = each<(Event, Broken)>(
+    (:sent(cart, cart, Letter { number: 0, word: Word(0) }), :lost_mail),
+    (:set_timer(cart, Timer { id: 0, due: 1h, purpose: :reminder(Word(0)) }), :lost_timer),
+  )
+  simulation.audit.observe(0s, east, event)
+  expect simulation.play(_ => {}) fails Violation { actor: cart, broken }
+}
+
+test "a run fails if a second host has an actor, even one that does nothing" {
+  var simulation = quiet_world()
+  mistaken = parser.parse("hosts east west\nactor cart at west")
+  simulation.hosts[1] = Host(HostId(1), Frozen.of(mistaken))
+  expect simulation.play(_ => {}) fails Violation { actor: cart, broken: :place }
 }
