@@ -1,8 +1,11 @@
 // Checks the runtime's promises on every run. The audit keeps its own books, from what it has seen
 // happen, and no host can read them.
+part audit/trails
+
 import ./actor { Actor, Mail, Timer }
 import ./channel { Letter }
-import ./protocol { Event }
+import ./network { Trip }
+import ./protocol { Envelope, Event, Packet }
 import ./scenario { ActorId, HostId, Scenario }
 
 // Only a bug in the runtime can cause one of these.
@@ -13,6 +16,7 @@ pub table Broken | message: Str {
   lost_timer     | "lost a timer"
   place          | "was active on a host that didn't have it"
   cost           | "made a move that didn't pay"
+  trail          | "had a message sent somewhere other than further along its trail"
 }
 
 pub data Violation { actor: ActorId, broken: Broken }
@@ -22,6 +26,8 @@ pub type Audit {
   pub readonly handled: Int = 0,
   scenario: Frozen<Scenario>,
   places: List<Place>,
+  // The hosts that each actor has been sent to, starting with its home.
+  routes: List<List<HostId>>,
   unhandled: Map<Pair, Deque<Letter>> = Map(),
   reminders: Map<(ActorId, Size), Timer> = Map(),
 }
@@ -31,7 +37,16 @@ data Pair { from: ActorId, to: ActorId }
 type Place = active(HostId) | heading(HostId)
 
 pub fn Audit.new(scenario: Frozen<Scenario>) -> Audit {
-  Audit { scenario, places: scenario.actors.map(script => Place.active(script.home)) }
+  Audit {
+    scenario,
+    places: scenario.actors.map(script => Place.active(script.home)),
+    routes: scenario.actors.map(script => List.filled(1, script.home)),
+  }
+}
+
+// Looks at a packet as it's sent.
+pub fn Audit.inspect(self, trip: Trip, packet: Packet) {
+  if packet is :envelope(envelope) { @check_envelope(trip, envelope) }
 }
 
 pub fn Audit.observe(edit self, now: Duration, host: HostId, event: Event) {
@@ -65,6 +80,7 @@ pub fn Audit.observe(edit self, now: Duration, host: HostId, event: Event) {
       }
 
       @change_place(actor, :active(host), :heading(move.to))
+      @routes[Int(actor)].push(move.to)
     }
     :arrived(actor) => @change_place(actor, :heading(host), :active(host))
     :caught_up(_, _) | :shortened(_, _) | :crashed | :started => {}

@@ -1,5 +1,6 @@
 // An audit that passed everything would be worthless, so these show it each kind of fault.
 import ./channel { Word }
+import ./custody { Address }
 import ./parser
 import ./placement { Correspondent, approve }
 import ./protocol { Luggage }
@@ -77,4 +78,38 @@ test verdict_on_moves {
   [(west, set_for(1s))]                            => :place
   [(east, departed(cart, 6)), (east, set_for(1s))] => :place
   [(east, departed(cart, 6)), (west, :arrived(cart)), (west, :arrived(cart))] => :place
+}
+
+// The cart has gone from host 0 to 1, back to 0, and on to 2. Ann writes to it from host 3.
+fn is_allowed(trail: List<Int>, from: Int, to: Int, aim: (Int, Size)) -> Bool {
+  var audit = new_audit()
+  audit.routes[Int(cart)] = [0, 1, 0, 2].map(host => HostId(host))
+  envelope = Envelope {
+    from: ann,
+    to: cart,
+    content: :letter(letter(0)),
+    origin: Address { host: HostId(3), moves: 0 },
+    aim: Address { host: HostId(aim.0), moves: aim.1 },
+    trail: trail.map(host => HostId(host)),
+  }
+
+  trip = Trip { from: HostId(from), to: HostId(to), sent_at: 1s }
+  audit.inspect(trip, :envelope(envelope)) catch violation {
+    expect violation == Violation { actor: cart, broken: :trail }
+    return false
+  }
+
+  true
+}
+
+test is_allowed {
+  [], 3, 0, (0, 0)        => true
+  [0], 0, 2, (2, 3)       => true
+  [0, 1, 0], 0, 2, (2, 3) => true   // It passes host 0 twice, as the cart did.
+  [0], 0, 1, (0, 0)       => false  // It was forwarded with its old aim.
+  [], 0, 1, (1, 1)        => false  // The hop is missing from its trail.
+  [0, 1], 1, 0, (0, 0)    => false  // It's going back to an older address.
+  [1, 0], 0, 1, (1, 1)    => false  // It's going in a circle.
+  [], 3, 1, (1, 2)        => false  // The cart never had that address.
+  [], 3, 1, (1, 4)        => false
 }

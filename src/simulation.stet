@@ -137,9 +137,14 @@ fn Simulation.happen(
 
 // Returns the effect's event, if that's what it is.
 fn Simulation.carry_out(edit self, now: Duration, host: HostId, take effect: Effect) -> Event? {
+  // No packet gets past the audit.
+  claim before Network.carry(_, _, trip, _) { Audit.inspect(_, trip, _) returned _ }
+
   match take effect {
     :transmit(to, packet) => {
-      delays = @network.carry(@scenario, Trip { from: host, to, sent_at: now }, packet)
+      trip = Trip { from: host, to, sent_at: now }
+      @audit.inspect(trip, packet)
+      delays = @network.carry(@scenario, trip, packet)
       for delay in delays { @schedule(now + delay, to, :packet(packet)) }
     }
     :alarm(at, alarm) => @schedule(at, host, :alarm(@power[Int(host)].boot, alarm))
