@@ -159,6 +159,8 @@ fn Host.set_alarm(edit self, at: Duration, actor: ActorId, chore: Chore) {
 }
 
 fn Host.transmit(edit self, to: HostId, take packet: Packet) {
+  proved require if packet is :envelope(envelope) { to == envelope.aim.host }
+
   @effects.push(:transmit(to, packet))
 }
 

@@ -6,6 +6,24 @@ part of host
 
 // What's waiting is only kept in memory. It hasn't been acknowledged, so its sender still has it.
 fn Host.receive(edit self, envelope: Envelope) {
+  // An envelope is never dropped. If its actor is here, it's delivered.
+  claim if (old @disk).get(envelope.to)?.actor is not none { Host.deliver(_, envelope) called }
+
+  // Otherwise it goes on to a newer address than it was aimed at, or waits if none is known.
+  claim if Host.deliver never called {
+    known = @disk[envelope.to].address
+    if known.moves > envelope.aim.moves {
+      @effects.size == old @effects.size + 1
+        and @effects.last() is some(:transmit(host, :envelope(next)))
+        and host == known.host
+        and next.aim == known
+        and next.trail == envelope.trail + [@id]
+        and Envelope { ..next, aim: envelope.aim, trail: envelope.trail } == envelope
+    } else {
+      @effects.size == old @effects.size and @waiting[envelope.to].last() == envelope
+    }
+  }
+
   @custody(envelope.from).learn(envelope.origin)
   match @custody(envelope.to).route(envelope.aim) {
     :deliver => {
