@@ -11,6 +11,7 @@ import ./scenario { ActorId, HostId, Scenario }
 // Only a bug in the runtime can cause one of these.
 pub table Broken | message: Str {
   order          | "handled a message twice, or out of order"
+  arrival        | "received a message twice, or one that wasn't sent"
   timer          | "had a timer ring twice, or early"
   lost_mail      | "lost a message"
   lost_timer     | "lost a timer"
@@ -28,11 +29,12 @@ pub type Audit {
   places: List<Place>,
   // The hosts that each actor has been sent to, starting with its home.
   routes: List<List<HostId>>,
-  unhandled: Map<Pair, Deque<Letter>> = Map(),
+  unhandled: Map<Pair, Deque<Unhandled>> = Map(),
   reminders: Map<(ActorId, Size), Timer> = Map(),
 }
 
 data Pair { from: ActorId, to: ActorId }
+data Unhandled { letter: Letter, has_arrived: Bool }
 
 type Place = active(HostId) | heading(HostId)
 
@@ -50,22 +52,26 @@ pub fn Audit.inspect(self, trip: Trip, packet: Packet) {
 }
 
 pub fn Audit.observe(edit self, now: Duration, host: HostId, event: Event) {
-  if event is :sent(actor, _, _) | :set_timer(actor, _) | :handled(actor, _) {
+  if event.doer() is some(actor) {
     if @places[Int(actor)] != :active(host) { fail Violation { actor, broken: :place } }
   }
 
   match event {
     :sent(from, to, letter) => {
       @sent += 1
-      @unhandled.get_or_insert(Pair { from, to }, Deque()).push_back(letter)
+      @unhandled.get_or_insert(Pair { from, to }, Deque())
+        .push_back(Unhandled { letter, has_arrived: false })
     }
+    :received(actor, from, letter) => @check_arrival(Pair { from, to: actor }, letter)
     :set_timer(actor, timer) => if timer.purpose is :reminder(_) {
       @reminders[(actor, timer.id)] = timer
     }
     :handled(actor, :message(from, letter)) => {
       @handled += 1
       oldest = @unhandled.get_or_insert(Pair { from, to: actor }, Deque()).pop_front()
-      if oldest != letter { fail Violation { actor, broken: :order } }
+      if oldest != Unhandled { letter, has_arrived: true } {
+        fail Violation { actor, broken: :order }
+      }
     }
     :handled(actor, :reminder(id, word)) => {
       timer = @reminders.swap_remove((actor, id)) else fail Violation { actor, broken: :timer }
@@ -85,6 +91,15 @@ pub fn Audit.observe(edit self, now: Duration, host: HostId, event: Event) {
     :arrived(actor) => @change_place(actor, :heading(host), :active(host))
     :caught_up(_, _) | :shortened(_, _) | :crashed | :started => {}
   }
+}
+
+fn Audit.check_arrival(edit self, pair: Pair, letter: Letter) {
+  violation = Violation { actor: pair.to, broken: :arrival }
+  edit waiting = @unhandled.get(pair) else fail violation
+  oldest = waiting.first()?.letter.number else fail violation
+  edit entry = waiting.get(letter.number - oldest) else fail violation
+  if entry != Unhandled { letter, has_arrived: false } { fail violation }
+  entry.has_arrived = true
 }
 
 fn Audit.change_place(edit self, actor: ActorId, before: Place, after: Place) {
@@ -129,7 +144,7 @@ pub fn Audit.close(self, outcomes: [Outcome]) {
   }
 
   for pair, waiting in @unhandled {
-    if waiting.any(letter => not letters.has((pair, letter))) {
+    if waiting.any(entry => not letters.has((pair, entry.letter))) {
       fail Violation { actor: pair.to, broken: :lost_mail }
     }
   }

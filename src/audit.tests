@@ -11,6 +11,7 @@ const cart = ActorId(1)
 
 fn letter(number: Size) -> Letter { Letter { number, word: Word(0) } }
 fn sent(number: Size) -> Event { :sent(ann, cart, letter(number)) }
+fn got(number: Size) -> Event { :received(cart, ann, letter(number)) }
 fn handled(number: Size) -> Event { :handled(cart, :message(ann, letter(number))) }
 
 fn set_for(due: Duration) -> Event {
@@ -43,15 +44,20 @@ fn verdict(events: List<Event>) -> Broken? {
 }
 
 test verdict {
-  [sent(0), sent(1), handled(0), handled(1)] => none
-  [sent(0), sent(1), handled(1), handled(0)] => :order
-  [sent(0), handled(0), handled(0)]          => :order
-  [handled(0)]                               => :order
-  [sent(0), sent(1), handled(0)]             => :lost_mail
-  [set_for(1s), reminded()]                  => none
-  [set_for(2s), reminded()]                  => :timer
-  [set_for(1s), reminded(), reminded()]      => :timer
-  [set_for(2s)]                              => :lost_timer
+  [sent(0), sent(1), got(1), got(0), handled(0), handled(1)] => none
+  [sent(0), sent(1), got(0), got(1), handled(1), handled(0)] => :order
+  [sent(0), got(0), handled(0), handled(0)]      => :order
+  [handled(0)]                                   => :order
+  [sent(0), handled(0)]                          => :order
+  [got(0)]                                       => :arrival
+  [sent(0), got(1)]                              => :arrival
+  [sent(0), got(0), got(0)]                      => :arrival
+  [sent(0), sent(1), got(0), handled(0), got(0)] => :arrival
+  [sent(0), sent(1), got(0), handled(0)]         => :lost_mail
+  [set_for(1s), reminded()]                      => none
+  [set_for(2s), reminded()]                      => :timer
+  [set_for(1s), reminded(), reminded()]          => :timer
+  [set_for(2s)]                                  => :lost_timer
 }
 
 // A move from east to west that was approved as if it were free.

@@ -31,6 +31,7 @@ pub fn History.record(edit self, entry: Entry) {
     :arrived(actor) => @relocations[@latest_relocation[actor]].arrived = entry.at
     :caught_up(_, trail) => @stragglers.increment(trail.size)
     :shortened(_, _) => @shortcuts += 1
-    :sent(_, _, _) | :set_timer(_, _) | :handled(_, _) | :crashed | :started => {}
+    :sent(_, _, _) | :received(_, _, _) | :set_timer(_, _) | :handled(_, _) => {}
+    :crashed | :started => {}
   }
 }

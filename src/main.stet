@@ -39,7 +39,7 @@ fn run(options: Options) {
   var history = History()
   outcome = run_audited(scenario, options.seed, entry => {
     history.record(entry)
-    if options.trace { Console.print(tracing.describe(scenario, entry)) }
+    if options.trace and tracing.describe(scenario, entry) is some(line) { Console.print(line) }
   })
 
   if options.trace { Console.print("") }

@@ -37,6 +37,7 @@ pub data Luggage { mail: Size, timers: Size }
 // What happened on a host. No rule depends on these.
 pub type Event =
   | sent(from: ActorId, to: ActorId, letter: Letter)
+  | received(actor: ActorId, from: ActorId, letter: Letter)  // A repeat doesn't count.
   | set_timer(actor: ActorId, timer: Timer)
   | handled(actor: ActorId, mail: Mail)
   | departed(actor: ActorId, move: Move, luggage: Luggage)
@@ -45,6 +46,15 @@ pub type Event =
   | shortened(actor: ActorId, to: HostId)
   | crashed
   | started
+
+// Returns the actor that did this, if it's something that only an active actor can do.
+pub fn Event.doer(self) -> ActorId? {
+  match self {
+    :sent(actor, _, _) | :received(actor, _, _) | :set_timer(actor, _) | :handled(actor, _) => actor
+    :departed(actor, _, _) | :caught_up(actor, _) => actor
+    :arrived(_) | :shortened(_, _) | :crashed | :started => none
+  }
+}
 
 // The kinds of traffic between hosts. Each packet is of exactly one.
 pub table Purpose | label: Str {

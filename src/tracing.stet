@@ -2,7 +2,8 @@
 import ./scenario { ActorId, Scenario }
 import ./simulation { Entry }
 
-pub fn describe(scenario: Scenario, entry: Entry) -> Text {
+// Returns none for an event that's only there for the audit.
+pub fn describe(scenario: Scenario, entry: Entry) -> Text? {
   what = match entry.event {
     :sent(from, to, letter) => {
       message = "{scenario.word(letter.word)} #{letter.number + 1}"
@@ -30,6 +31,7 @@ pub fn describe(scenario: Scenario, entry: Entry) -> Text {
     }
     :crashed => "crashes"
     :started => "starts"
+    :received(_, _, _) => return none
   }
 
   "{seconds(entry.at)} {scenario.host_name(entry.host)}: {what}"

@@ -25,7 +25,11 @@ fn Host.deliver(edit self, envelope: Envelope) {
   Envelope { from, to, .. } = envelope
   match envelope.content {
     :letter(letter) | :retry(letter) => {
-      if @resident(to).accept(from, letter) { @count_message(to, from) }
+      if @resident(to).accept(from, letter) {
+        @announce(:received(to, from, letter))
+        @count_message(to, from)
+      }
+
       @post(to, from, :ack(letter.number))
       @start_work(to)
     }
