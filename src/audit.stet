@@ -1,11 +1,12 @@
 // Checks the runtime's promises on every run. The audit keeps its own books, from what it has seen
 // happen, and no host can read them.
-part audit/trails
+part audit/savings, audit/trails
 
 import ./actor { Actor, Mail, Timer }
 import ./channel { Letter }
 import ./network { Trip }
-import ./protocol { Envelope, Event, Packet }
+import ./placement { Move }
+import ./protocol { Answer, Envelope, Event, Packet }
 import ./scenario { ActorId, HostId, Scenario }
 
 // Only a bug in the runtime can cause one of these.
@@ -17,6 +18,8 @@ pub table Broken | message: Str {
   lost_timer     | "lost a timer"
   place          | "was active on a host that didn't have it"
   cost           | "made a move that didn't pay"
+  window         | "had its messages counted over something other than one window"
+  savings        | "was credited with savings that weren't measured"
   trail          | "had a message sent somewhere other than further along its trail"
 }
 
@@ -29,6 +32,7 @@ pub type Audit {
   places: List<Place>,
   // The hosts that each actor has been sent to, starting with its home.
   routes: List<List<HostId>>,
+  measurements: List<Map<ActorId, Measurements>>,  // For each host.
   unhandled: Map<Pair, Deque<Unhandled>> = Map(),
   reminders: Map<(ActorId, Size), Timer> = Map(),
 }
@@ -43,12 +47,18 @@ pub fn Audit.new(scenario: Frozen<Scenario>) -> Audit {
     scenario,
     places: scenario.actors.map(script => Place.active(script.home)),
     routes: scenario.actors.map(script => List.filled(1, script.home)),
+    measurements: scenario.hosts.map(_ => Map<ActorId, Measurements>()),
   }
 }
 
 // Looks at a packet as it's sent.
-pub fn Audit.inspect(self, trip: Trip, packet: Packet) {
-  if packet is :envelope(envelope) { @check_envelope(trip, envelope) }
+pub fn Audit.inspect(edit self, trip: Trip, packet: Packet) {
+  match packet {
+    :envelope(envelope) => @check_envelope(trip, envelope)
+    :offer(offer) => @check_offer(trip, offer.bid.actor)
+    :answer(answer) => @check_answer(trip, answer)
+    :parcel(_) | :receipt(_, _) | :shortcut(_, _) => {}
+  }
 }
 
 pub fn Audit.observe(edit self, now: Duration, host: HostId, event: Event) {
@@ -61,8 +71,12 @@ pub fn Audit.observe(edit self, now: Duration, host: HostId, event: Event) {
       @sent += 1
       @unhandled.get_or_insert(Pair { from, to }, Deque())
         .push_back(Unhandled { letter, has_arrived: false })
+      @count(now, host, from, to)
     }
-    :received(actor, from, letter) => @check_arrival(Pair { from, to: actor }, letter)
+    :received(actor, from, letter) => {
+      @check_arrival(Pair { from, to: actor }, letter)
+      @count(now, host, actor, from)
+    }
     :set_timer(actor, timer) => if timer.purpose is :reminder(_) {
       @reminders[(actor, timer.id)] = timer
     }
@@ -79,17 +93,20 @@ pub fn Audit.observe(edit self, now: Duration, host: HostId, event: Event) {
         fail Violation { actor, broken: :timer }
       }
     }
+    :closed_window(actor) => @check_window(now, host, actor)
     :departed(actor, move, _) => {
       script = @scenario.script(actor)
       if script.is_pinned or move.saved <= (script.cost else @scenario.cost) {
         fail Violation { actor, broken: :cost }
       }
 
+      @check_savings(host, actor, move)
       @change_place(actor, :active(host), :heading(move.to))
       @routes[Int(actor)].push(move.to)
     }
     :arrived(actor) => @change_place(actor, :heading(host), :active(host))
-    :caught_up(_, _) | :shortened(_, _) | :crashed | :started => {}
+    :crashed => @measurements[Int(host)].clear()
+    :caught_up(_, _) | :shortened(_, _) | :started => {}
   }
 }
 

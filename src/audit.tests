@@ -2,8 +2,8 @@
 import ./channel { Word }
 import ./custody { Address }
 import ./parser
-import ./placement { Correspondent, approve }
-import ./protocol { Luggage }
+import ./placement { Bid, Correspondent, approve }
+import ./protocol { Luggage, Offer }
 import ./scenario { Script }
 
 const ann = ActorId(0)
@@ -23,11 +23,19 @@ fn reminded() -> Event { :handled(cart, :reminder(0, Word(0))) }
 const east = HostId(0)
 const west = HostId(1)
 
-fn new_audit() -> Audit {
-  Audit(
-    Frozen.of(parser.parse("hosts east west\nactor ann at east pinned\nactor cart at east cost 5"))
-  )
-}
+const bo = ActorId(2)
+const cy = ActorId(3)
+
+const world = """
+  hosts east west north
+  window 1s
+  actor ann at east pinned
+  actor cart at east cost 5
+  actor bo at west pinned
+  actor cy at north pinned
+  """
+
+fn new_audit() -> Audit { Audit(Frozen.of(parser.parse(world))) }
 
 // Every event happens at 1s on the actors' home, and they end with nothing.
 fn verdict(events: List<Event>) -> Broken? {
@@ -67,13 +75,71 @@ fn departed(actor: ActorId, messages: Size) -> Event {
   :departed(actor, move, Luggage { mail: 0, timers: 0 })
 }
 
-fn verdict_on_moves(events: List<(HostId, Event)>) -> Broken? {
+type Step =
+  | event(at: Duration, HostId, Event)
+  | talk(at: Duration, peer: ActorId, messages: Size)  // The cart writes to the peer.
+  | offer(at: Duration)                                // It's for the cart, from east to west.
+  | answer(made_at: Duration, staying: List<ActorId>)
+
+fn Audit.take_step(edit self, step: Step) {
+  match step {
+    :event(at, host, event) => @observe(at, host, event)
+    :talk(at, peer, messages) => for number in 0..messages {
+      @observe(at, east, :sent(cart, peer, letter(number)))
+    }
+    :offer(at) => {
+      offer = Offer { bid: Bid { actor: cart, saved: 0 }, from: east, made_at: at, peers: [] }
+      @inspect(Trip { from: east, to: west, sent_at: at }, :offer(offer))
+    }
+    :answer(made_at, staying) => {
+      answer = Answer { actor: cart, made_at, staying: Set.of(staying) }
+      @inspect(Trip { from: west, to: east, sent_at: made_at }, :answer(answer))
+    }
+  }
+}
+
+fn verdict_on_steps(steps: List<Step>) -> Broken? {
   var audit = new_audit()
-  for (host, event) in events {
-    audit.observe(1s, host, event) catch violation { return violation.broken }
+  for step in steps {
+    audit.take_step(step) catch violation { return violation.broken }
   }
 
   none
+}
+
+fn close_at(time: Duration) -> Step { :event(time, east, :closed_window(cart)) }
+fn leave(saved: Size) -> Step { :event(2s, east, departed(cart, saved)) }
+
+// The cart writes 9 times to bo in the west, twice to ann beside it, and 4 times to cy in the
+// north.
+fn verdict_after_talk(steps: List<Step>) -> Broken? {
+  talk: List<Step> = [:talk(0s, bo, 9), :talk(0s, ann, 2), :talk(1s, cy, 4), :talk(1s, cart, 3)]
+  verdict_on_steps(talk + steps)
+}
+
+test verdict_after_talk {
+  [close_at(1s), :offer(1s), :answer(1s, [bo]), leave(7)] => none
+  [close_at(1s), :offer(1s), :answer(1s, []), :answer(1s, [bo]), leave(7)] => none
+  [close_at(1s), :offer(1s), :answer(1s, [bo]), leave(9)] => :savings
+  [close_at(1s), :offer(1s), :answer(1s, [bo]), leave(11)] => :savings
+  [close_at(1s), :offer(1s), :answer(1s, []), leave(7)] => :savings
+  [close_at(1s), :offer(1s), :answer(0s, [bo]), leave(7)] => :savings
+  [close_at(1s), :offer(1s), :answer(1s, [bo, cy])] => :savings
+  [close_at(1s), :offer(1s), leave(7)]              => :savings
+  [close_at(1s), :offer(1s), :answer(1s, [bo]), :event(1s, east, :crashed), leave(7)] => :savings
+  [leave(7)]                                        => :savings
+  [close_at(1s), :talk(1s, bo, 6), close_at(2s), :offer(2s), :answer(2s, [bo]), leave(6)] => none
+  [close_at(1s), :talk(1s, bo, 6), close_at(2s), :offer(2s), :answer(2s, [bo]), leave(13)] => :savings
+  [close_at(2s)]                                    => :window
+  [:talk(2s, bo, 1)]                                => :window
+  [:offer(1s)]                                      => :window
+  [close_at(1s), :offer(2s)]                        => :window
+}
+
+// The events follow a window in which the cart was measured to save 6.
+fn verdict_on_moves(events: List<(HostId, Event)>) -> Broken? {
+  measured: List<Step> = [:talk(0s, bo, 6), close_at(1s), :offer(1s), :answer(1s, [bo])]
+  verdict_on_steps(measured + events.map(((host, event)) => Step.event(1s, host, event)))
 }
 
 test verdict_on_moves {

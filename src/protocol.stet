@@ -40,6 +40,7 @@ pub type Event =
   | received(actor: ActorId, from: ActorId, letter: Letter)  // A repeat doesn't count.
   | set_timer(actor: ActorId, timer: Timer)
   | handled(actor: ActorId, mail: Mail)
+  | closed_window(actor: ActorId)
   | departed(actor: ActorId, move: Move, luggage: Luggage)
   | arrived(actor: ActorId)
   | caught_up(actor: ActorId, trail: List<HostId>)  // A forwarded envelope reached its actor.
@@ -51,7 +52,7 @@ pub type Event =
 pub fn Event.doer(self) -> ActorId? {
   match self {
     :sent(actor, _, _) | :received(actor, _, _) | :set_timer(actor, _) | :handled(actor, _) => actor
-    :departed(actor, _, _) | :caught_up(actor, _) => actor
+    :closed_window(actor) | :departed(actor, _, _) | :caught_up(actor, _) => actor
     :arrived(_) | :shortened(_, _) | :crashed | :started => none
   }
 }

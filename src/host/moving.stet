@@ -22,6 +22,7 @@ fn Host.count_message(edit self, id: ActorId, peer: ActorId) {
 
 fn Host.close_window(edit self, id: ActorId) {
   counts = replace(edit @stays[id].counts, Map())
+  @announce(:closed_window(id))
   if @stays[id].proposal is not none { return }
   tally = counts.map((actor, messages) => {
     Correspondent { actor, host: @address_of(actor).host, messages }

@@ -1,0 +1,72 @@
+// Works out what each move saves, from the messages that were seen to be sent and received, and
+// from where the correspondents really were. It shares no code with the hosts' own counting.
+part of audit
+
+// What has been measured of an actor since it last became active.
+type Measurements { open: Window? = none, closed: Window? = none, offer: OpenOffer? = none }
+
+type Window { end: Duration, messages: Map<ActorId, Int> = Map() }
+
+// An offer that's repeated on the way is answered twice, and the old host may go by either answer.
+type OpenOffer { to: HostId, window: Window, answers: List<Set<ActorId>> = [] }
+
+fn Audit.measurements_of(edit self, host: HostId, actor: ActorId) -> edit Measurements {
+  @measurements[Int(host)].get_or_insert(actor, Measurements {})
+}
+
+fn Audit.count(edit self, now: Duration, host: HostId, actor: ActorId, peer: ActorId) {
+  if peer == actor or @scenario.script(actor).is_pinned { return }
+  end = now + @scenario.window
+  edit measured = @measurements_of(host, actor)
+  if measured.open is none { measured.open = Window { end } }
+  edit window = measured.open else panic("a window was just opened")
+  if now > window.end { fail Violation { actor, broken: :window } }
+  window.messages.increment(peer)
+}
+
+fn Audit.check_window(edit self, now: Duration, host: HostId, actor: ActorId) {
+  edit measured = @measurements_of(host, actor)
+  measured.closed = measured.open.take()
+  if measured.closed?.end != now { fail Violation { actor, broken: :window } }
+}
+
+// An offer rests on the window that has just closed.
+fn Audit.check_offer(edit self, trip: Trip, actor: ActorId) {
+  edit measured = @measurements_of(trip.from, actor)
+  window = measured.closed.take() else fail Violation { actor, broken: :window }
+  if window.end != trip.sent_at { fail Violation { actor, broken: :window } }
+  measured.offer = OpenOffer { to: trip.to, window }
+}
+
+// A host only vouches for correspondents that are active on it.
+fn Audit.check_answer(edit self, trip: Trip, answer: Answer) {
+  if answer.staying.any(peer => @places[Int(peer)] != :active(trip.from)) {
+    fail Violation { actor: answer.actor, broken: :savings }
+  }
+
+  edit offer = @measurements_of(trip.to, answer.actor).offer else return
+  if offer.to == trip.from and offer.window.end == answer.made_at {
+    offer.answers.push(answer.staying)
+  }
+}
+
+fn Audit.check_savings(edit self, host: HostId, actor: ActorId, move: Move) {
+  violation = Violation { actor, broken: :savings }
+  measured = @measurements[Int(host)].swap_remove(actor) else fail violation
+  offer = measured.offer else fail violation
+  is_measured = offer.answers.any(staying => @savings(offer.window, host, staying) == move.saved)
+  if offer.to != move.to or not is_measured { fail violation }
+}
+
+fn Audit.savings(self, window: Window, old_host: HostId, on_new_host: Set<ActorId>) -> Int {
+  var saved = 0
+  for peer, messages in window.messages {
+    if @places[Int(peer)] == :active(old_host) {
+      saved -= messages
+    } else if on_new_host.has(peer) {
+      saved += messages
+    }
+  }
+
+  saved
+}
