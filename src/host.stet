@@ -7,7 +7,7 @@ part host/delivery, host/forwarding, host/moving
 import ./actor { Actor, Deed }
 import ./channel { Letter }
 import ./custody { Address, Custody, Parcel }
-import ./placement { Bid, Correspondent, Move }
+import ./placement { Bid, Correspondent, Move, crossing }
 import ./protocol { Answer, Content, Envelope, Event, Luggage, Offer, Packet, Shipment }
 import ./scenario { ActorId, HostId, Scenario }
 
@@ -54,6 +54,9 @@ pub fn Host.new(id: HostId, scenario: Frozen<Scenario>) -> Host {
 }
 
 pub fn Host.step(edit self, now: Duration, take input: Input) -> List<Effect> {
+  // There's one way to move, so that function's claims cover every move.
+  claim never uses Custody.depart except [Host.take_answer]
+
   @now = now
   match take input {
     :start => {

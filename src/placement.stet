@@ -14,7 +14,7 @@ pub type Move {
   claim @saved > @cost and @from != @to
 
 // How many of the counted messages would cross the network if the actor lived on `host`.
-spec fn crossing(tally: [Correspondent], host: HostId) -> Int {
+pub spec fn crossing(tally: [Correspondent], host: HostId) -> Int {
   tally.sum(peer => if peer.host == host { 0 } else { peer.messages })
 }
 

@@ -14,13 +14,30 @@ type Proposal { made_at: Duration, move: Move, counts: Map<ActorId, Size> }
 
 // A window opens with the first message that's counted, so an idle actor costs nothing.
 fn Host.count_message(edit self, id: ActorId, peer: ActorId) {
+  // One message adds one to that correspondent's count, and to no other.
+  claim every other: ActorId {
+    is_counted = other == peer and peer != id and not @scenario.script(id).is_pinned
+    @counted(id, other) == (old self).counted(id, other) + if is_counted { 1 } else { 0 }
+  }
+
   // What an actor sends to itself never crosses the network, wherever it lives.
   if peer == id or @scenario.script(id).is_pinned { return }
   if @stays[id].counts.is_empty() { @set_alarm(@now + @scenario.window, id, :close_window) }
   @stays[id].counts.get_or_insert(peer, 0) += 1
 }
 
+spec fn Host.counted(self, id: ActorId, peer: ActorId) -> Int {
+  stay = @stays.get(id) else return 0
+  stay.counts.get(peer) else 0
+}
+
 fn Host.close_window(edit self, id: ActorId) {
+  // The next window starts from nothing, and a new proposal has just this window's counts.
+  claim @stays[id].counts.is_empty()
+  claim if (old @stays)[id].proposal is none and @stays[id].proposal is some(proposal) {
+    proposal.counts == (old @stays)[id].counts
+  }
+
   counts = replace(edit @stays[id].counts, Map())
   @announce(:closed_window(id))
   if @stays[id].proposal is not none { return }
@@ -44,6 +61,11 @@ fn Host.withdraw(edit self, id: ActorId, made_at: Duration) -> ignorable Proposa
 
 // A correspondent that wants to move too either gives up its plan, or isn't counted.
 fn Host.answer_offer(edit self, offer: Offer) {
+  // The answer names only actors that are on this host.
+  claim before Host.transmit(_, _, packet) {
+    packet is :answer(answer) and every peer in answer.staying { (old @stays).has(peer) }
+  }
+
   var staying = Set<ActorId>()
   for peer in offer.peers {
     edit stay = @stays.get(peer) else continue
@@ -60,11 +82,44 @@ fn Host.answer_offer(edit self, offer: Offer) {
 
 // Works out the savings again, from who is really on each of the two hosts.
 fn Host.take_answer(edit self, answer: Answer) {
+  // The actor departs exactly when this answers its open offer, and the savings exceed its cost.
+  claim (Custody.depart called)
+    == ((old self).proposal_for(answer) is some(proposal)
+      and proposal.move.to != @id
+      and (old self).savings(proposal, answer) > @scenario.cost_of(answer.actor))
+
+  // It goes to the host that it made the offer to, and reports those savings.
+  claim before Custody.depart(_, move) {
+    (old self).proposal_for(answer) is some(proposal)
+      and move.to == proposal.move.to
+      and move.saved == (old self).savings(proposal, answer)
+  }
+
   id = answer.actor
   proposal = @withdraw(id, answer.made_at) else return
+  tally = @confirmed_tally(proposal, answer)
+  move = placement.approve(tally, @id, proposal.move.to, @scenario.cost_of(id)) else return
+  luggage = Luggage { mail: @resident(id).mailbox.size, timers: @resident(id).timers.size }
+  @disk[id].depart(move)
+  _ = @stays.swap_remove(id)
+  @announce(:departed(id, move, luggage))
+  @send_parcel(id)
+}
+
+// Leaves out the correspondents on other hosts, whose messages cross the network either way.
+fn Host.confirmed_tally(self, proposal: Proposal, answer: Answer) -> List<Correspondent> {
+  claim if proposal.move.to != @id {
+    crossing(result, @id) - crossing(result, proposal.move.to) == @savings(proposal, answer)
+  }
+
   to = proposal.move.to
+  counts = proposal.counts.entry_list()
   var tally = List<Correspondent>()
-  for actor, messages in proposal.counts {
+  for i, MapEntry { key: actor, value: messages } in counts {
+    invariant if to != @id {
+      crossing(tally, @id) - crossing(tally, to) == counts[..i].sum(count => @gain(count, answer))
+    }
+
     if @stays.has(actor) {
       tally.push(Correspondent { actor, host: @id, messages })
     } else if answer.staying.has(actor) {
@@ -72,12 +127,23 @@ fn Host.take_answer(edit self, answer: Answer) {
     }
   }
 
-  move = placement.approve(tally, @id, to, @scenario.cost_of(id)) else return
-  luggage = Luggage { mail: @resident(id).mailbox.size, timers: @resident(id).timers.size }
-  @disk[id].depart(move)
-  _ = @stays.swap_remove(id)
-  @announce(:departed(id, move, luggage))
-  @send_parcel(id)
+  tally
+}
+
+spec fn Host.proposal_for(self, answer: Answer) -> Proposal? {
+  proposal = try (try @stays.get(answer.actor)).proposal
+  if proposal.made_at == answer.made_at { proposal } else { none }
+}
+
+spec fn Host.savings(self, proposal: Proposal, answer: Answer) -> Int {
+  proposal.counts.entry_list().sum(count => @gain(count, answer))
+}
+
+// Messages with an actor on this host would start to cross the network, and those with one that the
+// new host vouches for would stop.
+spec fn Host.gain(self, count: MapEntry<ActorId, Size>, answer: Answer) -> Int {
+  if @stays.has(count.key) { return -count.value }
+  if answer.staying.has(count.key) { count.value } else { 0 }
 }
 
 fn Host.send_parcel(edit self, id: ActorId) {
