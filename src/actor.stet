@@ -18,7 +18,7 @@ pub data Timer { id: Size, due: Duration, purpose: Purpose }
 pub type Purpose = reminder(word: Word) | traffic(index: Size)
 
 // What an actor did that its host has to follow up.
-pub type Deed = sent(to: ActorId, letter: Letter) | set_timer(Timer)
+pub type Deed = sent(to: ActorId, letter: Letter) | set_timer(Timer) | rang(Timer)
 
 pub fn Actor.new(script: Script) -> Actor {
   var actor = Actor { variables: List.filled(script.variables.size, i128(0)) }
@@ -61,6 +61,7 @@ pub fn Actor.handle_next(edit self, script: Script, now: Duration) -> (Mail, Lis
 pub fn Actor.ring_timers(edit self, script: Script, now: Duration) -> List<Deed> {
   var deeds = List<Deed>()
   while @pop_due_timer(now) is some(timer) {
+    deeds.push(:rang(timer))
     match timer.purpose {
       :reminder(word) => @mailbox.push_back(:reminder(timer.id, word))
       :traffic(index) => {

@@ -46,7 +46,10 @@ test "timers ring once, when due, and ties ring in the order set" {
   _ = cart.accept(ann, put_number(0))
   _ = cart.handle_next(script, 10ms)
   expect cart.ring_timers(script, 11ms) == [] and cart.mailbox.is_empty()
-  expect cart.ring_timers(script, 12ms) == [] and cart.ring_timers(script, 12ms) == []
+  first = Timer { id: 1, due: 12ms, purpose: :reminder(Word(2)) }
+  second = Timer { id: 2, due: 12ms, purpose: :reminder(Word(3)) }
+  expect cart.ring_timers(script, 12ms) == [:rang(first), :rang(second)]
+  expect cart.ring_timers(script, 12ms) == []
   expect cart.mailbox.map(mail => mail) == [:reminder(1, Word(2)), :reminder(2, Word(3))]
   expect cart.timers.size == 1
 
@@ -68,5 +71,6 @@ test "traffic at one time is one message" {
   script = script_of("traffic ann put at 5ms")
   var cart = Actor(script)
   expect cart.ring_timers(script, 4ms) == []
-  expect cart.ring_timers(script, 1s) == [:sent(ann, put_number(0))]
+  timer = Timer { id: 0, due: 5ms, purpose: :traffic(0) }
+  expect cart.ring_timers(script, 1s) == [:rang(timer), :sent(ann, put_number(0))]
 }

@@ -1,19 +1,20 @@
 // Checks the runtime's promises on every run. The audit keeps its own books, from what it has seen
 // happen, and no host can read them.
-part audit/savings, audit/trails
+part audit/savings, audit/timers, audit/trails
 
 import ./actor { Actor, Mail, Timer }
-import ./channel { Letter }
+import ./channel { Letter, Word }
 import ./network { Trip }
 import ./placement { Move }
 import ./protocol { Answer, Envelope, Event, Packet }
-import ./scenario { ActorId, HostId, Scenario }
+import ./scenario { ActorId, HostId, Scenario, Script }
 
 // Only a bug in the runtime can cause one of these.
 pub table Broken | message: Str {
   order          | "handled a message twice, or out of order"
   arrival        | "received a message twice, or one that wasn't sent"
   timer          | "had a timer ring twice, or early"
+  late_timer     | "had a timer that didn't ring when it could have"
   lost_mail      | "lost a message"
   lost_timer     | "lost a timer"
   place          | "was active on a host that didn't have it"
@@ -34,7 +35,9 @@ pub type Audit {
   routes: List<List<HostId>>,
   measurements: List<Map<ActorId, Measurements>>,  // For each host.
   unhandled: Map<Pair, Deque<Unhandled>> = Map(),
-  reminders: Map<(ActorId, Size), Timer> = Map(),
+  timers: List<Timers>,
+  arrived_at: List<Duration>,  // When each actor last arrived somewhere.
+  up_since: List<Duration?>,   // For each host. It's none while the host is down.
 }
 
 data Pair { from: ActorId, to: ActorId }
@@ -48,6 +51,9 @@ pub fn Audit.new(scenario: Frozen<Scenario>) -> Audit {
     places: scenario.actors.map(script => Place.active(script.home)),
     routes: scenario.actors.map(script => List.filled(1, script.home)),
     measurements: scenario.hosts.map(_ => Map<ActorId, Measurements>()),
+    timers: scenario.actors.map(script => Timers(script)),
+    arrived_at: List.filled(scenario.actors.size, 0s),
+    up_since: List.filled(scenario.hosts.size, some(0s)),
   }
 }
 
@@ -78,8 +84,9 @@ pub fn Audit.observe(edit self, now: Duration, host: HostId, event: Event) {
       @count(now, host, actor, from)
     }
     :set_timer(actor, timer) => if timer.purpose is :reminder(_) {
-      @reminders[(actor, timer.id)] = timer
+      @timers[Int(actor)].pending[timer.id] = timer
     }
+    :rang(actor, timer) => @check_ring(now, actor, timer)
     :handled(actor, :message(from, letter)) => {
       @handled += 1
       oldest = @unhandled.get_or_insert(Pair { from, to: actor }, Deque()).pop_front()
@@ -88,10 +95,8 @@ pub fn Audit.observe(edit self, now: Duration, host: HostId, event: Event) {
       }
     }
     :handled(actor, :reminder(id, word)) => {
-      timer = @reminders.swap_remove((actor, id)) else fail Violation { actor, broken: :timer }
-      if timer.due > now or timer.purpose != :reminder(word) {
-        fail Violation { actor, broken: :timer }
-      }
+      reminded = @timers[Int(actor)].rung.swap_remove(id)
+      if reminded != word { fail Violation { actor, broken: :timer } }
     }
     :closed_window(actor) => @check_window(now, host, actor)
     :departed(actor, move, _) => {
@@ -104,9 +109,16 @@ pub fn Audit.observe(edit self, now: Duration, host: HostId, event: Event) {
       @change_place(actor, :active(host), :heading(move.to))
       @routes[Int(actor)].push(move.to)
     }
-    :arrived(actor) => @change_place(actor, :heading(host), :active(host))
-    :crashed => @measurements[Int(host)].clear()
-    :caught_up(_, _) | :shortened(_, _) | :started => {}
+    :arrived(actor) => {
+      @change_place(actor, :heading(host), :active(host))
+      @arrived_at[Int(actor)] = now
+    }
+    :crashed => {
+      @measurements[Int(host)].clear()
+      @up_since[Int(host)] = none
+    }
+    :started => @up_since[Int(host)] = now
+    :caught_up(_, _) | :shortened(_, _) => {}
   }
 }
 
@@ -130,17 +142,14 @@ pub data Outcome { actor: Actor, active_on: List<HostId> }
 // Checks that each actor is only where it was seen to go, and that whatever hasn't been handled by
 // the end of a run is still kept by some actor.
 pub fn Audit.close(self, outcomes: [Outcome]) {
-  var letters = Set<(Pair, Letter)>(), timers = Set<(ActorId, Size)>()
+  var letters = Set<(Pair, Letter)>()
   for index, Outcome { actor, active_on } in outcomes {
     id = ActorId(index)
     expected: List<HostId> = if @places[index] is :active(host) { [host] } else { [] }
     if active_on != expected { fail Violation { actor: id, broken: :place } }
-    for timer in actor.timers.unordered() { timers.add((id, timer.id)) }
+    @check_remaining_timers(id, actor)
     for mail in actor.mailbox {
-      match mail {
-        :message(from, letter) => letters.add((Pair { from, to: id }, letter))
-        :reminder(timer, _) => timers.add((id, timer))
-      }
+      if mail is :message(from, letter) { letters.add((Pair { from, to: id }, letter)) }
     }
 
     for from, inbox in actor.inboxes {
@@ -164,9 +173,5 @@ pub fn Audit.close(self, outcomes: [Outcome]) {
     if waiting.any(entry => not letters.has((pair, entry.letter))) {
       fail Violation { actor: pair.to, broken: :lost_mail }
     }
-  }
-
-  for (actor, id), _ in @reminders {
-    if not timers.has((actor, id)) { fail Violation { actor, broken: :lost_timer } }
   }
 }

@@ -14,10 +14,9 @@ fn sent(number: Size) -> Event { :sent(ann, cart, letter(number)) }
 fn got(number: Size) -> Event { :received(cart, ann, letter(number)) }
 fn handled(number: Size) -> Event { :handled(cart, :message(ann, letter(number))) }
 
-fn set_for(due: Duration) -> Event {
-  :set_timer(cart, Timer { id: 0, due, purpose: :reminder(Word(0)) })
-}
-
+fn reminder(due: Duration) -> Timer { Timer { id: 0, due, purpose: :reminder(Word(0)) } }
+fn set_for(due: Duration) -> Event { :set_timer(cart, reminder(due)) }
+fn rang(due: Duration) -> Event { :rang(cart, reminder(due)) }
 fn reminded() -> Event { :handled(cart, :reminder(0, Word(0))) }
 
 const east = HostId(0)
@@ -54,18 +53,24 @@ fn verdict(events: List<Event>) -> Broken? {
 test verdict {
   [sent(0), sent(1), got(1), got(0), handled(0), handled(1)] => none
   [sent(0), sent(1), got(0), got(1), handled(1), handled(0)] => :order
-  [sent(0), got(0), handled(0), handled(0)]      => :order
-  [handled(0)]                                   => :order
-  [sent(0), handled(0)]                          => :order
-  [got(0)]                                       => :arrival
-  [sent(0), got(1)]                              => :arrival
-  [sent(0), got(0), got(0)]                      => :arrival
-  [sent(0), sent(1), got(0), handled(0), got(0)] => :arrival
-  [sent(0), sent(1), got(0), handled(0)]         => :lost_mail
-  [set_for(1s), reminded()]                      => none
-  [set_for(2s), reminded()]                      => :timer
-  [set_for(1s), reminded(), reminded()]          => :timer
-  [set_for(2s)]                                  => :lost_timer
+  [sent(0), got(0), handled(0), handled(0)]       => :order
+  [handled(0)]                                    => :order
+  [sent(0), handled(0)]                           => :order
+  [got(0)]                                        => :arrival
+  [sent(0), got(1)]                               => :arrival
+  [sent(0), got(0), got(0)]                       => :arrival
+  [sent(0), sent(1), got(0), handled(0), got(0)]  => :arrival
+  [sent(0), sent(1), got(0), handled(0)]          => :lost_mail
+  [set_for(1s), rang(1s), reminded()]             => none
+  [set_for(2s), rang(2s), reminded()]             => :timer
+  [set_for(2s), rang(1s)]                         => :timer
+  [set_for(2s), reminded()]                       => :timer
+  [set_for(1s), rang(1s), rang(1s)]               => :timer
+  [set_for(1s), rang(1s), reminded(), reminded()] => :timer
+  [set_for(0s), rang(0s)]                         => :late_timer
+  [set_for(0s), :crashed, :started, rang(0s), reminded()] => none
+  [set_for(2s)]                                   => :lost_timer
+  [set_for(1s), rang(1s)]                         => :lost_timer
 }
 
 // A move from east to west that was approved as if it were free.
@@ -184,4 +189,40 @@ test is_allowed {
   [1, 0], 0, 1, (1, 1)    => false  // It's going in a circle.
   [], 3, 1, (1, 2)        => false  // The cart never had that address.
   [], 3, 1, (1, 4)        => false
+}
+
+// The actor's traffic is due at 1s and 3s. Each pair says when a timer rang, and when it was due.
+// The real actor that's left at the end has rung whatever was due by `last_look`.
+fn verdict_on_traffic(
+  rings: List<(Duration, Duration)>,
+  last_look: Duration,
+  run: Duration,
+) -> Broken? {
+  scenario =
+    parser.parse("hosts h\nrun {run}\nactor a at h\ntraffic a go every 2s from 1s until 5s")
+  var audit = Audit(Frozen.of(scenario)), actor = Actor(scenario.actors[0])
+  _ = actor.ring_timers(scenario.actors[0], last_look)
+  {
+    for (at, due) in rings {
+      audit.observe(at, east, :rang(ann, Timer { id: 0, due, purpose: :traffic(0) }))
+    }
+
+    audit.close([Outcome { actor, active_on: [east] }])
+  } catch violation {
+    return violation.broken
+  }
+
+  none
+}
+
+test verdict_on_traffic {
+  [(1s, 1s), (3s, 3s)], 3s, 9s           => none
+  [(1s, 1s)], 1s, 3s                     => none
+  [(0s, 1s)], 1s, 3s                     => :timer
+  [(1s, 1s), (1s, 1s)], 1s, 3s           => :timer
+  [(3s, 3s)], 3s, 9s                     => :timer
+  [(1s, 1s), (3s, 3s), (5s, 5s)], 5s, 9s => :timer
+  [(2s, 1s)], 1s, 3s                     => :late_timer
+  [(1s, 1s)], 1s, 9s                     => :late_timer
+  [(1s, 1s)], 3s, 9s                     => :lost_timer
 }

@@ -134,6 +134,7 @@ fn Host.follow_up(edit self, id: ActorId, deeds: List<Deed>) {
   for deed in deeds {
     match deed {
       :sent(to, letter) => @send_letter(id, to, letter)
+      :rang(timer) => @announce(:rang(id, timer))
       :set_timer(timer) => {
         @announce(:set_timer(id, timer))
         @set_alarm(timer.due, id, :ring_timers)

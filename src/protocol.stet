@@ -39,6 +39,7 @@ pub type Event =
   | sent(from: ActorId, to: ActorId, letter: Letter)
   | received(actor: ActorId, from: ActorId, letter: Letter)  // A repeat doesn't count.
   | set_timer(actor: ActorId, timer: Timer)
+  | rang(actor: ActorId, timer: Timer)
   | handled(actor: ActorId, mail: Mail)
   | closed_window(actor: ActorId)
   | departed(actor: ActorId, move: Move, luggage: Luggage)
@@ -51,7 +52,8 @@ pub type Event =
 // Returns the actor that did this, if it's something that only an active actor can do.
 pub fn Event.doer(self) -> ActorId? {
   match self {
-    :sent(actor, _, _) | :received(actor, _, _) | :set_timer(actor, _) | :handled(actor, _) => actor
+    :sent(actor, _, _) | :received(actor, _, _) | :handled(actor, _) => actor
+    :set_timer(actor, _) | :rang(actor, _) => actor
     :closed_window(actor) | :departed(actor, _, _) | :caught_up(actor, _) => actor
     :arrived(_) | :shortened(_, _) | :crashed | :started => none
   }
