@@ -10,7 +10,13 @@ pub type Actor {
   pub readonly outboxes: Map<ActorId, Outbox> = Map(),
   pub readonly inboxes: Map<ActorId, Inbox> = Map(),
   timers_set: Size = 0,
+  pub readonly handled: ProofOnly<List<Mail>> = proof_only([]),
 }
+  // What it has handled from a sender, and then what's unread, is just what has come out of that
+  // sender's inbox. So it's letters 0, 1, 2 and so on, with no repeat and no gap.
+  claim every from: ActorId {
+    letters_from(@handled + @mailbox.items(), from) == released_to(@inboxes, from)
+  }
 
 pub type Mail = message(from: ActorId, letter: Letter) | reminder(timer: Size, word: Word)
 
@@ -20,6 +26,23 @@ pub type Purpose = reminder(word: Word) | traffic(index: Size)
 // What an actor did that its host has to follow up.
 pub type Deed = sent(to: ActorId, letter: Letter) | set_timer(Timer) | rang(Timer)
 
+pub spec fn letters_from(mails: [Mail], from: ActorId) -> [Letter] {
+  mails.flat_map(mail => if mail is :message(sender, letter) and sender == from {
+    [letter]
+  } else {
+    []
+  })
+}
+
+pub spec fn released_to(inboxes: Map<ActorId, Inbox>, from: ActorId) -> [Letter] {
+  if inboxes.get(from) is some(inbox) { inbox.output } else { [] }
+}
+
+// The word of that sender's letter with this number, if it has come.
+pub spec fn Actor.word_from(self, from: ActorId, number: Size) -> Word? {
+  (try @inboxes.get(from)).word(number)
+}
+
 pub fn Actor.new(script: Script) -> Actor {
   var actor = Actor { variables: List.filled(script.variables.size, i128(0)) }
   for index, traffic in script.traffic { _ = actor.set_timer(traffic.start, :traffic(index)) }
@@ -28,9 +51,39 @@ pub fn Actor.new(script: Script) -> Actor {
 
 // Puts a letter in the mailbox, once those before it have come. Returns false for a repeat.
 pub fn Actor.accept(edit self, from: ActorId, letter: Letter) -> Bool {
+  claim result == ((old self).word_from(from, letter.number) is none)
+
+  // A new letter is kept, and no other is changed or lost.
+  claim every number: Size {
+    is_this = result and number == letter.number
+    @word_from(from, number)
+      == if is_this { some(letter.word) } else { (old self).word_from(from, number) }
+  }
+
+  claim every other: ActorId {
+    other == from or identical(@inboxes.get(other), (old @inboxes).get(other))
+  }
+
+  // A letter is only held back if an earlier one is missing.
+  claim not @inboxes[from].held.has(@inboxes[from].released)
+
   edit inbox = @inboxes.get_or_insert(from, Inbox())
   is_new = inbox.accept(letter)
-  while inbox.release() is some(next) { @mailbox.push_back(:message(from, next)) }
+  spec first = inbox
+  spec unread = @mailbox.items()
+  while inbox.release() is some(next) {
+    invariant letters_from(@handled + @mailbox.items(), from) == inbox.output
+    invariant every other: ActorId {
+      other == from
+        or letters_from(@handled + @mailbox.items(), other)
+          == letters_from(@handled + unread, other)
+    }
+
+    invariant every number: Size { inbox.word(number) == first.word(number) }
+
+    @mailbox.push_back(:message(from, next))
+  }
+
   is_new
 }
 
@@ -40,7 +93,18 @@ pub fn Actor.acknowledge(edit self, by_actor: ActorId, number: Size) {
 
 // Takes the oldest mail, and runs the first rule that fits it. With no such rule, it's just read.
 pub fn Actor.handle_next(edit self, script: Script, now: Duration) -> (Mail, List<Deed>)? {
+  claim (result is none) == (old @mailbox.size == 0)
+  claim if result is some((taken, _)) {
+    [taken] + @mailbox.items() == old @mailbox.items() and @handled == old @handled + [taken]
+  }
+
+  // A message is handled when all of its sender's earlier ones have been, and it hasn't.
+  claim if result is some((:message(from, letter), _)) {
+    letter.number == letters_from(old @handled, from).size
+  }
+
   mail = try @mailbox.pop_front()
+  @handled = proof_only(@handled + [mail])
   word = match mail {
     :message(_, letter) => letter.word
     :reminder(_, reminded) => reminded

@@ -37,12 +37,27 @@ pub fn Outbox.unacked_below(self, end: Size, limit: Size) -> List<Letter> {
 }
 
 // The receiver's end. It drops repeats, and holds a letter back until those before it have come.
-pub type Inbox { pub readonly released: Size = 0, pub readonly held: Map<Size, Word> = Map() }
+pub type Inbox {
+  pub readonly released: Size = 0,
+  pub readonly held: Map<Size, Word> = Map(),
+  pub readonly output: ProofOnly<List<Letter>> = proof_only([]),  // All that it has released.
+}
+  claim @output.size == @released and every i, letter in @output { letter.number == i }
 
 pub fn Inbox.new() -> Inbox { Inbox {} }
 
 // Returns false for a repeat. Either way, the letter can be acknowledged.
 pub fn Inbox.accept(edit self, letter: Letter) -> Bool {
+  claim result == ((old self).word(letter.number) is none)
+  claim every number: Size {
+    @word(number)
+      == if result and number == letter.number {
+        some(letter.word)
+      } else {
+        (old self).word(number)
+      }
+  }
+
   if letter.number < @released or @held.has(letter.number) { return false }
   @held[letter.number] = letter.word
   true
@@ -50,7 +65,15 @@ pub fn Inbox.accept(edit self, letter: Letter) -> Bool {
 
 // Returns the next letter of the stream, if it has come.
 pub fn Inbox.release(edit self) -> Letter? {
+  claim every number: Size { @word(number) == (old self).word(number) }
+
   letter = Letter { number: @released, word: try @held.swap_remove(@released) }
   @released += 1
+  @output = proof_only(@output + [letter])
   letter
+}
+
+// The word of the letter with this number, if it has come, whether or not it's still held.
+pub spec fn Inbox.word(self, number: Size) -> Word? {
+  if number < @output.size { @output[number].word } else { @held.get(number) }
 }
