@@ -10,13 +10,27 @@ pub type Actor {
   pub readonly outboxes: Map<ActorId, Outbox> = Map(),
   pub readonly inboxes: Map<ActorId, Inbox> = Map(),
   timers_set: Size = 0,
+  // Its history, which only the proofs keep.
   pub readonly handled: ProofOnly<List<Mail>> = proof_only([]),
+  pub readonly all_timers: ProofOnly<List<Timer>> = proof_only([]),
+  pub readonly rung: ProofOnly<List<Timer>> = proof_only([]),
 }
   // What it has handled from a sender, and then what's unread, is just what has come out of that
   // sender's inbox. So it's letters 0, 1, 2 and so on, with no repeat and no gap.
   claim every from: ActorId {
     letters_from(@handled + @mailbox.items(), from) == released_to(@inboxes, from)
   }
+
+  // Each timer that was set is either still waiting, or has rung exactly once.
+  claim every timer: Timer {
+    was_set = @all_timers.get(timer.id) == timer
+    @timers.items().count_of(timer) + @rung.count_of(timer) == if was_set { 1 } else { 0 }
+  }
+
+  // Each `after` timer that has rung has left one reminder, and there are no others.
+  claim (@handled + @mailbox.items()).filter(mail => mail is :reminder(_, _)) == reminders_of(@rung)
+
+  claim @all_timers.size == @timers_set and is_heap(@timers.items(), rings_before)
 
 pub type Mail = message(from: ActorId, letter: Letter) | reminder(timer: Size, word: Word)
 
@@ -29,6 +43,14 @@ pub type Deed = sent(to: ActorId, letter: Letter) | set_timer(Timer) | rang(Time
 pub spec fn letters_from(mails: [Mail], from: ActorId) -> [Letter] {
   mails.flat_map(mail => if mail is :message(sender, letter) and sender == from {
     [letter]
+  } else {
+    []
+  })
+}
+
+spec fn reminders_of(timers: [Timer]) -> [Mail] {
+  timers.flat_map(timer => if timer.purpose is :reminder(word) {
+    [Mail.reminder(timer.id, word)]
   } else {
     []
   })
@@ -79,6 +101,8 @@ pub fn Actor.accept(edit self, from: ActorId, letter: Letter) -> Bool {
           == letters_from(@handled + unread, other)
     }
 
+    invariant (@handled + @mailbox.items()).filter(mail => mail is :reminder(_, _))
+      == reminders_of(@rung)
     invariant every number: Size { inbox.word(number) == first.word(number) }
 
     @mailbox.push_back(:message(from, next))
@@ -123,19 +147,23 @@ pub fn Actor.handle_next(edit self, script: Script, now: Duration) -> (Mail, Lis
 // Rings every timer that's due, earliest first. Traffic that a restart or a move held up catches
 // up.
 pub fn Actor.ring_timers(edit self, script: Script, now: Duration) -> List<Deed> {
+  // None rings early, and none that's due is left.
+  claim (old @rung).is_prefix_of(@rung)
+  claim every i in old @rung.size..@rung.size { @rung[i].due <= now }
+  claim every timer in @timers.items() { timer.due > now }
+
   var deeds = List<Deed>()
-  while @pop_due_timer(now) is some(timer) {
+  while @ring_next(now) is some(timer) {
+    invariant (old @rung).is_prefix_of(@rung)
+    invariant every i in old @rung.size..@rung.size { @rung[i].due <= now }
+
     deeds.push(:rang(timer))
-    match timer.purpose {
-      :reminder(word) => @mailbox.push_back(:reminder(timer.id, word))
-      :traffic(index) => {
-        traffic = script.traffic[index]
-        deeds.push(@send(traffic.to, traffic.word))
-        next = timer.due + traffic.interval
-        is_over = traffic.end is some(end) and next >= end
-        if not is_over { deeds.push(@set_timer(next, timer.purpose)) }
-      }
-    }
+    :traffic(index) = timer.purpose else continue
+    traffic = script.traffic[index]
+    deeds.push(@send(traffic.to, traffic.word))
+    next = timer.due + traffic.interval
+    is_over = traffic.end is some(end) and next >= end
+    if not is_over { deeds.push(@set_timer(next, timer.purpose)) }
   }
 
   deeds
@@ -155,6 +183,12 @@ fn Actor.meets(self, condition: Condition?) -> Bool {
 }
 
 fn Actor.perform(edit self, action: Action, cause: Mail, now: Duration) -> Deed? {
+  claim if action is :after(delay, word) {
+    @all_timers.last() is some(timer)
+      and result == :set_timer(timer)
+      and timer == Timer { id: old @timers_set, due: now + delay, purpose: :reminder(word) }
+  }
+
   match action {
     :send(to, word) => return @send(to, word)
     :reply(word) => if cause is :message(from, _) { return @send(from, word) }
@@ -174,11 +208,23 @@ fn Actor.set_timer(edit self, due: Duration, purpose: Purpose) -> Deed {
   timer = Timer { id: @timers_set, due, purpose }
   @timers_set += 1
   @timers.push(timer, rings_before)
+  @all_timers = proof_only(@all_timers + [timer])
   :set_timer(timer)
 }
 
-fn Actor.pop_due_timer(edit self, now: Duration) -> Timer? {
-  if (try @timers.peek()).due <= now { @timers.pop(rings_before) } else { none }
+// Takes the earliest timer if it's due, and mails its reminder if it has one.
+fn Actor.ring_next(edit self, now: Duration) -> Timer? {
+  claim if result is some(timer) { timer.due <= now and @rung == old @rung + [timer] }
+  claim if result is none {
+    identical(self, old self) and every timer in @timers.items() { timer.due > now }
+  }
+
+  proof heap_root_is_minimum(@timers.items(), rings_before)
+  if (try @timers.peek()).due > now { return none }
+  timer = @timers.pop(rings_before) else panic("there's an earliest timer")
+  @rung = proof_only(@rung + [timer])
+  if timer.purpose is :reminder(word) { @mailbox.push_back(:reminder(timer.id, word)) }
+  timer
 }
 
 fn rings_before(a: Timer, b: Timer) -> Bool { (a.due, a.id) < (b.due, b.id) }
