@@ -65,6 +65,36 @@ pub spec fn Actor.word_from(self, from: ActorId, number: Size) -> Word? {
   (try @inboxes.get(from)).word(number)
 }
 
+// Every letter that it has sent to that actor, in order.
+pub spec fn Actor.sent_to(self, to: ActorId) -> [Letter] {
+  if @outboxes.get(to) is some(outbox) { outbox.input } else { [] }
+}
+
+// Says whether it could still send that letter again.
+pub spec fn Actor.keeps(self, to: ActorId, number: Size) -> Bool {
+  @outboxes.get(to) is some(outbox) and outbox.unacked.has(number)
+}
+
+pub spec fn letters_to(deeds: [Deed], to: ActorId) -> [Letter] {
+  deeds.flat_map(deed => if deed is :sent(receiver, letter) and receiver == to {
+    [letter]
+  } else {
+    []
+  })
+}
+
+// Since `before`, it has sent just the letters in `deeds`, in that order, and has dropped none.
+pub spec fn Actor.has_sent(self, before: Actor, deeds: [Deed]) -> Bool {
+  identical(@inboxes, before.inboxes)
+    and (every to: ActorId { @sent_to(to) == before.sent_to(to) + letters_to(deeds, to) })
+    and every to: ActorId {
+      every number: Size {
+        is_new = before.sent_to(to).size <= number < @sent_to(to).size
+        @keeps(to, number) == (before.keeps(to, number) or is_new)
+      }
+    }
+}
+
 pub fn Actor.new(script: Script) -> Actor {
   var actor = Actor { variables: List.filled(script.variables.size, i128(0)) }
   for index, traffic in script.traffic { _ = actor.set_timer(traffic.start, :traffic(index)) }
@@ -127,6 +157,8 @@ pub fn Actor.handle_next(edit self, script: Script, now: Duration) -> (Mail, Lis
     letter.number == letters_from(old @handled, from).size
   }
 
+  claim if result is some((_, done)) { @has_sent(old self, done) } else { @has_sent(old self, []) }
+
   mail = try @mailbox.pop_front()
   @handled = proof_only(@handled + [mail])
   word = match mail {
@@ -137,6 +169,8 @@ pub fn Actor.handle_next(edit self, script: Script, now: Duration) -> (Mail, Lis
   var deeds = List<Deed>()
   if script.rules.first_where(each => each.word == word and @meets(each.condition)) is some(rule) {
     for action in rule.actions {
+      invariant @has_sent(old self, deeds)
+
       if @perform(action, mail, now) is some(deed) { deeds.push(deed) }
     }
   }
@@ -152,8 +186,11 @@ pub fn Actor.ring_timers(edit self, script: Script, now: Duration) -> List<Deed>
   claim every i in old @rung.size..@rung.size { @rung[i].due <= now }
   claim every timer in @timers.items() { timer.due > now }
 
+  claim @has_sent(old self, result)
+
   var deeds = List<Deed>()
   while @ring_next(now) is some(timer) {
+    invariant @has_sent(old self, deeds)
     invariant (old @rung).is_prefix_of(@rung)
     invariant every i in old @rung.size..@rung.size { @rung[i].due <= now }
 
@@ -201,6 +238,9 @@ fn Actor.perform(edit self, action: Action, cause: Mail, now: Duration) -> Deed?
 }
 
 fn Actor.send(edit self, to: ActorId, word: Word) -> Deed {
+  claim result is :sent(receiver, letter) and receiver == to and letter.word == word
+  claim @has_sent(old self, [result])
+
   :sent(to, @outboxes.get_or_insert(to, Outbox()).send(word))
 }
 

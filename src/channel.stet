@@ -8,7 +8,13 @@ pub type Word = distinct Int
 pub data Letter { number: Size, word: Word }
 
 // The sender's end. It keeps each letter until the receiver has it on disk.
-pub type Outbox { pub readonly sent: Size = 0, pub readonly unacked: Map<Size, Word> = Map() }
+pub type Outbox {
+  pub readonly sent: Size = 0,
+  pub readonly unacked: Map<Size, Word> = Map(),
+  pub readonly input: ProofOnly<List<Letter>> = proof_only([]),  // All that has been sent.
+}
+  claim @input.size == @sent and every i, letter in @input { letter.number == i }
+  claim every number, word in @unacked { number < @sent and @input[number].word == word }
 
 pub fn Outbox.new() -> Outbox { Outbox {} }
 
@@ -16,6 +22,7 @@ pub fn Outbox.send(edit self, word: Word) -> Letter {
   letter = Letter { number: @sent, word }
   @unacked[letter.number] = word
   @sent += 1
+  @input = proof_only(@input + [letter])
   letter
 }
 
