@@ -96,6 +96,8 @@ pub spec fn Actor.has_sent(self, before: Actor, deeds: [Deed]) -> Bool {
 }
 
 pub fn Actor.new(script: Script) -> Actor {
+  claim result.inboxes.is_empty() and result.outboxes.is_empty()
+
   var actor = Actor { variables: List.filled(script.variables.size, i128(0)) }
   for index, traffic in script.traffic { _ = actor.set_timer(traffic.start, :traffic(index)) }
   actor

@@ -1,58 +1,129 @@
-// A proof that the two ends of a channel give each message once and in order. A Stream joins the
-// real Outbox and Inbox by a wire that never forgets: any letter or acknowledgement that was ever
-// sent may arrive at any time, any number of times, or never. Its claims hold after every step.
-import ../channel { Inbox, Letter, Outbox, Word }
+// A proof that each actor handles each sender's messages once and in order. Streams joins any
+// number of real Actors by a wire that never forgets: any letter or acknowledgement that was ever
+// sent may arrive at any time, any number of times, or never. There's a step for each way in which
+// a host can change an Actor. A move or a restart isn't one, since it leaves the Actor as it was.
+// The claims hold after every step.
+import ../actor { Actor, Deed, letters_from, letters_to, released_to }
+import ../channel { Letter }
+import ../scenario { ActorId, Script }
 
-pub type Stream {
-  outbox: Outbox,
-  inbox: Inbox,
-  letters: List<Letter> = [],
-  acks: List<Size> = [],
-  pub readonly sent: List<Word> = [],
-  pub readonly received: List<Word> = [],
+data Posted { from: ActorId, to: ActorId, letter: Letter }
+
+pub type Streams {
+  actors: Map<ActorId, Actor>,
+  letters: List<Posted> = [],
+  acks: List<Posted> = [],
 }
-  // What has been received is the start of what was sent: no repeat, no gap and no reordering.
-  claim @received.size <= @sent.size and every i in 0..@received.size { @received[i] == @sent[i] }
-  // The rest isn't lost, since one end or the other still has each message.
-  claim every i in @received.size..@sent.size { @inbox.held.has(i) or @outbox.unacked.has(i) }
-  // These say why.
-  claim @outbox.sent == @sent.size and @inbox.released == @received.size
-  claim every number, word in @outbox.unacked { number < @sent.size and @sent[number] == word }
-  claim every number, word in @inbox.held { number < @sent.size and @sent[number] == word }
-  claim every letter in @letters {
-    letter.number < @sent.size and @sent[letter.number] == letter.word
+  // Nothing is lost: the receiver has each letter that was sent, or the sender can send it again.
+  claim every from, sender in @actors {
+    every to, receiver in @actors {
+      every number: Size {
+        if number < sender.sent_to(to).size {
+          receiver.word_from(from, number) is not none or sender.keeps(to, number)
+        }
+      }
+    }
   }
-  claim every number in @acks { number < @received.size or @inbox.held.has(number) }
 
-pub fn Stream.new() -> Stream { Stream { outbox: Outbox(), inbox: Inbox() } }
+  // Nothing is made up or altered.
+  claim every from, sender in @actors {
+    every to, receiver in @actors {
+      every number: Size {
+        if receiver.word_from(from, number) is some(word) {
+          sender.sent_to(to).get(number) == Letter { number, word }
+        }
+      }
+    }
+  }
 
-pub fn Stream.send(edit self, word: Word) {
-  @letters.push(@outbox.send(word))
-  @sent.push(word)
+  // These say why.
+  claim every posted in @letters {
+    @actors.get(posted.from) is some(sender)
+      and sender.sent_to(posted.to).get(posted.letter.number) == posted.letter
+  }
+
+  claim every posted in @acks {
+    @actors.get(posted.to) is some(receiver)
+      and receiver.word_from(posted.from, posted.letter.number) is not none
+  }
+
+// What an actor has handled from a sender is the start of what that sender sent it: no repeat, no
+// gap and no reordering. The two may be the same actor.
+pub proof fn once_and_in_order(streams: Streams, from: ActorId, to: ActorId) {
+  require streams.actors.has(from), streams.actors.has(to)
+
+  claim letters_from(streams.actors[to].handled, from)
+    .is_prefix_of(streams.actors[from].sent_to(to))
+
+  receiver = streams.actors[to]
+  released = released_to(receiver.inboxes, from)
+  prove letters_from(receiver.handled + receiver.mailbox.items(), from) == released
+  prove letters_from(receiver.handled, from).is_prefix_of(released)
+  prove every i, letter in released {
+    receiver.word_from(from, letter.number) == letter.word and letter.number == i
+  }
+
+  prove every i, letter in released { streams.actors[from].sent_to(to).get(i) == letter }
+  prove if released.size > 0 {
+    streams.actors[from].sent_to(to).get(released.size - 1) == released[released.size - 1]
+  }
 }
 
-pub fn Stream.resend(edit self, end: Size, limit: Size) {
-  @letters.append(@outbox.unacked_below(end, limit))
+pub fn Streams.new(scripts: [Script]) -> Streams {
+  var actors = Map<ActorId, Actor>()
+  for index, script in scripts {
+    invariant every _, actor in actors { actor.inboxes.is_empty() and actor.outboxes.is_empty() }
+
+    actors[ActorId(index)] = Actor(script)
+  }
+
+  Streams { actors }
 }
 
-pub fn Stream.deliver_letter(edit self, which: Size) {
+pub fn Streams.handle_next(edit self, id: ActorId, script: Script, now: Duration) {
+  (_, deeds) = @actors[id].handle_next(script, now) else return
+  @letters.append(posted_by(id, deeds))
+}
+
+pub fn Streams.ring_timers(edit self, id: ActorId, script: Script, now: Duration) {
+  deeds = @actors[id].ring_timers(script, now)
+  @letters.append(posted_by(id, deeds))
+}
+
+fn posted_by(from: ActorId, deeds: [Deed]) -> List<Posted> {
+  claim every posted in result {
+    posted.from == from and letters_to(deeds, posted.to).has(posted.letter)
+  }
+
+  var letters = List<Posted>()
+  for i, deed in deeds {
+    invariant every posted in letters {
+      posted.from == from and letters_to(deeds[..i], posted.to).has(posted.letter)
+    }
+
+    if deed is :sent(to, letter) { letters.push(Posted { from, to, letter }) }
+  }
+
+  letters
+}
+
+pub fn Streams.resend(edit self, from: ActorId, to: ActorId, end: Size, limit: Size) {
+  overdue = @actors[from].outboxes[to].unacked_below(end, limit)
+  @letters.append(overdue.map(letter => Posted { from, to, letter }))
+}
+
+pub fn Streams.deliver_letter(edit self, which: Size) {
   // A letter that arrives is never turned away.
   claim if (old @letters).get(which) is some(arrived) {
-    arrived.number < @received.size or @inbox.held.has(arrived.number)
+    @actors[arrived.to].word_from(arrived.from, arrived.letter.number) == arrived.letter.word
   }
 
-  letter = @letters.get(which) else return
-  _ = @inbox.accept(letter)
-  @acks.push(letter.number)
+  posted = @letters.get(which) else return
+  _ = @actors[posted.to].accept(posted.from, posted.letter)
+  @acks.push(posted)
 }
 
-pub fn Stream.deliver_ack(edit self, which: Size) {
-  if @acks.get(which) is some(number) { @outbox.acknowledge(number) }
-}
-
-pub fn Stream.release(edit self) {
-  // The next message comes out as soon as it has arrived.
-  claim if (old @inbox).held.has(old @received.size) { @received.size == old @received.size + 1 }
-
-  if @inbox.release() is some(letter) { @received.push(letter.word) }
+pub fn Streams.deliver_ack(edit self, which: Size) {
+  posted = @acks.get(which) else return
+  @actors[posted.from].acknowledge(posted.to, posted.letter.number)
 }
