@@ -44,6 +44,14 @@ pub fn Custody.depart(edit self, move: Move) {
 pub fn Custody.adopt(edit self, parcel: Parcel) -> Bool {
   require parcel.to.host == @host
 
+  // It arrives with exactly the state, mail and timers that were packed.
+  claim result == (parcel.to.moves > old @address.moves)
+  claim if result {
+    @actor is some(actor) and identical(actor, parcel.actor.value)
+  } else {
+    identical(self, old self)
+  }
+
   if parcel.to.moves <= @address.moves { return false }
   @address = parcel.to
   @actor = parcel.actor.value
@@ -54,6 +62,10 @@ pub fn Custody.adopt(edit self, parcel: Parcel) -> Bool {
 // Takes note of an address at which the actor has been active. That shows that every parcel up to
 // that address was adopted. Returns true if the address is news.
 pub fn Custody.learn(edit self, seen: Address) -> ignorable Bool {
+  // A parcel is kept until its actor has been seen at that address, or a later one.
+  claim if seen.moves < old @address.moves { identical(self, old self) }
+  claim identical(@actor, old @actor)
+
   if seen.moves >= @address.moves { @parcel = none }
   if seen.moves <= @address.moves { return false }
   @address = seen

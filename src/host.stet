@@ -57,11 +57,30 @@ pub fn Host.step(edit self, now: Duration, take input: Input) -> List<Effect> {
   // There's one way to move, so that function's claims cover every move.
   claim never uses Custody.depart except [Host.take_answer]
 
+  // A host never goes back to an older address for an actor, so it never takes a parcel twice.
+  claim every id: ActorId { @moves_of(id) >= (old self).moves_of(id) }
+
+  // It only gains an actor from a parcel that's newer than all that it knew.
+  claim every id: ActorId {
+    if @has_actor(id) and not (old self).has_actor(id) {
+      old input is :packet(:parcel(shipment)) and @has_adopted(old self, id, shipment)
+    }
+  }
+
+  // It only gives one up by saving a parcel, with the state, mail and timers that the actor had.
+  claim every id: ActorId {
+    if (old self).has_actor(id) and not @has_actor(id) { @has_packed(old self, id) }
+  }
+
   @now = now
   match take input {
     :start => {
       @announce(:started)
-      for id in @disk.keys() { @resume(id) }
+      for id in @disk.keys() {
+        invariant @has_same_actors(old self)
+
+        @resume(id)
+      }
     }
     :packet(:envelope(envelope)) => @receive(envelope)
     :packet(:offer(offer)) => @answer_offer(offer)
@@ -77,6 +96,8 @@ pub fn Host.step(edit self, now: Duration, take input: Input) -> List<Effect> {
 
 // Forgets everything but the disk. The host's alarms are lost too, and its next input is `start`.
 pub fn Host.crash(edit self) -> List<Effect> {
+  claim identical(@disk, old @disk) and @id == old @id
+
   self = Host { id: @id, scenario: @scenario, disk: @disk }
   [:event(:crashed)]
 }
@@ -89,6 +110,8 @@ pub fn Host.parcel(self, id: ActorId) -> read Parcel? { (try @disk.get(id)).parc
 
 // Starts on whatever the disk says is unfinished.
 fn Host.resume(edit self, id: ActorId) {
+  claim @has_same_actors(old self)
+
   @send_parcel(id)
   actor = @active(id) else return
   due_times = actor.timers.unordered().map(timer => timer.due)
@@ -100,6 +123,8 @@ fn Host.resume(edit self, id: ActorId) {
 }
 
 fn Host.attend(edit self, alarm: Alarm) {
+  claim @has_same_actors(old self)
+
   id = alarm.actor
   if @disk[id].address.moves != alarm.moves { return }
   scenario = @scenario
@@ -131,7 +156,11 @@ fn Host.finish_work(edit self, id: ActorId) {
 }
 
 fn Host.follow_up(edit self, id: ActorId, deeds: List<Deed>) {
+  claim @has_same_actors(old self)
+
   for deed in deeds {
+    invariant @has_same_actors(old self)
+
     match deed {
       :sent(to, letter) => @send_letter(id, to, letter)
       :rang(timer) => @announce(:rang(id, timer))
@@ -172,3 +201,30 @@ fn Host.announce(edit self, take event: Event) { @effects.push(:event(event)) }
 
 // Long enough for a packet and its answer, even if each of them is forwarded once.
 fn Host.timeout(self) -> Duration { @scenario.delay.max * 4 }
+
+// Says whether the actor is active here, going by the disk as `custody` would.
+spec fn Host.has_actor(self, id: ActorId) -> Bool {
+  custody = @disk.get(id) else return @scenario.actors.get(Int(id))?.home == @id
+  custody.actor is not none
+}
+
+// How many moves this host knows the actor to have made.
+spec fn Host.moves_of(self, id: ActorId) -> Int { @disk.get(id)?.address.moves else 0 }
+
+// No actor has come or gone since `before`, and no address has been forgotten.
+spec fn Host.has_same_actors(self, before: Host) -> Bool {
+  @id == before.id and every id: ActorId {
+    @has_actor(id) == before.has_actor(id) and @moves_of(id) >= before.moves_of(id)
+  }
+}
+
+spec fn Host.has_packed(self, before: Host, id: ActorId) -> Bool {
+  @disk.get(id)?.parcel is some(parcel)
+    and before.disk.get(id)?.actor is some(actor)
+    and identical(parcel.actor.value, actor)
+    and parcel.to.moves == before.moves_of(id) + 1
+}
+
+spec fn Host.has_adopted(self, before: Host, id: ActorId, shipment: Shipment) -> Bool {
+  shipment.actor == id and before.moves_of(id) < shipment.parcel.to.moves <= @moves_of(id)
+}

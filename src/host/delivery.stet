@@ -16,12 +16,16 @@ fn Host.send_letter(edit self, from: ActorId, to: ActorId, letter: Letter) {
 }
 
 fn Host.post(edit self, from: ActorId, to: ActorId, content: Content) {
+  claim @has_same_actors(old self)
+
   aim = @address_of(to)
   envelope = Envelope { from, to, content, origin: @disk[from].address, aim }
   if aim.host == @id { @deliver(envelope) } else { @transmit(aim.host, :envelope(envelope)) }
 }
 
 fn Host.deliver(edit self, envelope: Envelope) {
+  claim @has_same_actors(old self)
+
   Envelope { from, to, .. } = envelope
   match envelope.content {
     :letter(letter) | :retry(letter) => {
@@ -50,10 +54,17 @@ fn Host.watch_outbox(edit self, id: ActorId, peer: ActorId) {
 
 // While the peer is silent, only one letter is sent again, so an outage doesn't cause a flood.
 fn Host.retry(edit self, id: ActorId, peer: ActorId) {
+  claim @has_same_actors(old self)
+
   retry = @stays[id].retries.swap_remove(peer) else panic("an alarm's outbox is being watched")
   outbox = @resident(id).outboxes[peer]
   limit = if retry.has_heard { outbox.unacked.size } else { 1 }
   overdue = outbox.unacked_below(retry.overdue_below, limit)
-  for letter in overdue { @post(id, peer, :retry(letter)) }
+  for letter in overdue {
+    invariant @has_same_actors(old self)
+
+    @post(id, peer, :retry(letter))
+  }
+
   @watch_outbox(id, peer)
 }

@@ -6,6 +6,8 @@ part of host
 
 // What's waiting is only kept in memory. It hasn't been acknowledged, so its sender still has it.
 fn Host.receive(edit self, envelope: Envelope) {
+  claim @has_same_actors(old self)
+
   // An envelope is never dropped. If its actor is here, it's delivered.
   claim if (old @disk).get(envelope.to)?.actor is not none { Host.deliver(_, envelope) called }
 
@@ -40,6 +42,8 @@ fn Host.receive(edit self, envelope: Envelope) {
 // The last host on the trail already points here. A shortcut isn't retried, because a later
 // straggler that takes the long way causes another.
 fn Host.shorten_trail(edit self, id: ActorId, trail: List<HostId>) {
+  claim @has_same_actors(old self)
+
   @announce(:caught_up(id, trail))
   address = @address_of(id)
   last = trail[trail.size - 1]

@@ -32,6 +32,8 @@ spec fn Host.counted(self, id: ActorId, peer: ActorId) -> Int {
 }
 
 fn Host.close_window(edit self, id: ActorId) {
+  claim @has_same_actors(old self)
+
   // The next window starts from nothing, and a new proposal has just this window's counts.
   claim @stays[id].counts.is_empty()
   claim if (old @stays)[id].proposal is none and @stays[id].proposal is some(proposal) {
@@ -95,6 +97,11 @@ fn Host.take_answer(edit self, answer: Answer) {
       and move.saved == (old self).savings(proposal, answer)
   }
 
+  claim every id: ActorId { @moves_of(id) >= (old self).moves_of(id) }
+  claim every id: ActorId {
+    @has_actor(id) == (old self).has_actor(id) or (not @has_actor(id) and @has_packed(old self, id))
+  }
+
   id = answer.actor
   proposal = @withdraw(id, answer.made_at) else return
   tally = @confirmed_tally(proposal, answer)
@@ -154,11 +161,27 @@ fn Host.send_parcel(edit self, id: ActorId) {
 
 // A repeat gets a receipt too, since the first one may have been lost.
 fn Host.take_parcel(edit self, shipment: Shipment) {
+  claim every id: ActorId { @moves_of(id) >= (old self).moves_of(id) }
+  claim every id: ActorId {
+    @has_actor(id) == (old self).has_actor(id)
+      or (@has_actor(id) and @has_adopted(old self, id, shipment))
+  }
+
+  // A parcel that's news is never turned away.
+  claim if shipment.parcel.to.moves > (old self).moves_of(shipment.actor) {
+    @has_actor(shipment.actor)
+  }
+
   id = shipment.actor
   is_new = @custody(id).adopt(shipment.parcel)
   @transmit(shipment.from, :receipt(id, shipment.parcel.to))
   if not is_new { return }
+  spec adopted = self
   @announce(:arrived(id))
   @resume(id)
-  for envelope in @waiting.swap_remove(id) else [] { @receive(envelope) }
+  for envelope in @waiting.swap_remove(id) else [] {
+    invariant @has_same_actors(adopted)
+
+    @receive(envelope)
+  }
 }
