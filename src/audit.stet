@@ -4,6 +4,7 @@ part audit/savings, audit/timers, audit/trails
 
 import ./actor { Actor, Mail, Timer }
 import ./channel { Letter, Word }
+import ./custody { Address }
 import ./network { Trip }
 import ./placement { Move }
 import ./protocol { Answer, Envelope, Event, Packet }
@@ -22,6 +23,8 @@ pub table Broken | message: Str {
   window         | "had its messages counted over something other than one window"
   savings        | "was credited with savings that weren't measured"
   trail          | "had a message sent somewhere other than further along its trail"
+  rumor          | "was said to be at an address that it hadn't reached"
+  ack            | "acknowledged a message that it hadn't received"
 }
 
 pub data Violation { actor: ActorId, broken: Broken }
@@ -60,10 +63,16 @@ pub fn Audit.new(scenario: Frozen<Scenario>) -> Audit {
 // Looks at a packet as it's sent.
 pub fn Audit.inspect(edit self, trip: Trip, packet: Packet) {
   match packet {
-    :envelope(envelope) => @check_envelope(trip, envelope)
+    :envelope(envelope) => {
+      Envelope { from, to, .. } = envelope
+      @check_envelope(trip, envelope)
+      @check_sighting(from, envelope.origin)
+      if envelope.content is :ack(number) { @check_ack(Pair { from: to, to: from }, number) }
+    }
     :offer(offer) => @check_offer(trip, offer.bid.actor)
     :answer(answer) => @check_answer(trip, answer)
-    :parcel(_) | :receipt(_, _) | :shortcut(_, _) => {}
+    :parcel(shipment) => @check_parcel(trip, shipment.actor, shipment.parcel.to)
+    :receipt(actor, address) | :shortcut(actor, address) => @check_sighting(actor, address)
   }
 }
 
@@ -129,6 +138,14 @@ fn Audit.check_arrival(edit self, pair: Pair, letter: Letter) {
   edit entry = waiting.get(letter.number - oldest) else fail violation
   if entry != Unhandled { letter, has_arrived: false } { fail violation }
   entry.has_arrived = true
+}
+
+// A sender drops its copy when it's acknowledged, so the receiver must have the letter by then.
+fn Audit.check_ack(self, pair: Pair, number: Size) {
+  violation = Violation { actor: pair.to, broken: :ack }
+  waiting = @unhandled.get(pair) else fail violation
+  oldest = waiting.first()?.letter.number else return
+  if number >= oldest and waiting.get(number - oldest)?.has_arrived != true { fail violation }
 }
 
 fn Audit.change_place(edit self, actor: ActorId, before: Place, after: Place) {

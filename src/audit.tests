@@ -1,9 +1,9 @@
 // An audit that passed everything would be worthless, so these show it each kind of fault.
 import ./channel { Word }
-import ./custody { Address }
+import ./custody { Parcel }
 import ./parser
 import ./placement { Bid, Correspondent, approve }
-import ./protocol { Luggage, Offer }
+import ./protocol { Luggage, Offer, Shipment }
 import ./scenario { Script }
 
 const ann = ActorId(0)
@@ -161,6 +161,7 @@ test verdict_on_moves {
 fn is_allowed(trail: List<Int>, from: Int, to: Int, aim: (Int, Size)) -> Bool {
   var audit = new_audit()
   audit.routes[Int(cart)] = [0, 1, 0, 2].map(host => HostId(host))
+  audit.routes[Int(ann)] = [HostId(3)]
   envelope = Envelope {
     from: ann,
     to: cart,
@@ -225,4 +226,38 @@ test verdict_on_traffic {
   [(2s, 1s)], 1s, 3s                     => :late_timer
   [(1s, 1s)], 1s, 9s                     => :late_timer
   [(1s, 1s)], 3s, 9s                     => :lost_timer
+}
+
+fn address(host: HostId, moves: Size) -> Address { Address { host, moves } }
+
+fn parcel(to: Address) -> Packet {
+  actor = Frozen.of(Actor(Script { name: "cart", home: east }))
+  :parcel(Shipment { actor: cart, from: east, parcel: Parcel { to, actor } })
+}
+
+fn ack(number: Size) -> Packet {
+  home = address(east, 0)
+  :envelope(Envelope { from: cart, to: ann, content: :ack(number), origin: home, aim: home })
+}
+
+// The cart has received the second of ann's two letters, and is on its way from east to west.
+fn verdict_on_packet(from: HostId, to: HostId, packet: Packet) -> Broken? {
+  var audit = new_audit()
+  for event in [sent(0), sent(1), got(1)] { audit.observe(1s, east, event) }
+  audit.routes[Int(cart)].push(west)
+  audit.places[Int(cart)] = :heading(west)
+  audit.inspect(Trip { from, to, sent_at: 1s }, packet) catch violation { return violation.broken }
+  none
+}
+
+test verdict_on_packet {
+  east, west, parcel(address(west, 1))          => none
+  east, west, parcel(address(west, 2))          => :place
+  west, east, parcel(address(east, 0))          => :place
+  east, west, :shortcut(cart, address(east, 0)) => none
+  east, west, :shortcut(cart, address(west, 0)) => :rumor
+  west, east, :receipt(cart, address(west, 1))  => :rumor
+  east, east, ack(1)                            => none
+  east, east, ack(0)                            => :ack
+  east, east, ack(2)                            => :ack
 }

@@ -1,4 +1,4 @@
-// Holds each envelope on the network against the route that its actor really took.
+// Holds each address on the network against the route that its actor really took.
 part of audit
 
 // An envelope is sent to the host that it aims at, and that's an address that its actor was given.
@@ -22,4 +22,21 @@ fn follows(trail: [HostId], route: [HostId]) -> Bool {
   }
 
   true
+}
+
+// A host drops its parcel on hearing of an address, so the actor must have been active there.
+fn Audit.check_sighting(self, actor: ActorId, seen: Address) {
+  route = @routes[Int(actor)]
+  has_arrived = seen.moves < route.size - 1 or @places[Int(actor)] is :active(_)
+  if route.get(seen.moves) != seen.host or not has_arrived {
+    fail Violation { actor, broken: :rumor }
+  }
+}
+
+// A parcel only travels on the leg of the route that it was packed for.
+fn Audit.check_parcel(self, trip: Trip, actor: ActorId, to: Address) {
+  route = @routes[Int(actor)]
+  if route.get(to.moves - 1) != trip.from or route.get(to.moves) != trip.to or to.host != trip.to {
+    fail Violation { actor, broken: :place }
+  }
 }

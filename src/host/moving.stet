@@ -174,10 +174,10 @@ fn Host.take_parcel(edit self, shipment: Shipment) {
 
   id = shipment.actor
   is_new = @custody(id).adopt(shipment.parcel)
+  if is_new { @announce(:arrived(id)) }
   @transmit(shipment.from, :receipt(id, shipment.parcel.to))
   if not is_new { return }
   spec adopted = self
-  @announce(:arrived(id))
   @resume(id)
   for envelope in @waiting.swap_remove(id) else [] {
     invariant @has_same_actors(adopted)
