@@ -176,8 +176,7 @@ fn Host.follow_up(edit self, id: ActorId, deeds: List<Deed>) {
 
 // An actor that this host has never dealt with is taken to be at its home.
 fn Host.custody(edit self, id: ActorId) -> edit Custody {
-  if not @disk.has(id) { @disk[id] = Custody(@id, @scenario.script(id)) }
-  @disk[id]
+  @disk.get_or_insert_by(id, () => Custody(@id, @scenario.script(id)))
 }
 
 fn Host.address_of(edit self, id: ActorId) -> Address { @custody(id).address }

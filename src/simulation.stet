@@ -30,8 +30,9 @@ type Occasion =
   | outage_begins
   | outage_ends
 
-// Appointments for the same time are kept in the order that they were made.
-data Appointment { at: Duration, serial: Int, host: HostId, occasion: Occasion }
+// Appointments for the same time are kept in the order that they were made. The occasion is boxed
+// because the agenda spends its time moving appointments about.
+data Appointment { at: Duration, serial: Int, host: HostId, occasion: Box<Occasion> }
 
 fn is_sooner(a: Appointment, b: Appointment) -> Bool { (a.at, a.serial) < (b.at, b.serial) }
 
@@ -51,7 +52,7 @@ pub fn run<E>(take scenario: Scenario, seed: Int, watch: fn(Entry) fails E) -> S
 fn Simulation.play<E>(edit self, watch: fn(Entry) fails E) {
   while @agenda.pop(is_sooner) is some(next) {
     Appointment { at, host, occasion, .. } = take next
-    for effect in take @happen(at, host, occasion) {
+    for effect in take @happen(at, host, take occasion.value) {
       event = @carry_out(at, host, effect) else continue
       watch(Entry { at, host, event })
       @audit.observe(at, host, event)
@@ -156,6 +157,9 @@ fn Simulation.carry_out(edit self, now: Duration, host: HostId, take effect: Eff
 
 fn Simulation.schedule(edit self, at: Duration, host: HostId, take occasion: Occasion) {
   if at >= @scenario.length { return }
-  @agenda.push(Appointment { at, serial: @appointments_made, host, occasion }, is_sooner)
+  @agenda.push(
+    Appointment { at, serial: @appointments_made, host, occasion: Box.of(occasion) },
+    is_sooner,
+  )
   @appointments_made += 1
 }
