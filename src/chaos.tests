@@ -4,7 +4,7 @@
 // what each actor must have counted.
 import random
 import ./parser
-import ./scenario { ActorId }
+import ./scenario { ActorId, Scenario }
 import ./simulation
 
 type World { text: Text, expected: List<List<i128>> }
@@ -105,4 +105,13 @@ test "the worlds are hard enough to matter" {
   expect workouts.sum(workout => workout.moves) > 200
   expect workouts.sum(workout => workout.shortcuts) > 20
   expect workouts.any(workout => workout.longest_trail >= 3)
+}
+
+type Milliseconds = Int where 1 <= it <= 1000
+
+// The audit's closing check finds nothing to look at in a world that has gone quiet.
+test "a world that's stopped at any moment has lost nothing" (seed: Int, length: Milliseconds) {
+  set_time_limit(120s)
+  scenario = Scenario { ..parser.parse(World(seed).text), length: length * 1ms }
+  expect simulation.run(scenario, seed, _ => {}) succeeds
 }

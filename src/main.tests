@@ -109,6 +109,15 @@ test "the report says so if the two runs did different work" with scenarios {
   })
 }
 
+test "the run without moves has the same luck, so it saves nothing if nothing moves"
+    with scenarios {
+  with_tool(() => {
+    still = shop.replace("cost 10", "cost 1000\nloss 30%")
+    lines = run_command("--seed {each(1..5)}", input: still).stdout.lines().map(line => copy line)
+    expect lines.any(line => line.starts_with("  all packets") and line.ends_with(" 0"))
+  })
+}
+
 fn refusal(message: Str) -> CommandResult {
   CommandResult { exit_code: 2, stderr: "movehouse: {message}\n" }
 }

@@ -74,6 +74,13 @@ test "a timer outlives a restart, and waits for the last of two crashes that ove
   expect overlapping.times_handled() == [1ms, 201ms] and overlapping.simulation.crashes == 1
 }
 
+test "timers that are due a microsecond apart each ring at their own time" {
+  result =
+    Run("hosts h\nactor a at h\ntraffic a wind at 0s\non wind: after 5000us one; after 5001us two")
+  rings = result.entries.filter(entry => entry.event is :rang(_, _))
+  expect rings.map(entry => entry.at) == [0us, 6000us, 6001us]
+}
+
 test "nothing crosses a cut, in either direction" {
   result = Run("{alternating}\ncut {each("east west", "west east")} at 0s for 1s")
   expect result.times_handled().size == 100 and result.times_handled()[0] > 1s
@@ -168,6 +175,26 @@ test "a move survives a crash or a cut at any moment" {
 test "a run that ends during a move has lost nothing" {
   result = Run("{busy_move}\nrun {each(25..60)}ms")
   expect result.variables(cart)[1] == result.simulation.audit.handled
+}
+
+// The cart is to set out at 2s, with timers running, and its parcel takes 250ms. The second
+// line of traffic falls due during the outage.
+test "a move, mail, timers and traffic all outlast a very long outage" {
+  result = Run("""
+    hosts east west
+    delay 250ms
+    window 1250ms
+    cost 1
+    run 3h
+    {each("crash east", "crash west", "cut east west")} at {each(2001, 2000)}ms for 2h
+    actor cart at west
+      on put: add items 1; after 10s ring
+      on ring: add rings 1
+    actor ann at east pinned
+      traffic cart put every 100ms until 3s
+      traffic cart put every 1m from 1m until 11m
+    """)
+  expect result.variables(cart) == [40, 40] and result.simulation.find(cart).host == east
 }
 
 // The cart follows its traffic from a to b, c and d. Hosts e and f hear nothing of that, until
