@@ -40,61 +40,6 @@ pub type Purpose = reminder(word: Word) | traffic(index: Size)
 // What an actor did that its host has to follow up.
 pub type Deed = sent(to: ActorId, letter: Letter) | set_timer(Timer) | rang(Timer)
 
-pub spec fn letters_from(mails: [Mail], from: ActorId) -> [Letter] {
-  mails.flat_map(mail => if mail is :message(sender, letter) and sender == from {
-    [letter]
-  } else {
-    []
-  })
-}
-
-spec fn reminders_of(timers: [Timer]) -> [Mail] {
-  timers.flat_map(timer => if timer.purpose is :reminder(word) {
-    [Mail.reminder(timer.id, word)]
-  } else {
-    []
-  })
-}
-
-pub spec fn released_to(inboxes: Map<ActorId, Inbox>, from: ActorId) -> [Letter] {
-  if inboxes.get(from) is some(inbox) { inbox.output } else { [] }
-}
-
-// The word of that sender's letter with this number, if it has come.
-pub spec fn Actor.word_from(self, from: ActorId, number: Size) -> Word? {
-  (try @inboxes.get(from)).word(number)
-}
-
-// Every letter that it has sent to that actor, in order.
-pub spec fn Actor.sent_to(self, to: ActorId) -> [Letter] {
-  if @outboxes.get(to) is some(outbox) { outbox.input } else { [] }
-}
-
-// Says whether it could still send that letter again.
-pub spec fn Actor.keeps(self, to: ActorId, number: Size) -> Bool {
-  @outboxes.get(to) is some(outbox) and outbox.unacked.has(number)
-}
-
-pub spec fn letters_to(deeds: [Deed], to: ActorId) -> [Letter] {
-  deeds.flat_map(deed => if deed is :sent(receiver, letter) and receiver == to {
-    [letter]
-  } else {
-    []
-  })
-}
-
-// Since `before`, it has sent just the letters in `deeds`, in that order, and has dropped none.
-pub spec fn Actor.has_sent(self, before: Actor, deeds: [Deed]) -> Bool {
-  identical(@inboxes, before.inboxes)
-    and (every to: ActorId { @sent_to(to) == before.sent_to(to) + letters_to(deeds, to) })
-    and every to: ActorId {
-      every number: Size {
-        is_new = before.sent_to(to).size <= number < @sent_to(to).size
-        @keeps(to, number) == (before.keeps(to, number) or is_new)
-      }
-    }
-}
-
 pub fn Actor.new(script: Script) -> Actor {
   claim result.inboxes.is_empty() and result.outboxes.is_empty()
 
@@ -188,24 +133,34 @@ pub fn Actor.ring_timers(edit self, script: Script, now: Duration) -> List<Deed>
   claim every i in old @rung.size..@rung.size { @rung[i].due <= now }
   claim every timer in @timers.items() { timer.due > now }
 
+  // Each timer of traffic that rings sends that traffic's message, and nothing else is sent.
+  claim messages_in(result) == messages_of(script, @rung[old @rung.size..])
   claim @has_sent(old self, result)
 
   var deeds = List<Deed>()
   while @ring_next(now) is some(timer) {
     invariant @has_sent(old self, deeds)
     invariant (old @rung).is_prefix_of(@rung)
+    invariant messages_in(deeds) == messages_of(script, @rung[old @rung.size..])
     invariant every i in old @rung.size..@rung.size { @rung[i].due <= now }
 
-    deeds.push(:rang(timer))
-    :traffic(index) = timer.purpose else continue
-    traffic = script.traffic[index]
-    deeds.push(@send(traffic.to, traffic.word))
-    next = timer.due + traffic.interval
-    is_over = traffic.end is some(end) and next >= end
-    if not is_over { deeds.push(@set_timer(next, timer.purpose)) }
+    deeds.append(@follow_ring(script, timer))
   }
 
   deeds
+}
+
+// A timer of traffic sends its message, and sets the next timer unless the traffic is over.
+fn Actor.follow_ring(edit self, script: Script, timer: Timer) -> List<Deed> {
+  claim messages_in(result) == messages_of(script, [timer])
+  claim @has_sent(old self, result) and @rung == old @rung
+
+  :traffic(index) = timer.purpose else return [:rang(timer)]
+  traffic = script.traffic[index]
+  sent = @send(traffic.to, traffic.word)
+  next = timer.due + traffic.interval
+  is_over = traffic.end is some(end) and next >= end
+  if is_over { [:rang(timer), sent] } else { [:rang(timer), sent, @set_timer(next, timer.purpose)] }
 }
 
 fn Actor.meets(self, condition: Condition?) -> Bool {
@@ -247,6 +202,9 @@ fn Actor.send(edit self, to: ActorId, word: Word) -> Deed {
 }
 
 fn Actor.set_timer(edit self, due: Duration, purpose: Purpose) -> Deed {
+  claim result is :set_timer(_) and @rung == old @rung
+  claim identical(@inboxes, old @inboxes) and identical(@outboxes, old @outboxes)
+
   timer = Timer { id: @timers_set, due, purpose }
   @timers_set += 1
   @timers.push(timer, rings_before)
@@ -256,6 +214,7 @@ fn Actor.set_timer(edit self, due: Duration, purpose: Purpose) -> Deed {
 
 // Takes the earliest timer if it's due, and mails its reminder if it has one.
 fn Actor.ring_next(edit self, now: Duration) -> Timer? {
+  claim identical(@inboxes, old @inboxes) and identical(@outboxes, old @outboxes)
   claim if result is some(timer) { timer.due <= now and @rung == old @rung + [timer] }
   claim if result is none {
     identical(self, old self) and every timer in @timers.items() { timer.due > now }
@@ -270,3 +229,74 @@ fn Actor.ring_next(edit self, now: Duration) -> Timer? {
 }
 
 fn rings_before(a: Timer, b: Timer) -> Bool { (a.due, a.id) < (b.due, b.id) }
+
+// The rest are terms for the claims.
+
+pub spec fn letters_from(mails: [Mail], from: ActorId) -> [Letter] {
+  mails.flat_map(mail => if mail is :message(sender, letter) and sender == from {
+    [letter]
+  } else {
+    []
+  })
+}
+
+spec fn reminders_of(timers: [Timer]) -> [Mail] {
+  timers.flat_map(timer => if timer.purpose is :reminder(word) {
+    [Mail.reminder(timer.id, word)]
+  } else {
+    []
+  })
+}
+
+pub spec fn released_to(inboxes: Map<ActorId, Inbox>, from: ActorId) -> [Letter] {
+  if inboxes.get(from) is some(inbox) { inbox.output } else { [] }
+}
+
+// The word of that sender's letter with this number, if it has come.
+pub spec fn Actor.word_from(self, from: ActorId, number: Size) -> Word? {
+  (try @inboxes.get(from)).word(number)
+}
+
+// Every letter that it has sent to that actor, in order.
+pub spec fn Actor.sent_to(self, to: ActorId) -> [Letter] {
+  if @outboxes.get(to) is some(outbox) { outbox.input } else { [] }
+}
+
+// Says whether it could still send that letter again.
+pub spec fn Actor.keeps(self, to: ActorId, number: Size) -> Bool {
+  @outboxes.get(to) is some(outbox) and outbox.unacked.has(number)
+}
+
+pub spec fn letters_to(deeds: [Deed], to: ActorId) -> [Letter] {
+  deeds.flat_map(deed => if deed is :sent(receiver, letter) and receiver == to {
+    [letter]
+  } else {
+    []
+  })
+}
+
+spec fn messages_in(deeds: [Deed]) -> [(ActorId, Word)] {
+  deeds.flat_map(deed => if deed is :sent(to, letter) { [(to, letter.word)] } else { [] })
+}
+
+spec fn messages_of(script: Script, timers: [Timer]) -> [(ActorId, Word)] {
+  timers.flat_map(timer => {
+    if timer.purpose is :traffic(index) and script.traffic.get(index) is some(traffic) {
+      [(traffic.to, traffic.word)]
+    } else {
+      []
+    }
+  })
+}
+
+// Since `before`, it has sent just the letters in `deeds`, in that order, and has dropped none.
+pub spec fn Actor.has_sent(self, before: Actor, deeds: [Deed]) -> Bool {
+  identical(@inboxes, before.inboxes)
+    and (every to: ActorId { @sent_to(to) == before.sent_to(to) + letters_to(deeds, to) })
+    and every to: ActorId {
+      every number: Size {
+        is_new = before.sent_to(to).size <= number < @sent_to(to).size
+        @keeps(to, number) == (before.keeps(to, number) or is_new)
+      }
+    }
+}
