@@ -123,6 +123,8 @@ fn Host.resume(edit self, id: ActorId) {
 }
 
 fn Host.attend(edit self, alarm: Alarm) {
+  // Only news of the actor makes a host drop a parcel, never the passing of time.
+  claim never uses Custody.learn
   claim @has_same_actors(old self)
 
   id = alarm.actor

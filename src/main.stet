@@ -19,6 +19,10 @@ data Options {
 
 Options is cli.Cli { file as "FILE", seed as "--seed N" }
 
+// Only the scenario and the seed decide what's printed.
+claim never uses Random
+claim never uses Clock
+
 type Failure = broken_promise(Text) | bad_input(Text)
 
 fn read_scenario(file: cli.File?) -> Scenario {
