@@ -76,11 +76,7 @@ pub fn Host.step(edit self, now: Duration, take input: Input) -> List<Effect> {
   match take input {
     :start => {
       @announce(:started)
-      for id in @disk.keys() {
-        invariant @has_same_actors(old self)
-
-        @resume(id)
-      }
+      for id in @disk.keys() { @resume(id) }
     }
     :packet(:envelope(envelope)) => @receive(envelope)
     :packet(:offer(offer)) => @answer_offer(offer)

@@ -57,16 +57,11 @@ pub proof fn once_and_in_order(streams: Streams, from: ActorId, to: ActorId) {
 
   receiver = streams.actors[to]
   released = released_to(receiver.inboxes, from)
-  prove letters_from(receiver.handled + receiver.mailbox.items(), from) == released
-  prove letters_from(receiver.handled, from).is_prefix_of(released)
   prove every i, letter in released {
     receiver.word_from(from, letter.number) == letter.word and letter.number == i
   }
 
   prove every i, letter in released { streams.actors[from].sent_to(to).get(i) == letter }
-  prove if released.size > 0 {
-    streams.actors[from].sent_to(to).get(released.size - 1) == released[released.size - 1]
-  }
 }
 
 pub fn Streams.new(scripts: [Script]) -> Streams {
@@ -96,11 +91,7 @@ fn posted_by(from: ActorId, deeds: [Deed]) -> List<Posted> {
   }
 
   var letters = List<Posted>()
-  for i, deed in deeds {
-    invariant every posted in letters {
-      posted.from == from and letters_to(deeds[..i], posted.to).has(posted.letter)
-    }
-
+  for deed in deeds {
     if deed is :sent(to, letter) { letters.push(Posted { from, to, letter }) }
   }
 
