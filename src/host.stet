@@ -57,6 +57,11 @@ pub fn Host.step(edit self, now: Duration, take input: Input) -> List<Effect> {
   // There's one way to move, so that function's claims cover every move.
   claim never uses Custody.depart except [Host.take_answer]
 
+  // No envelope, answer or parcel is ignored, so the claims on these functions cover each one.
+  claim if old input is :packet(:envelope(envelope)) { Host.receive(_, envelope) called }
+  claim if old input is :packet(:answer(answer)) { Host.take_answer(_, answer) called }
+  claim if old input is :packet(:parcel(_)) { Host.take_parcel called }
+
   // A host never goes back to an older address for an actor, so it never takes a parcel twice.
   claim every id: ActorId { @moves_of(id) >= (old self).moves_of(id) }
 
@@ -190,6 +195,11 @@ fn Host.set_alarm(edit self, at: Duration, actor: ActorId, chore: Chore) {
 
 fn Host.transmit(edit self, to: HostId, take packet: Packet) {
   proved require if packet is :envelope(envelope) { to == envelope.aim.host }
+
+  // The only parcel that's sent is the one on disk.
+  proved require if packet is :parcel(shipment) {
+    @disk.get(shipment.actor)?.parcel is some(saved) and identical(saved, shipment.parcel)
+  }
 
   @effects.push(:transmit(to, packet))
 }
