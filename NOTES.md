@@ -31,6 +31,8 @@
 - If the new host doesn't answer an offer within four times the longest delay, the actor stays, and
   is considered again after its next window. Once it has set out, it waits for the new host however
   long that's down.
+- A straggler passes a host twice only if its actor has lived there twice. That isn't a circle, since
+  each hop aims at a newer address.
 - A straggler whose trail leads through a host that's down waits until that host is back.
 - Handling a message takes effect all at once, at the end. If a move or a crash interrupts it, it has
   done nothing, and starts again from the beginning.

@@ -72,24 +72,53 @@ actors from swapping places (src/host/moving.stet).
 
 ## What's proved, and what isn't
 
-**Proved,** of the parts that hosts are built from:
-- Between one sender's outbox and a receiver's inbox, messages come out once and in the order sent,
-  and one end or the other keeps each until it does. That holds however letters and
-  acknowledgements are lost, repeated or reordered (src/proofs/stream.stet).
-- Under the rules for handing an actor over, it's never active on two hosts and never lost, and it
-  arrives with exactly the state, mail and timers that it left with. That holds for any number of
-  hosts and moves, on the same kind of network (src/proofs/journey.stet).
-- A move is approved exactly when the counted messages that it would take off the network, less
-  those that it would put on, exceed the cost. An actor can't depart without an approval.
-- The rule for forwarding always aims at a newer address, so it can't lead in a circle.
+**Proved of the code that runs,** one actor or one host at a time:
+- An actor handles each sender's letters in the order of their numbers, with no repeat and no gap,
+  and loses none between its inbox and its handler. It gives its host each letter that it sends, and
+  keeps a copy until it's told of an acknowledgement (src/actor.stet).
+- Each timer that was set is still waiting, or has rung exactly once. Told the time, an actor rings
+  all that are due and no others. An `after` timer is set for its delay and leaves one reminder, and
+  a timer of `traffic` sends one message (src/actor.stet).
+- Each window's count starts from nothing. An actor departs exactly when its offer is answered, and
+  that window's messages with those whom the new host vouches for, less those with its neighbors,
+  exceed its cost. There's no other way to depart (src/host/moving.stet).
+- A host only gains an actor from a parcel that's newer than any address it knew, and never turns
+  such a parcel away. It only gives one up by saving a parcel with its state, mail and timers, and
+  sends no other parcel. A crash leaves its disk as it was (src/host.stet).
+- A host delivers each envelope that it gets, or forwards it to a newer address than it was aimed
+  at, or keeps it in memory if it knows of none. So no hop leads back to an older address
+  (src/host/forwarding.stet).
+- A run only succeeds if its audit was closed at the end, and nothing uses the real clock or the
+  machine's random numbers (src/simulation.stet, src/main.stet).
 
-That a host uses those parts properly isn't proved. Nor is anything about progress.
+**Proved of two models,** which main doesn't run. They join the real `Actor` and `Custody` by a wire
+that loses, repeats and reorders whatever it's given:
+- Among any number of actors, what one has handled from another is the start of what that one sent
+  it, and one of the two still has each of the rest (src/proofs/stream.stet).
+- Over any number of hosts and moves, an actor is never active on two hosts and never lost, and it
+  arrives with exactly the state, mail and timers that it left with (src/proofs/journey.stet).
 
-**Checked on every run,** by an audit of the hosts' events: each message is handled once and in
-order, an actor acts only on the one host that has it, each move's savings exceed that actor's
-cost, no `after` timer rings twice or early, and no message or `after` timer is missing at the end.
+**Where the proofs stop.** It isn't proved that the hosts and the network together take only the
+models' steps: that a host passes on only real letters, acknowledgements and addresses, each to the
+right place. Nor is it proved that a host counts each message once, closes a window on time, looks up
+the right cost, knows who its neighbors are, or wakes an actor for its timers and tells it the right
+time. Those are left to the audit. Nothing is proved about progress, or about panics.
 
-**Only tested:** counting messages and choosing the best host; that everything arrives in the end;
-restarts; shortening trails; that actors don't swap places; that a seed repeats a run; scripts and
-traffic; the parser and the report. The tests include made-up worlds with every kind of fault,
-compared with a model (src/chaos.tests).
+**Checked on every run,** by an audit that keeps its own books from the hosts' events and packets
+(src/audit.stet):
+- Each message is received once, acknowledged over the network only after that, and handled once
+  and in order.
+- An actor acts only on the one host that has it, and at the end no other host's disk has it active.
+- Each move's savings exceed that actor's cost, and equal the audit's own count of one window's
+  messages, with correspondents that were really on the two hosts.
+- Each envelope follows its actor's route, so it makes no more hops than the actor has made moves.
+  No host is told that an actor has been at an address that it hasn't reached.
+- Each timer, of `after` or of `traffic`, rings once: when it's due, or as soon after that as its
+  actor is active.
+- No message or timer is missing at the end.
+
+**Only tested:** choosing the best host; that everything arrives in the end, even after a long
+outage; that a host takes up its mail, retries and parcels again after a restart; shortening trails;
+that actors don't swap places; that a seed repeats a run; what scripts do, and so an actor's
+variables; the parser and the report. The tests include made-up worlds with every kind of fault,
+which are compared with a model or stopped at any moment (src/chaos.tests).
