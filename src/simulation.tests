@@ -197,6 +197,20 @@ test "a move, mail, timers and traffic all outlast a very long outage" {
   expect result.variables(cart) == [40, 40] and result.simulation.find(cart).host == east
 }
 
+// Ann's messages are all lost, and she moves before she has had a chance to send them again.
+test "an actor that joins its correspondent hands over its backlog" {
+  result = Run("""
+    hosts east west
+    window 510ms
+    cut east west at 0s for 505ms
+    actor cart at west pinned
+      on put: add items 1
+    actor ann at east
+      traffic cart put every 500us until 500ms
+    """)
+  expect result.moves().size == 1 and result.variables(cart) == [1000]
+}
+
 // The cart follows its traffic from a to b, c and d. Hosts e and f hear nothing of that, until
 // their actors write to it, at 1s and at 2s.
 const tour = """
