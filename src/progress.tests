@@ -1,0 +1,65 @@
+// The audit is content with mail that waits forever, so these tests say how long it may wait.
+import random
+import ./parser
+import ./scenario { ActorId }
+import ./simulation
+
+// Actors that write to each other in bursts, and outages that are over by `calm`. No packet is lost
+// otherwise, and each takes 5ms.
+fn stormy_world(seed: Int) -> Text {
+  var rng = random.new(seed)
+  hosts = rng.between(2, 4)
+  actors = rng.between(2, 5)
+  var text = """
+    hosts {List.filled_by(hosts, host => "h{host}").join(" ")}
+    delay 5ms
+    window {rng.between(20, 150)}ms
+    cost {rng.below(10)}
+
+    """
+
+  for actor in 0..actors {
+    text.add(
+      "actor a{actor} at h{rng.below(hosts)} {if rng.below(3) == 0 { "pinned" } else { "" }} takes 1us\n"
+    )
+    start = rng.below(100)
+    end = start + rng.between(1, 100)
+    text.add("traffic a{rng.below(actors)} job every 1ms from {start}ms until {end}ms\n")
+  }
+
+  for _ in 0..rng.between(1, 4) {
+    host = rng.below(hosts)
+    other = (host + rng.between(1, hosts - 1)) % hosts
+    fault = if rng.below(3) == 0 { "crash h{host}" } else { "cut h{host} h{other}" }
+    text.add("{fault} at {rng.below(50)}ms for {rng.between(50, 150)}ms\n")
+  }
+
+  text
+}
+
+const calm = 200ms
+
+// Returns the longest that a message waited to be handled, not counting the time before `calm`. One
+// that's never handled waits until the end of the run.
+fn longest_wait(text: Str) -> Duration {
+  scenario = parser.parse(text)
+  var waiting = Map<(ActorId, ActorId, Size), Duration>(), longest = 0s
+  _ = simulation.run(scenario, 1, entry => {
+    if entry.event is :sent(from, to, letter) {
+      waiting[(from, to, letter.number)] = max(entry.at, calm)
+    }
+
+    if entry.event is :handled(to, :message(from, letter)) {
+      since = waiting.swap_remove((from, to, letter.number)) else panic("it was sent")
+      longest = max(longest, entry.at - since)
+    }
+  })
+
+  for _, since in waiting { longest = max(longest, scenario.length - since) }
+  longest
+}
+
+// That's ten timeouts. It doesn't depend on the size of a backlog, or on where the actors end up.
+test "once the faults are over, no message waits more than 200ms" (seed: Int) {
+  expect longest_wait(stormy_world(seed)) <= 200ms
+}
