@@ -60,11 +60,12 @@ fn Host.retry(edit self, id: ActorId, peer: ActorId) {
   outbox = @resident(id).outboxes[peer]
   limit = if retry.has_heard { outbox.unacked.size } else { 1 }
   overdue = outbox.unacked_below(retry.overdue_below, limit)
+
+  // This comes first, because a peer on this host answers at once, and has to be heard.
+  @watch_outbox(id, peer)
   for letter in overdue {
     invariant @has_same_actors(old self)
 
     @post(id, peer, :retry(letter))
   }
-
-  @watch_outbox(id, peer)
 }
