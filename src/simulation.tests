@@ -211,6 +211,40 @@ test "an actor that joins its correspondent hands over its backlog" {
   expect result.moves().size == 1 and result.variables(cart) == [1000]
 }
 
+// The cart writes to east and west by turns, and moves every 200ms to follow that.
+fn restless(cart_options: Str) -> Text {
+  """
+    hosts east west north
+    delay 50ms
+    window 50ms
+    cost 1
+    actor cart at east {cart_options}
+      on put: add items 1
+      traffic at_west hello every 400ms from 10ms
+      traffic at_west hello every 400ms from 11ms
+      traffic at_east hello every 400ms from 210ms
+      traffic at_east hello every 400ms from 211ms
+
+    """
+}
+
+const pen_pals = "actor at_east at east pinned\nactor at_west at west pinned\n"
+
+test "an actor that keeps moving still finishes a slow message" {
+  result = Run("{restless("takes 300ms")}traffic cart put at 0s\n{pen_pals}")
+  expect result.moves().size > 10 and result.variables(cart) == [1]
+}
+
+test "an actor that keeps moving still sends a lost letter again" {
+  result = Run("""
+    {restless("")}traffic log note at 0s
+    actor log at north pinned
+      on note: add notes 1
+    {pen_pals}cut east north at 0s for 1ms
+    """)
+  expect result.moves().size > 10 and result.variables(ActorId(1)) == [1]
+}
+
 // The cart follows its traffic from a to b, c and d. Hosts e and f hear nothing of that, until
 // their actors write to it, at 1s and at 2s.
 const tour = """
