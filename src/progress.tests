@@ -63,3 +63,36 @@ fn longest_wait(text: Str) -> Duration {
 test "once the faults are over, no message waits more than 200ms" (seed: Int) {
   expect longest_wait(stormy_world(seed)) <= 200ms
 }
+
+// The rover writes to each host in turn for the whole run, and follows its traffic around. It has
+// one slow message to handle, and a few letters that may be lost at the start.
+fn restless_world(seed: Int) -> Text {
+  var rng = random.new(seed)
+  hosts = rng.between(2, 4)
+  window = rng.between(1, 20)
+  turn = window + rng.between(15, 25)
+  var text = """
+    hosts {List.filled_by(hosts, host => "h{host}").join(" ")} far
+    delay 5ms
+    window {window}ms
+    cost 0
+    run 2s
+    cut h0 far at 0s for {rng.between(1, 5)}ms
+    actor log at far pinned takes 1us
+    actor rover at h0 takes {rng.between(1, 80)}ms
+      traffic rover job at {rng.below(300)}ms
+      traffic log note every 1ms until {rng.between(1, 10)}ms
+
+    """
+
+  for host in 0..hosts {
+    text.add("traffic p{host} hello every {hosts * turn}ms from {host * turn}ms\n")
+  }
+
+  for host in 0..hosts { text.add("actor p{host} at h{host} pinned takes 1us\n") }
+  text
+}
+
+test "no message waits more than 200ms, even for an actor that never stops moving" (seed: Int) {
+  expect longest_wait(restless_world(seed)) <= 200ms
+}
