@@ -36,6 +36,9 @@
 - A straggler whose trail leads through a host that's down waits until that host is back.
 - Handling a message takes effect all at once, at the end. If a move or a crash interrupts it, it has
   done nothing, and starts again from the beginning.
+- After a move or a restart, an actor doesn't offer to move until it has had time to catch up: its
+  `takes` if it has unread mail, and eight times the longest delay if it has sent messages that
+  aren't acknowledged. A window that closes sooner is ignored.
 - Hosts share one clock. A timer or traffic that falls due during a move or an outage happens as soon
   as the actor is active again.
 - A message that fits no rule is handled, and does nothing. Nor does a `reply` to a timer.

@@ -23,6 +23,7 @@ pub type Host {
 
 // What a host keeps in memory about an actor that's active on it.
 type Stay {
+  settled_at: Duration,  // It makes no offer before this.
   is_working: Bool = false,
   retries: Map<ActorId, Retry> = Map(),
   counts: Map<ActorId, Size> = Map(),  // Messages to and from each correspondent, in this window.
@@ -117,10 +118,19 @@ fn Host.resume(edit self, id: ActorId) {
   actor = @active(id) else return
   due_times = actor.timers.unordered().map(timer => timer.due)
   peers = actor.outboxes.keys()
-  @stays[id] = Stay {}
+  @stays[id] = Stay { settled_at: @now + @time_to_settle(id, actor) }
   for due in due_times { @set_alarm(due, id, :ring_timers) }
   for peer in peers { @watch_outbox(id, peer) }
   @start_work(id)
+}
+
+// Work and retries begin afresh with each stay, so an actor that kept leaving would never finish
+// them. This is time for one message, and for a retry of one letter and then of the rest.
+fn Host.time_to_settle(self, id: ActorId, actor: Actor) -> Duration {
+  has_unacked = actor.outboxes.any((_, outbox) => not outbox.unacked.is_empty())
+  for_retries = if has_unacked { @timeout() * 2 } else { 0s }
+  for_work = if actor.mailbox.is_empty() { 0s } else { @scenario.script(id).handling_time }
+  max(for_retries, for_work)
 }
 
 fn Host.attend(edit self, alarm: Alarm) {

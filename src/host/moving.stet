@@ -42,7 +42,7 @@ fn Host.close_window(edit self, id: ActorId) {
 
   counts = replace(edit @stays[id].counts, Map())
   @announce(:closed_window(id))
-  if @stays[id].proposal is not none { return }
+  if @stays[id].proposal is not none or @now < @stays[id].settled_at { return }
   tally = counts.map((actor, messages) => {
     Correspondent { actor, host: @address_of(actor).host, messages }
   })
