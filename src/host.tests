@@ -190,3 +190,38 @@ test "an actor that gives way stays, even if its own offer has been accepted" {
   rig.deliver_all()
   expect rig.departures() == [cart]
 }
+
+// Both have made an offer. Each talks mostly to the other, and a little to the other's neighbor.
+fn rivals() -> Rig {
+  var rig = Rig("""
+    hosts east west
+    window 50ms
+    cost 1
+    actor cart at west
+      traffic ann hello every 1ms until 9ms
+      traffic at_east hello every 1ms until 3ms
+    actor ann at east
+      traffic at_west hello every 1ms until 3ms
+    actor at_east at east pinned
+    actor at_west at west pinned
+    """)
+  rig.wait_until(10ms)
+  rig.deliver_all()
+  rig.wait_until(50ms)
+  rig
+}
+
+fn is_offer_from(packet: Packet, id: ActorId) -> Bool {
+  packet is :offer(offer) and offer.bid.actor == id
+}
+
+test "two actors don't swap places for the sake of each other's neighbors" {
+  var rig = rivals()
+  (first, second) = each((ann, cart), (cart, ann))
+  for id in [first, second] {
+    rig.release(rig.intercept(packet => is_offer_from(packet, id)))
+    rig.release(rig.intercept(packet => packet is :answer(_)))
+  }
+
+  expect rig.departures().size == 1
+}
