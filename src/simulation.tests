@@ -1,3 +1,4 @@
+import random
 import ./actor { Timer }
 import ./audit { Broken, Violation }
 import ./channel { Letter, Word }
@@ -141,6 +142,43 @@ test "two actors that want to join each other don't swap places" (seed: Int) {
     seed,
   )
   expect result.moves().size == 1
+}
+
+// Each of two actors talks most to the other, and also to a pinned actor on the other's host. Once
+// they're together, nothing can pay for parting them.
+fn couple(name: Str, edit rng: random.Rng) -> Text {
+  var text = ""
+  for (home, away) in [("east", "west"), ("west", "east")] {
+    start = rng.below(10)
+    text.add("""
+      actor {name}-{home} at {home}
+        traffic {name}-{away} hello every 10ms from {start}ms
+        traffic post-{away} hello every {rng.between(15, 50)}ms from {start}ms
+
+      """)
+  }
+
+  text
+}
+
+test "a couple gets together in one move, whoever else they talk to" (seed: Int) {
+  set_time_limit(120s)
+  var rng = random.new(seed)
+  var text = """
+    hosts east west
+    delay 1ms to {rng.between(1, 10)}ms
+    loss {rng.below(20)}%
+    duplicate {rng.below(50)}%
+    window 100ms
+    cost {rng.below(3)}
+    run 3s
+
+    """
+  couples = 3
+  for i in 0..couples { text.add(couple("c{i}", edit rng)) }
+  text.add("actor post-east at east pinned\nactor post-west at west pinned")
+  movers = Run(text, seed).moves().map(move => Int(move.actor) / 2)
+  expect movers.sorted() == List.filled_by(couples, i => i)
 }
 
 // The cart is slow, so it has unread mail and timers when it leaves, at about 45ms.
