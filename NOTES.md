@@ -26,8 +26,9 @@
 - Each actor decides alone. A group that talks mostly among itself stays where it is, even if it
   would gain by moving together.
 - Of two hosts that would save the same, an actor goes to the one that was declared first.
-- When two actors want to join each other, the one that would save more moves. In a tie, it's the one
-  that was declared first.
+- When two actors want to join each other, the one whose window closes first moves. If their offers
+  cross, it's the one that would save more, and in a tie, the one that was declared first. The other
+  still moves if that pays even though it parts them.
 - If the new host doesn't answer an offer within four times the longest delay, the actor stays, and
   is considered again after its next window. Once it has set out, it waits for the new host however
   long that's down.

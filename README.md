@@ -56,8 +56,8 @@ itself), `add VARIABLE N` and `set VARIABLE N`. Variables start at 0.
 ## The report
 
 - **Moves.** `savings` is the number of messages that the actor exchanged with the new host in one
-  window, less those with its old one. `mail` and `timers` are what it took along, and `pause` is
-  how long it was active nowhere.
+  window, less those with its old one. A correspondent that's moving the other way counts as on the
+  old one. `mail` and `timers` are what it took along, and `pause` is how long it was active nowhere.
 - **Forwarding.** A straggler is a message or an acknowledgement that was sent to an old address. A
   shortcut is taken when a host on the trail is pointed straight at the actor.
 - **Traffic between hosts.** Every packet that was sent is in one row, the runtime's own included.
@@ -67,8 +67,8 @@ itself), `add VARIABLE N` and `set VARIABLE N`. Variables start at 0.
 src/host.stet has the rules that each host follows, and src/simulation.stet drives them. Messages
 are numbered from sender to receiver, and retried until acknowledged (src/channel.stet). An address
 includes the number of moves that the actor has made, so old news and repeated parcels are harmless
-(src/custody.stet). Before a move, the new host confirms who is really there, which also stops two
-actors from swapping places (src/host/moving.stet).
+(src/custody.stet). Before a move, the new host confirms who is really there and who is coming the
+other way, which stops two actors from swapping places to join each other (src/host/moving.stet).
 
 ## What's proved, and what isn't
 
@@ -80,8 +80,8 @@ actors from swapping places (src/host/moving.stet).
   all that are due and no others. An `after` timer is set for its delay and leaves one reminder, and
   a timer of `traffic` sends one message (src/actor.stet).
 - Each window's count starts from nothing. An actor departs exactly when its offer is answered, and
-  that window's messages with those whom the new host vouches for, less those with its neighbors,
-  exceed its cost. There's no other way to depart (src/host/moving.stet).
+  that window's messages with those whom the new host vouches for, less those with its neighbors
+  and those said to be coming, exceed its cost. There's no other way to depart (src/host/moving.stet).
 - A host only gains an actor from a parcel that's newer than any address it knew, and never turns
   such a parcel away. It only gives one up by saving a parcel with its state, mail and timers, and
   sends no other parcel. A crash leaves its disk as it was (src/host.stet).

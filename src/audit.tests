@@ -85,6 +85,7 @@ type Step =
   | talk(at: Duration, peer: ActorId, messages: Size)  // The cart writes to the peer.
   | offer(at: Duration)                                // It's for the cart, from east to west.
   | answer(made_at: Duration, staying: List<ActorId>)
+  | warning(staying: ActorId, coming: ActorId)  // An answer to the offer that was made at 1s.
 
 fn Audit.take_step(edit self, step: Step) {
   match step {
@@ -97,8 +98,18 @@ fn Audit.take_step(edit self, step: Step) {
       @inspect(Trip { from: east, to: west, sent_at: at }, :offer(offer))
     }
     :answer(made_at, staying) => {
-      answer = Answer { actor: cart, made_at, staying: Set.of(staying) }
+      answer = Answer { actor: cart, made_at, staying: Set.of(staying), coming: Set() }
       @inspect(Trip { from: west, to: east, sent_at: made_at }, :answer(answer))
+    }
+    :warning(staying, coming) => {
+      answer = Answer {
+        actor: cart,
+        made_at: 1s,
+        staying: Set.of([staying]),
+        coming: Set.of([coming]),
+      }
+
+      @inspect(Trip { from: west, to: east, sent_at: 1s }, :answer(answer))
     }
   }
 }
@@ -130,6 +141,8 @@ test verdict_after_talk {
   [close_at(1s), :offer(1s), :answer(1s, []), leave(7)] => :savings
   [close_at(1s), :offer(1s), :answer(0s, [bo]), leave(7)] => :savings
   [close_at(1s), :offer(1s), :answer(1s, [bo, cy])] => :savings
+  [:talk(1s, bo, 4), close_at(1s), :offer(1s), :warning(bo, cy), leave(7)] => none
+  [:talk(1s, bo, 4), close_at(1s), :offer(1s), :warning(bo, cy), leave(11)] => :savings
   [close_at(1s), :offer(1s), leave(7)]              => :savings
   [close_at(1s), :offer(1s), :answer(1s, [bo]), :event(1s, east, :crashed), leave(7)] => :savings
   [leave(7)]                                        => :savings

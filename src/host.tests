@@ -191,8 +191,9 @@ test "an actor that gives way stays, even if its own offer has been accepted" {
   expect rig.departures() == [cart]
 }
 
-// Both have made an offer. Each talks mostly to the other, and a little to the other's neighbor.
-fn rivals() -> Rig {
+// Each talks mostly to the other, and a little to the other's neighbor. The cart has just made its
+// offer, and ann's window closes `lag` later.
+fn rivals(lag: Duration) -> Rig {
   var rig = Rig("""
     hosts east west
     window 50ms
@@ -201,7 +202,7 @@ fn rivals() -> Rig {
       traffic ann hello every 1ms until 9ms
       traffic at_east hello every 1ms until 3ms
     actor ann at east
-      traffic at_west hello every 1ms until 3ms
+      traffic at_west hello every 1ms from {lag} until {lag + 3ms}
     actor at_east at east pinned
     actor at_west at west pinned
     """)
@@ -211,17 +212,22 @@ fn rivals() -> Rig {
   rig
 }
 
-fn is_offer_from(packet: Packet, id: ActorId) -> Bool {
-  packet is :offer(offer) and offer.bid.actor == id
+// Carries an actor's offer and its answer, but not its parcel.
+fn Rig.negotiate(edit self, id: ActorId) {
+  @release(@intercept(packet => packet is :offer(offer) and offer.bid.actor == id))
+  @release(@intercept(packet => packet is :answer(_)))
 }
 
 test "two actors don't swap places for the sake of each other's neighbors" {
-  var rig = rivals()
-  (first, second) = each((ann, cart), (cart, ann))
-  for id in [first, second] {
-    rig.release(rig.intercept(packet => is_offer_from(packet, id)))
-    rig.release(rig.intercept(packet => packet is :answer(_)))
-  }
-
+  var rig = rivals(0s)
+  for id in each([ann, cart], [cart, ann]) { rig.negotiate(id) }
   expect rig.departures().size == 1
+}
+
+test "an actor doesn't walk out on a correspondent that's on its way to it" {
+  var rig = rivals(10ms)
+  rig.negotiate(cart)
+  rig.wait_until(60ms)
+  rig.negotiate(ann)
+  expect rig.departures() == [cart]
 }

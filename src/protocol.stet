@@ -28,7 +28,10 @@ pub type Content = letter(Letter) | retry(Letter) | ack(number: Size)
 
 // An actor has one offer at a time, so the time at which it was made identifies it.
 pub data Offer { bid: Bid, from: HostId, made_at: Duration, peers: List<ActorId> }
-pub data Answer { actor: ActorId, made_at: Duration, staying: Set<ActorId> }
+
+// Which of the offer's peers are staying on the new host, and which are leaving it for the old one.
+pub data Answer { actor: ActorId, made_at: Duration, staying: Set<ActorId>, coming: Set<ActorId> }
+
 pub data Shipment { actor: ActorId, from: HostId, parcel: Parcel }
 
 // How much unread mail an actor took along, and how many timers.

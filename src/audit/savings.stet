@@ -8,7 +8,7 @@ type Measurements { open: Window? = none, closed: Window? = none, offer: OpenOff
 type Window { end: Duration, messages: Map<ActorId, Int> = Map() }
 
 // An offer that's repeated on the way is answered twice, and the old host may go by either answer.
-type OpenOffer { to: HostId, window: Window, answers: List<Set<ActorId>> = [] }
+type OpenOffer { to: HostId, window: Window, answers: List<Answer> = [] }
 
 fn Audit.measurements_of(edit self, host: HostId, actor: ActorId) -> edit Measurements {
   @measurements[Int(host)].get_or_insert(actor, Measurements {})
@@ -45,25 +45,24 @@ fn Audit.check_answer(edit self, trip: Trip, answer: Answer) {
   }
 
   edit offer = @measurements_of(trip.to, answer.actor).offer else return
-  if offer.to == trip.from and offer.window.end == answer.made_at {
-    offer.answers.push(answer.staying)
-  }
+  if offer.to == trip.from and offer.window.end == answer.made_at { offer.answers.push(answer) }
 }
 
 fn Audit.check_savings(edit self, host: HostId, actor: ActorId, move: Move) {
   violation = Violation { actor, broken: :savings }
   measured = @measurements[Int(host)].swap_remove(actor) else fail violation
   offer = measured.offer else fail violation
-  is_measured = offer.answers.any(staying => @savings(offer.window, host, staying) == move.saved)
+  is_measured = offer.answers.any(answer => @savings(offer.window, host, answer) == move.saved)
   if offer.to != move.to or not is_measured { fail violation }
 }
 
-fn Audit.savings(self, window: Window, old_host: HostId, on_new_host: Set<ActorId>) -> Int {
+// The answer's word is taken for who is coming, since that can only lower the savings.
+fn Audit.savings(self, window: Window, old_host: HostId, answer: Answer) -> Int {
   var saved = 0
   for peer, messages in window.messages {
-    if @places[Int(peer)] == :active(old_host) {
+    if @places[Int(peer)] == :active(old_host) or answer.coming.has(peer) {
       saved -= messages
-    } else if on_new_host.has(peer) {
+    } else if answer.staying.has(peer) {
       saved += messages
     }
   }

@@ -1,7 +1,7 @@
 // Counts who each actor talks to, and moves it when that pays. A move takes four packets:
 //
-//   offer    The old host names the correspondents that it believes are on the new one.
-//   answer   The new host says which of them are really there, and staying.
+//   offer    The old host names the actor's correspondents.
+//   answer   The new host says which of them are staying there, and which are coming the other way.
 //   parcel   If the move still pays, the old host stops the actor and sends it.
 //   receipt  The new host has it on disk, so the old one can stop sending it.
 //
@@ -48,7 +48,7 @@ fn Host.close_window(edit self, id: ActorId) {
   })
 
   move = placement.best_move(tally, @id, @scenario.cost_of(id)) else return
-  peers = tally.filter(peer => peer.host == move.to).map(peer => peer.actor)
+  peers = counts.keys()
   bid = Bid { actor: id, saved: move.saved }
   @stays[id].proposal = Proposal { made_at: @now, move, counts }
   @transmit(move.to, :offer(Offer { bid, from: @id, made_at: @now, peers }))
@@ -61,9 +61,9 @@ fn Host.withdraw(edit self, id: ActorId, made_at: Duration) -> ignorable Proposa
   if stay.proposal?.made_at == made_at { stay.proposal.take() } else { none }
 }
 
-// A correspondent that wants to move too either gives up its plan, or isn't counted.
+// A correspondent that wants to move too either gives up its plan, or isn't vouched for.
 fn Host.answer_offer(edit self, offer: Offer) {
-  // The answer names only actors that are on this host.
+  // The answer vouches only for actors that are on this host.
   claim before Host.transmit(_, _, packet) {
     packet is :answer(answer) and every peer in answer.staying { (old @stays).has(peer) }
   }
@@ -79,7 +79,14 @@ fn Host.answer_offer(edit self, offer: Offer) {
     staying.add(peer)
   }
 
-  @transmit(offer.from, :answer(Answer { actor: offer.bid.actor, made_at: offer.made_at, staying }))
+  coming = Set.of(offer.peers.filter(peer => @destination_of(peer) == offer.from))
+  answer = Answer { actor: offer.bid.actor, made_at: offer.made_at, staying, coming }
+  @transmit(offer.from, :answer(answer))
+}
+
+// Where an actor has offered to go from here, or has gone and isn't yet known to have arrived.
+fn Host.destination_of(self, id: ActorId) -> HostId? {
+  @stays.get(id)?.proposal?.move.to else @parcel(id)?.to.host
 }
 
 // Works out the savings again, from who is really on each of the two hosts.
@@ -113,7 +120,8 @@ fn Host.take_answer(edit self, answer: Answer) {
   @send_parcel(id)
 }
 
-// Leaves out the correspondents on other hosts, whose messages cross the network either way.
+// Leaves out the correspondents on other hosts, whose messages cross the network either way. One
+// that's coming counts as if it were here, or the two could swap places and be no closer.
 fn Host.confirmed_tally(self, proposal: Proposal, answer: Answer) -> List<Correspondent> {
   claim if proposal.move.to != @id {
     crossing(result, @id) - crossing(result, proposal.move.to) == @savings(proposal, answer)
@@ -127,7 +135,7 @@ fn Host.confirmed_tally(self, proposal: Proposal, answer: Answer) -> List<Corres
       crossing(tally, @id) - crossing(tally, to) == counts[..i].sum(count => @gain(count, answer))
     }
 
-    if @stays.has(actor) {
+    if @stays.has(actor) or answer.coming.has(actor) {
       tally.push(Correspondent { actor, host: @id, messages })
     } else if answer.staying.has(actor) {
       tally.push(Correspondent { actor, host: to, messages })
@@ -146,10 +154,10 @@ spec fn Host.savings(self, proposal: Proposal, answer: Answer) -> Int {
   proposal.counts.entry_list().sum(count => @gain(count, answer))
 }
 
-// Messages with an actor on this host would start to cross the network, and those with one that the
-// new host vouches for would stop.
+// Messages with an actor that's on this host, or coming to it, would cross the network after the
+// move, and those with one that the new host vouches for would stop.
 spec fn Host.gain(self, count: MapEntry<ActorId, Size>, answer: Answer) -> Int {
-  if @stays.has(count.key) { return -count.value }
+  if @stays.has(count.key) or answer.coming.has(count.key) { return -count.value }
   if answer.staying.has(count.key) { count.value } else { 0 }
 }
 
