@@ -334,6 +334,33 @@ test "an old host still forwards after a restart, and despite losses" (seed: Int
   expect result.variables(cart) == [156]
 }
 
+// The cart piles up timers or unread mail, and carries them through many moves or restarts.
+test "a run's appointments stay in proportion to what happens in it" (seed: Int) {
+  var rng = random.new(seed)
+  turn = rng.between(20, 60)
+  var text = """
+    hosts east west
+    delay 1ms
+    window 5ms
+    cost {rng.below(2) * 100}
+    run 1s
+    actor cart at west takes {rng.between(1, 4)}ms
+      on put: after {rng.below(900)}ms ring
+
+    """
+  for index, host in ["east", "west"] {
+    text.add("actor at_{host} at {host} pinned\n")
+    for start in index * turn..1000 by 2 * turn {
+      text.add("traffic cart put every 2ms from {start}ms until {start + turn}ms\n")
+    }
+  }
+
+  for _ in 0..rng.below(60) { text.add("crash west at {rng.below(1000)}ms for 1ms\n") }
+  result = Run(text, seed)
+  happenings = result.entries.size + result.simulation.network.all_packets()
+  expect result.simulation.appointments_made <= happenings
+}
+
 // The real hosts break no promise, so these tests tamper with a run before it starts.
 fn quiet_world() -> Simulation {
   Simulation(Frozen.of(parser.parse("hosts east west\nactor cart at east")), 1)
