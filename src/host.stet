@@ -25,6 +25,7 @@ pub type Host {
 type Stay {
   settled_at: Duration,  // It makes no offer before this.
   is_working: Bool = false,
+  wakeups: Set<Duration> = Set(),  // The times for which it has an alarm to ring its timers.
   retries: Map<ActorId, Retry> = Map(),
   counts: Map<ActorId, Size> = Map(),  // Messages to and from each correspondent, in this window.
   proposal: Proposal? = none,
@@ -116,10 +117,9 @@ fn Host.resume(edit self, id: ActorId) {
 
   @send_parcel(id)
   actor = @active(id) else return
-  due_times = actor.timers.unordered().map(timer => timer.due)
   peers = actor.outboxes.keys()
   @stays[id] = Stay { settled_at: @now + @time_to_settle(id, actor) }
-  for due in due_times { @set_alarm(due, id, :ring_timers) }
+  @watch_timers(id)
   for peer in peers { @watch_outbox(id, peer) }
   @start_work(id)
 }
@@ -140,10 +140,9 @@ fn Host.attend(edit self, alarm: Alarm) {
 
   id = alarm.actor
   if @disk[id].address.moves != alarm.moves { return }
-  scenario = @scenario
   match alarm.chore {
     :finish_work => @finish_work(id)
-    :ring_timers => @follow_up(id, @resident(id).ring_timers(scenario.script(id), @now))
+    :ring_timers => @ring_timers(id)
     :retry(peer) => @retry(id, peer)
     :close_window => @close_window(id)
     :expire_proposal(made_at) => @withdraw(id, made_at)
@@ -168,6 +167,20 @@ fn Host.finish_work(edit self, id: ActorId) {
   @follow_up(id, deeds)
 }
 
+// Only the earliest timer needs an alarm, so a move or a restart doesn't have to set them all
+// again.
+fn Host.watch_timers(edit self, id: ActorId) {
+  due = @resident(id).timers.peek()?.due else return
+  at = max(due, @now)
+  if @stays[id].wakeups.add(at) { @set_alarm(at, id, :ring_timers) }
+}
+
+fn Host.ring_timers(edit self, id: ActorId) {
+  scenario = @scenario
+  _ = @stays[id].wakeups.swap_remove(@now)
+  @follow_up(id, @resident(id).ring_timers(scenario.script(id), @now))
+}
+
 fn Host.follow_up(edit self, id: ActorId, deeds: List<Deed>) {
   claim @has_same_actors(old self)
 
@@ -177,13 +190,11 @@ fn Host.follow_up(edit self, id: ActorId, deeds: List<Deed>) {
     match deed {
       :sent(to, letter) => @send_letter(id, to, letter)
       :rang(timer) => @announce(:rang(id, timer))
-      :set_timer(timer) => {
-        @announce(:set_timer(id, timer))
-        @set_alarm(timer.due, id, :ring_timers)
-      }
+      :set_timer(timer) => @announce(:set_timer(id, timer))
     }
   }
 
+  @watch_timers(id)
   @start_work(id)
 }
 
@@ -200,7 +211,7 @@ fn Host.resident(self, id: ActorId) -> edit Actor {
 
 fn Host.set_alarm(edit self, at: Duration, actor: ActorId, chore: Chore) {
   alarm = Alarm { actor, moves: @disk[actor].address.moves, chore }
-  @effects.push(:alarm(max(at, @now), alarm))
+  @effects.push(:alarm(at, alarm))
 }
 
 fn Host.transmit(edit self, to: HostId, take packet: Packet) {
