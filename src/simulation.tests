@@ -75,6 +75,11 @@ test "a timer outlives a restart, and waits for the last of two crashes that ove
   expect overlapping.times_handled() == [1ms, 201ms] and overlapping.simulation.crashes == 1
 }
 
+test "a crash that begins as another ends is a second crash, whichever is written first" {
+  (one, other) = each(("1s", "2s"), ("2s", "1s"))
+  expect Run("hosts h\ncrash h at {one} for 1s\ncrash h at {other} for 1s").simulation.crashes == 2
+}
+
 test "timers that are due a microsecond apart each ring at their own time" {
   result =
     Run("hosts h\nactor a at h\ntraffic a wind at 0s\non wind: after 5000us one; after 5001us two")
