@@ -80,6 +80,19 @@ test "a crash that begins as another ends is a second crash, whichever is writte
   expect Run("hosts h\ncrash h at {one} for 1s\ncrash h at {other} for 1s").simulation.crashes == 2
 }
 
+// The faults are on a coarse grid, so that many of them touch or coincide.
+test "the order of a scenario's crashes and cuts makes no difference" (seed: Int) {
+  var rng = random.new(seed)
+  kinds = ["crash east", "crash west", "cut east west", "cut west east"]
+  var faults = List.filled_by(8, _ => {
+    "{kinds[rng.below(4)]} at {10 * rng.below(10)}ms for {10 * rng.between(1, 3)}ms"
+  })
+
+  first = Run("{alternating}\n{faults.join("\n")}")
+  rng.shuffle(edit faults)
+  expect Run("{alternating}\n{faults.join("\n")}").entries == first.entries
+}
+
 test "timers that are due a microsecond apart each ring at their own time" {
   result =
     Run("hosts h\nactor a at h\ntraffic a wind at 0s\non wind: after 5000us one; after 5001us two")
