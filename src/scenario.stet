@@ -27,6 +27,20 @@ pub data Scenario {
 // From `start` until just before `end`.
 pub data Span { start: Duration, end: Duration }
 
+// Returns the spans in order, with those that overlap joined. Two that only touch stay apart.
+pub fn join_overlaps(spans: [Span]) -> List<Span> {
+  var joined = List<Span>()
+  for span in spans.sorted_by(span => span.start) {
+    if edit joined.last() is some(last) and span.start < last.end {
+      last.end = max(last.end, span.end)
+    } else {
+      joined.push(span)
+    }
+  }
+
+  joined
+}
+
 // The host is down for the span, and then restarts.
 pub data Crash { host: HostId, span: Span }
 
@@ -39,6 +53,11 @@ pub data Delay { min: Period, max: Period } where min <= max
 pub fn Scenario.host_name(self, host: HostId) -> Str { @hosts[Int(host)] }
 pub fn Scenario.word(self, word: Word) -> Str { @words[Int(word)] }
 pub fn Scenario.script(self, actor: ActorId) -> read Script { @actors[Int(actor)] }
+
+// When the host is down. Crashes that overlap count as one.
+pub fn Scenario.outages(self, host: HostId) -> List<Span> {
+  join_overlaps(@crashes.filter(crash => crash.host == host).map(crash => crash.span))
+}
 
 pub fn Scenario.cost_of(self, actor: ActorId) -> Size { @script(actor).cost else @cost }
 

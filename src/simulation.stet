@@ -20,15 +20,10 @@ pub type Simulation {
   appointments_made: Int = 0,
 }
 
-// Crashes may overlap, and a host is down until the last of them is over.
-data Power { outages: Int = 0, boot: Int = 0 }
+// `boot` counts the host's crashes, so that its alarms from before one can be ignored.
+data Power { is_on: Bool = false, boot: Int = 0 }
 
-type Occasion =
-  | start
-  | packet(Packet)
-  | alarm(boot: Int, alarm: Alarm)
-  | outage_begins
-  | outage_ends
+type Occasion = start | packet(Packet) | alarm(boot: Int, alarm: Alarm) | crash
 
 // Appointments for the same time are kept in the order that they were made. The occasion is boxed
 // because the agenda spends its time moving appointments about.
@@ -101,10 +96,13 @@ fn Simulation.new(scenario: Frozen<Scenario>, seed: Int) -> Simulation {
     audit: Audit(scenario),
   }
 
-  for index in 0..scenario.hosts.size { simulation.schedule(0s, HostId(index), :start) }
-  for crash in scenario.crashes {
-    simulation.schedule(crash.span.start, crash.host, :outage_begins)
-    simulation.schedule(crash.span.end, crash.host, :outage_ends)
+  for index in 0..scenario.hosts.size {
+    host = HostId(index)
+    simulation.schedule(0s, host, :start)
+    for outage in scenario.outages(host) {
+      simulation.schedule(outage.start, host, :crash)
+      simulation.schedule(outage.end, host, :start)
+    }
   }
 
   simulation
@@ -119,19 +117,17 @@ fn Simulation.happen(
   edit host = @hosts[Int(id)]
   edit power = @power[Int(id)]
   match take occasion {
-    :start => host.step(now, :start)
-    :packet(packet) => if power.outages == 0 { host.step(now, :packet(packet)) } else { [] }
+    :start => {
+      power.is_on = true
+      host.step(now, :start)
+    }
+    :packet(packet) => if power.is_on { host.step(now, :packet(packet)) } else { [] }
     :alarm(boot, alarm) => if boot == power.boot { host.step(now, :alarm(alarm)) } else { [] }
-    :outage_begins => {
-      power.outages += 1
-      if power.outages > 1 { return [] }
+    :crash => {
+      power.is_on = false
       power.boot += 1
       @crashes += 1
       host.crash()
-    }
-    :outage_ends => {
-      power.outages -= 1
-      if power.outages == 0 { host.step(now, :start) } else { [] }
     }
   }
 }
