@@ -17,3 +17,13 @@ awk 'BEGIN {
 timeout 30 "$PROGRAM" scenario > out
 grep -q 'expired=359000$' out
 grep -q '^359 moves saved' out
+
+# A link drops out once a second, for 24 hours.
+awk 'BEGIN {
+  print "hosts east west\nrun 25h"
+  print "actor cart at west pinned\nactor ann at east pinned"
+  print "  traffic cart put every 200ms until 24h"
+  for (t = 0; t < 86400; t++) printf "cut east west at %ds for 50ms\n", t
+}' > scenario
+timeout 30 "$PROGRAM" scenario > out
+grep -qF '432,000 sent, 432,000 handled once and in order' out
