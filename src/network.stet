@@ -1,11 +1,11 @@
 // The simulated network. It loses, repeats and delays packets, and so also reorders them.
 import random
 import ./protocol { Packet, Purpose }
-import ./scenario { Cut, HostId, Scenario, Span }
+import ./scenario { Cut, HostId, Scenario, Span, join_overlaps }
 
 pub type Network {
   rng: random.Rng,
-  cuts: Map<(HostId, HostId), List<Span>> = Map(),
+  cuts: Map<(HostId, HostId), List<Span>> = Map(),  // In order, and with no overlap.
   sent: Map<Purpose, Int> = Map(),
   pub readonly lost: Int = 0,
   pub readonly duplicated: Int = 0,
@@ -18,6 +18,7 @@ pub fn Network.new(seed: Int, cuts: [Cut]) -> Network {
     network.cuts.get_or_insert((cut.other, cut.one), []).push(cut.span)
   }
 
+  for _, edit spans in network.cuts { spans = join_overlaps(spans) }
   network
 }
 
@@ -49,5 +50,6 @@ fn Network.draw_delay(edit self, scenario: Scenario) -> Duration {
 
 fn Network.is_cut(self, trip: Trip) -> Bool {
   spans = @cuts.get((trip.from, trip.to)) else return false
-  spans.any(span => span.start <= trip.sent_at < span.end)
+  next = spans.partition_point(span => span.end <= trip.sent_at)
+  spans.get(next) is some(span) and span.start <= trip.sent_at
 }
