@@ -26,6 +26,11 @@ fn Host.post(edit self, from: ActorId, to: ActorId, content: Content) {
 fn Host.deliver(edit self, envelope: Envelope) {
   claim @has_same_actors(old self)
 
+  // A letter, or a retry of one, is given to an actor as coming from its sender.
+  claim if envelope.content is :letter(carried) | :retry(carried) {
+    Actor.accept(_, envelope.from, carried) called
+  }
+
   Envelope { from, to, .. } = envelope
   match envelope.content {
     :letter(letter) | :retry(letter) => {
