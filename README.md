@@ -57,7 +57,8 @@ itself), `add VARIABLE N` and `set VARIABLE N`. Variables start at 0.
 
 - **Moves.** `savings` is the number of messages that the actor exchanged with the new host in one
   window, less those with its old one. A correspondent that's moving the other way counts as on the
-  old one. `mail` and `timers` are what it took along, and `pause` is how long it was active nowhere.
+  old one. `mail` and `timers` are what it took along, and `pause` is how long it was active
+  nowhere.
 - **Forwarding.** A straggler is a message or an acknowledgement that was sent to an old address. A
   shortcut is taken when a host on the trail is pointed straight at the actor.
 - **Traffic between hosts.** Every packet that was sent is in one row, the runtime's own included.
@@ -79,9 +80,10 @@ other way, which stops two actors from swapping places to join each other (src/h
 - Each timer that was set is still waiting, or has rung exactly once. Told the time, an actor rings
   all that are due and no others. An `after` timer is set for its delay and leaves one reminder, and
   a timer of `traffic` sends one message (src/actor.stet).
-- Each window's count starts from nothing. An actor departs exactly when its offer is answered, and
-  that window's messages with those whom the new host vouches for, less those with its neighbors
-  and those said to be coming, exceed its cost. There's no other way to depart (src/host/moving.stet).
+- Each window's count starts from nothing. An actor departs exactly when an offer that's still open
+  is answered, and that window's savings exceed its cost. The savings are its messages with those
+  whom the new host vouches for, less those with its neighbors and with those said to be coming.
+  There's no other way to depart (src/host/moving.stet).
 - A host only gains an actor from a parcel that's newer than any address it knew, and never turns
   such a parcel away. It only gives one up by saving a parcel with its state, mail and timers, and
   sends no other parcel. A crash leaves its disk as it was (src/host.stet).
@@ -110,7 +112,7 @@ time. Those are left to the audit. Nothing is proved about progress, or about pa
   and in order.
 - An actor acts only on the one host that has it, and at the end no other host's disk has it active.
 - Each move's savings exceed that actor's cost, and equal the audit's own count of one window's
-  messages, with correspondents that were really on the two hosts.
+  messages, with correspondents that were really on the two hosts, or were said to be coming.
 - Each envelope follows its actor's route, so it makes no more hops than the actor has made moves.
   No host is told that an actor has been at an address that it hasn't reached.
 - Each timer, of `after` or of `traffic`, rings once: when it's due, or as soon after that as its
@@ -118,7 +120,9 @@ time. Those are left to the audit. Nothing is proved about progress, or about pa
 - No message or timer is missing at the end.
 
 **Only tested:** choosing the best host; that everything arrives in the end, even after a long
-outage; that a host takes up its mail, retries and parcels again after a restart; shortening trails;
-that actors don't swap places; that a seed repeats a run; what scripts do, and so an actor's
-variables; the parser and the report. The tests include made-up worlds with every kind of fault,
-which are compared with a model or stopped at any moment (src/chaos.tests).
+outage, and soon after the faults are over, even if its actors keep moving (src/progress.tests);
+that a host takes up its mail, retries and parcels again after a restart; shortening trails; that
+the new host says who is coming, so that actors don't swap places; that a seed repeats a run; what
+scripts do, and so an actor's variables; the parser and the report. The tests include made-up worlds
+with every kind of fault, which are compared with a model or stopped at any moment
+(src/chaos.tests).
