@@ -1,24 +1,7 @@
 # Notes
 
 ## Open questions about the spec
-- **Over how long are savings measured, and in what unit is the cost?** The spec doesn't say. Here
-  both are counted in messages, and a move has to pay for itself within one `window`. So a steady
-  trickle that would repay a move only over many windows doesn't cause one.
-- **Should a backlog count as savings?** Here a message counts in the window in which it's sent or
-  received. So a trickle that piles up in an outage, and then comes all at once, can cause a move
-  that its usual rate wouldn't pay for. The alternative is to leave out messages that are late.
-- **Should a group move together?** Here each actor decides alone. A group that talks mostly among
-  itself stays where it is, even if it would gain by moving as one.
-- **Should a straggler get around an old host that's down?** Here it waits until that host is back,
-  even if its sender and its actor are both running. The alternative is a directory of addresses.
-- **Should retries slow down in a long outage?** Here an actor sends a silent correspondent one
-  letter for each four times the longest delay. That recovers quickly, but 200 actors that wait an
-  hour send 36 million retries, which fill the report and take over half a minute to simulate.
-- **Can a host be full?** The spec gives no capacity, so there is none. Actors that talk only to
-  each other end up on one host, unless they're `pinned`.
-- **What survives a restart?** Here a host has a disk, which it writes in one piece at each step,
-  before it sends anything. A host always comes back, with its disk. Losing a host for good would
-  need replicas, which the spec doesn't ask for.
+None.
 
 ## Rules that must always hold
 1. An actor handles each sender's messages once, and in the order sent, however often either moves.
@@ -30,8 +13,28 @@
    forwarded in a circle.
 6. Once the faults are over, waiting messages get through, however often their actors move.
 7. The same scenario and seed always give the same report.
+8. However long an outage lasts, once it's over, a waiting actor tries again within 32 usual waits,
+   and all its messages are handled, once and in order.
+9. Where no actor has to retry 16 times in a row, mail gets through as soon as it would if retries
+   never slowed down.
 
 ## Other rules
+- The usual wait is four times the longest delay. An actor's first 16 unanswered retries in a row to
+  one correspondent keep that pace. Then each wait is twice the last, up to 32 usual waits. So a
+  lone lost message goes again after 1, 2, … 16, 18, 22, 30, 46, 78, 110, … usual waits.
+- Each correspondent has its own count of retries. Its acknowledgement starts the count again, and
+  so does the sender's move or restart. A new message goes at once, and doesn't change the count.
+- After an acknowledgement, the other lost messages go again within two usual waits, however long
+  the wait had grown.
+- A parcel goes again after each usual wait, and never slows down.
+- Savings and costs are counted in messages, and a move has to pay for itself within one `window`.
+- A message counts in the window in which it's sent or received, even if it's part of a backlog.
+- Each actor decides alone whether to move.
+- A straggler waits for an old host that's down, even if its sender and its actor are both running.
+- A host has no capacity. It has a disk, which it writes in one piece at each step, before it sends
+  anything. It always comes back from a crash, with that disk.
+- A correspondent counts against a move only if it's on the old host or coming to it. One that's
+  leaving for a third host counts for nothing.
 - An actor's window opens with the first message that's counted. Retries, repeats and messages to
   itself aren't counted. A move or a restart starts the count again.
 - Of two hosts that would save the same, an actor goes to the one that was declared first.
@@ -47,7 +50,8 @@
   has done nothing, and starts again from the beginning.
 - After a move or a restart, an actor doesn't offer to move until it has had time to catch up: its
   `takes` if it has unread mail, and eight times the longest delay if it has sent messages that
-  aren't acknowledged. A window that closes sooner is ignored.
+  aren't acknowledged. A window that closes sooner is ignored. An actor with nothing to catch up on
+  doesn't wait.
 - Hosts share one clock. A timer or traffic that falls due during a move or an outage happens as
   soon as the actor is active again.
 - A message that fits no rule is handled, and does nothing. Nor does a `reply` to a timer.

@@ -63,6 +63,18 @@ itself), `add VARIABLE N` and `set VARIABLE N`. Variables start at 0.
   shortcut is taken when a host on the trail is pointed straight at the actor.
 - **Traffic between hosts.** Every packet that was sent is in one row, the runtime's own included.
 
+## Limits
+
+- Savings and costs are in messages, and a move has to pay within one window. So a steady trickle
+  that would repay a move only over many windows doesn't cause one.
+- A backlog counts in the window in which it's sent or received. So a trickle that piles up in an
+  outage can cause a move that's soon undone.
+- Each actor decides alone. A group that talks mostly among itself stays where it is, even if it
+  would gain by moving as one.
+- A straggler waits for an old host that's down, even if its sender and its actor are both running.
+- Hosts have no capacity, so actors that talk only to each other end up on one host, unless they're
+  `pinned`. A host always comes back from a crash, with its disk.
+
 ## How it works
 
 src/host.stet has the rules that each host follows, and src/simulation.stet drives them. Messages
