@@ -92,6 +92,33 @@ test "a move that turns out badly is reported as a loss" with scenarios {
   })
 }
 
+// Returns the last column of the report's table of moves.
+fn pauses(report: Str) -> List<Text> {
+  rows = report.lines().filter(line => line.ends_with("ms") or line.ends_with(" unfinished"))
+  rows.map(row => "{row.words().last() else panic("the row isn't blank")}")
+}
+
+// The second parcel is lost until the cut is over, and is sent again every 1200us.
+const fast_moves = """
+  hosts a b c
+  delay 300us
+  cut a c at 600500us for 1200ms
+  actor cart at a
+    traffic ann ping every 10ms until 500ms
+  actor doc at a
+    traffic bo ping every 10ms from 100ms until 600ms
+  actor ann at b pinned
+  actor bo at c pinned
+  """
+
+test "a pause is given to the microsecond, unless the move is unfinished" with scenarios {
+  with_tool(() => {
+    expect pauses(run_command("", input: fast_moves).stdout) == ["0.300ms", "1,200.300ms"]
+    expect pauses(run_command("", input: "{fast_moves}\nrun 1s").stdout)
+      == ["0.300ms", "unfinished"]
+  })
+}
+
 test "the report says so if the two runs did different work" with scenarios {
   rally = """
     hosts east west
