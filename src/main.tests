@@ -1,4 +1,5 @@
 // These tests run the real main on a simulated machine.
+import random
 import server/scenarios { CommandResult, run_command }
 
 const shop = """
@@ -116,6 +117,27 @@ test "a pause is given to the microsecond, unless the move is unfinished" with s
     expect pauses(run_command("", input: fast_moves).stdout) == ["0.300ms", "1,200.300ms"]
     expect pauses(run_command("", input: "{fast_moves}\nrun 1s").stdout)
       == ["0.300ms", "unfinished"]
+  })
+}
+
+// The cart's parcel takes one delay, which has any number of digits that a run has room for.
+test "every pause reads back as the time that its actor was stopped" (seed: Int) with scenarios {
+  var rng = random.new(seed)
+  micros = rng.between(1, 10.pow(rng.between(1, 17)))
+  text = """
+    hosts a b
+    delay {micros}us
+    run {4 * micros + 1_000_000}us
+    actor cart at a cost 0
+      traffic ann ping at 0s
+    actor ann at b pinned
+    """
+  with_tool(() => {
+    [pause] = pauses(run_command("", input: text).stdout) else panic("the cart moves once")
+    (whole, decimals) = pause.trim_suffix("ms").cut('.')
+    expect decimals?.size == 3
+    expect pause.trim_suffix("ms").replace(",", "").replace(".", "").to_int() == micros
+    expect whole.replace(",", "").to_int().map(ms => ms.with_commas()) == "{whole}"
   })
 }
 
