@@ -58,7 +58,7 @@ itself), `add VARIABLE N` and `set VARIABLE N`. Variables start at 0.
 - **Moves.** `savings` is the number of messages that the actor exchanged with the new host in one
   window, less those with its old one. A correspondent that's moving the other way counts as on the
   old one. `mail` and `timers` are what it took along, and `pause` is how long it was active
-  nowhere.
+  nowhere, exactly, in milliseconds with three decimals. It's `unfinished` if the run ended first.
 - **Forwarding.** A straggler is a message or an acknowledgement that was sent to an old address. A
   shortcut is taken when a host on the trail is pointed straight at the actor.
 - **Traffic between hosts.** Every packet that was sent is in one row, the runtime's own included.

@@ -26,8 +26,8 @@ const shop_report = """
   Faults: 0 packets lost, 0 duplicated, 0 crashes.
 
   Moves
-        at  actor  from  to    savings  cost  mail  timers  pause
-    0.201s  cart   west  east       20    10    13       6    2ms
+        at  actor  from  to    savings  cost  mail  timers    pause
+    0.201s  cart   west  east       20    10    13       6  2.000ms
 
   Forwarding
     stragglers delivered after 1 hop  1

@@ -61,11 +61,16 @@ fn moves(scenario: Scenario, history: History) -> Text {
       move.cost.with_commas(),
       luggage.mail.with_commas(),
       luggage.timers.with_commas(),
-      if arrived is some(time) { "{(time - departed).ms().with_commas()}ms" } else { "unfinished" },
+      if arrived is some(time) { milliseconds(time - departed) } else { "unfinished" },
     ])
   }
 
   section("Moves", rows, [:right, :left, :left, :left, :right, :right, :right, :right, :right])
+}
+
+// Times are whole microseconds, so three decimals are exact.
+fn milliseconds(time: Duration) -> Text {
+  "{(time.micros() / 1000).with_commas()}.{(time.micros() % 1000).zero_pad(3)}ms"
 }
 
 fn forwarding(history: History) -> Text {
