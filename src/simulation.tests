@@ -105,6 +105,63 @@ test "nothing crosses a cut, in either direction" {
   expect result.times_handled().size == 100 and result.times_handled()[0] > 1s
 }
 
+fn Run.retries(self) -> Int { @simulation.network.packets(:retry) }
+
+// With these lines, the usual wait is 20ms. The lines that follow them belong to ann.
+const ann_and_db = """
+  hosts a b c
+  delay 5ms
+  actor db at b pinned
+  actor log at c pinned
+  actor ann at a pinned
+  """
+
+test "retries slow down in a long outage" {
+  result = Run("""
+    {ann_and_db}
+      traffic db put at 2100ms
+    run 2h
+    crash b at 1s for 1h
+    """)
+  expect result.retries() == 5642 and result.times_handled() == [3601106ms]
+}
+
+test "a new message goes at once, and its acknowledgement brings on the lost ones" {
+  result = Run("""
+    {ann_and_db}
+      traffic db put every 100ms from 15ms until 1s
+      traffic db put at 5010ms
+    run 5100ms
+    cut a b at 0s for 5s
+    """)
+  expect result.retries() == 36 and result.simulation.network.lost == 36
+  expect result.times_handled().size == 11
+}
+
+test "a restart starts the count of retries again" {
+  result = Run("""
+    {ann_and_db}
+      traffic db put at 10ms
+    run 4s
+    crash b at 1ms for 1h
+    crash a at 2s for 100ms
+    """)
+  expect result.retries() == 42 and result.times_handled() == []
+}
+
+test "each correspondent has its own count of retries, which its acknowledgement starts again" {
+  result = Run("""
+    {ann_and_db}
+      traffic db put at 10ms
+      traffic log note at 1010ms
+      traffic db put at 1710ms
+    cut a b at 0s for 1s
+    cut a c at 1s for 100ms
+    cut a b at 1700ms for 100ms
+    """)
+  expect result.retries() == 31 and result.times_handled() == [1116ms, 1576ms, 1816ms]
+}
+
 data Moved { actor: ActorId, to: HostId, saved: Int }
 
 fn Run.moves(self) -> List<Moved> {

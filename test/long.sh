@@ -27,3 +27,12 @@ awk 'BEGIN {
 }' > scenario
 timeout 30 "$PROGRAM" scenario > out
 grep -qF '432,000 sent, 432,000 handled once and in order' out
+
+# 200 actors each wait an hour to deliver one message, and each retries 5,642 times.
+awk 'BEGIN {
+  print "hosts a b\ndelay 5ms\nrun 2h\ncrash b at 1s for 1h\nactor db at b pinned"
+  for (i = 0; i < 200; i++) printf "actor ann%d at a pinned\n  traffic db put at 2100ms\n", i
+}' > scenario
+timeout 30 "$PROGRAM" scenario > out
+grep -qF '200 sent, 200 handled once and in order' out
+grep -q '^  retries  *1,128,400  *1,128,400 ' out
