@@ -1,4 +1,5 @@
 // These tests carry each packet by hand, so that they can choose what's lost and what's late.
+import random
 import ./parser
 
 type Rig {
@@ -230,4 +231,133 @@ test "an actor doesn't walk out on a correspondent that's on its way to it" {
   rig.wait_until(60ms)
   rig.negotiate(ann)
   expect rig.departures() == [cart]
+}
+
+// The test below has a delay of 1ms.
+const usual_wait = 4ms
+
+// What has passed between ann and one correspondent, as seen on the wire.
+type Line {
+  unacked: Map<Size, Duration> = Map(),   // When each letter last went.
+  promised: Map<Size, Duration> = Map(),  // When a letter has to go again, after a long wait.
+  retries: Size = 0,                      // How many in a row are unanswered.
+  first_retry: Duration = 0s,             // When the first of those was.
+  since: Duration = 0s,                   // When the count started.
+}
+
+// How many usual waits after a lone lost message its nth retry goes.
+fn timetable(n: Size) -> Int {
+  match n {
+    0..=16 => n
+    17 => 18
+    18 => 22
+    19 => 30
+    else => 46 + 32 * (n - 20)
+  }
+}
+
+// Takes the numbers of the letters that went again at this moment, which may be none.
+fn Line.check_retries(edit self, now: Duration, numbers: [Size]) {
+  if @retries > 0 {
+    is_due = now == @first_retry + usual_wait * (timetable(@retries + 1) - 1)
+    expect is_due == not numbers.is_empty()
+  } else if numbers.is_empty() {
+    expect @unacked.is_empty() or now < @since + usual_wait * 2
+  } else {
+    @first_retry = now
+  }
+
+  // Only the two retries after an acknowledgement may carry more than one letter.
+  expect numbers.size <= 1 or @retries < 2
+  if not numbers.is_empty() { @retries += 1 }
+  for number in numbers {
+    expect now >= @unacked[number] + usual_wait
+    @unacked[number] = now
+    _ = @promised.swap_remove(number)
+  }
+
+  expect @promised.all((_, deadline) => now < deadline)
+}
+
+fn Line.see_letter(edit self, now: Duration, number: Size) {
+  if @unacked.is_empty() { @since = now }
+  @unacked[number] = now
+}
+
+fn Line.see_ack(edit self, now: Duration, number: Size) {
+  _ = @unacked.swap_remove(number)
+  _ = @promised.swap_remove(number)
+  if @retries >= 16 {
+    for lost in @unacked.keys() { @promised[lost] = now + usual_wait * 2 }
+  }
+
+  @retries = 0
+  @since = now
+}
+
+fn Rig.restart(edit self, host: HostId) {
+  _ = @hosts[Int(host)].crash()
+  @alarms.retain(alarm => alarm.1 != host)
+  @step(host, :start)
+}
+
+fn Rig.envelopes_to(self, id: ActorId) -> List<Content> {
+  @wire.filter_map(entry => {
+    if entry.1 is :envelope(envelope) and envelope.to == id { envelope.content } else { none }
+  })
+}
+
+// Ann writes to two actors, over links that each go down for long and short spells, and now and
+// then her host restarts. Each actor has the number of its host.
+test "retries keep to their timetable, through any outages, messages and restarts" (seed: Int) {
+  set_time_limit(120s)
+  var rng = random.new(seed)
+  intervals = List.filled_by(2, _ => rng.between(1, 4).pow(4))
+  var rig = Rig("""
+    hosts h0 h1 h2
+    delay 1ms
+    actor db at h0 pinned
+    actor log at h1 pinned
+    actor ann at h2 pinned
+      traffic db put every {intervals[0]}ms
+      traffic log put every {intervals[1]}ms
+    """)
+  var lines = List.filled(2, Line {}), is_down = [true, true], next_change = [0, 0]
+  for tick in 0..1000 {
+    now = tick * 1ms
+    arriving = replace(edit rig.wire, [])
+    rig.wait_until(now)
+    for peer, edit line in lines {
+      sent = rig.envelopes_to(ActorId(peer))
+      line.check_retries(now, sent.filter_map(content => if content is :retry(letter) {
+        letter.number
+      } else {
+        none
+      }))
+
+      // A new message goes at once.
+      expect sent.any(content => content is :letter(_)) == (tick % intervals[peer] == 0)
+      for content in sent {
+        if content is :letter(letter) { line.see_letter(now, letter.number) }
+      }
+
+      if tick == next_change[peer] {
+        is_down[peer] = not is_down[peer]
+        next_change[peer] += rng.between(1, if rng.below(2) == 0 { 8 } else { 400 })
+      }
+    }
+
+    for (host, packet) in arriving {
+      :envelope(envelope) = packet else panic("pinned actors send nothing else")
+      peer = min(Int(envelope.from), Int(envelope.to))
+      if is_down[peer] { continue }
+      if envelope.content is :ack(number) { lines[peer].see_ack(now, number) }
+      rig.step(host, :packet(packet))
+    }
+
+    if rng.below(1000) == 0 {
+      rig.restart(HostId(2))
+      for edit line in lines { line = Line { unacked: line.unacked, since: now } }
+    }
+  }
 }

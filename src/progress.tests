@@ -6,7 +6,7 @@ import ./simulation
 
 // Actors that write to each other in bursts, and outages that are over by `calm`. No packet is lost
 // otherwise, and each takes 5ms.
-fn stormy_world(seed: Int) -> Text {
+fn stormy_world(seed: Int, calm: Duration) -> Text {
   var rng = random.new(seed)
   hosts = rng.between(2, 4)
   actors = rng.between(2, 5)
@@ -15,6 +15,7 @@ fn stormy_world(seed: Int) -> Text {
     delay 5ms
     window {rng.between(20, 150)}ms
     cost {rng.below(10)}
+    run {(calm + 10s).ms()}ms
 
     """
 
@@ -31,17 +32,15 @@ fn stormy_world(seed: Int) -> Text {
     host = rng.below(hosts)
     other = (host + rng.between(1, hosts - 1)) % hosts
     fault = if rng.below(3) == 0 { "crash h{host}" } else { "cut h{host} h{other}" }
-    text.add("{fault} at {rng.below(50)}ms for {rng.between(50, 150)}ms\n")
+    text.add("{fault} at {rng.below(50)}ms for {rng.between(50, calm.ms() - 50)}ms\n")
   }
 
   text
 }
 
-const calm = 200ms
-
 // Returns the longest that a message waited to be handled, not counting the time before `calm`. One
 // that's never handled waits until the end of the run.
-fn longest_wait(text: Str) -> Duration {
+fn longest_wait(text: Str, calm: Duration = 200ms) -> Duration {
   scenario = parser.parse(text)
   var waiting = Map<(ActorId, ActorId, Size), Duration>(), longest = 0s
   _ = simulation.run(scenario, 1, entry => {
@@ -61,7 +60,15 @@ fn longest_wait(text: Str) -> Duration {
 
 // That's ten timeouts. It doesn't depend on the size of a backlog, or on where the actors end up.
 test "once the faults are over, no message waits more than 200ms" (seed: Int) {
-  expect longest_wait(stormy_world(seed)) <= 200ms
+  expect longest_wait(stormy_world(seed, 200ms)) <= 200ms
+}
+
+// A usual wait is 20ms. Once an actor has tried again, it catches up as it does after a short
+// outage.
+test "after a long outage, no message waits more than 32 usual waits longer" (seed: Int) {
+  set_time_limit(120s)
+  calm = each(1s, 30s)
+  expect longest_wait(stormy_world(seed, calm), calm) <= 20ms * 32 + 200ms
 }
 
 // The rover writes to each host in turn for the whole run, and follows its traffic around. It has
