@@ -162,6 +162,36 @@ test "each correspondent has its own count of retries, which its acknowledgement
   expect result.retries() == 31 and result.times_handled() == [1116ms, 1576ms, 1816ms]
 }
 
+// The 21st retry is lost at 1560ms, and the next is due at 2200ms. Three more messages are lost
+// early in that wait, and the last one gets through at any moment in the rest of it.
+test "an acknowledgement at any point in a long wait brings on every lost message, once" {
+  sent = each(1600..2190)
+  result = Run("""
+    {ann_and_db}
+      traffic db put at 0s
+      traffic db put every 1ms from 1570ms until 1573ms
+      traffic db put at {sent}ms
+    cut a b at 0s for 1600ms
+    """)
+  arrivals = result.entries.filter(entry => entry.event is :received(_, _, _))
+  expect arrivals.size == 5 and result.retries() == 21 + 4
+  expect arrivals[1].at <= 2205ms and arrivals[4].at <= (sent + 10 + 40 + 5) * 1ms
+}
+
+// The cart's 20th retry is lost at 920ms, and it joins ann at 1215ms, long before its next.
+test "a move starts the count of retries again" {
+  result = Run("""
+    {ann_and_db}
+    actor cart at c cost 0
+      traffic db put at 0s
+      traffic ann hello at 700ms
+    cut c b at 0s for 1h
+    cut a b at 0s for 1300ms
+    window 500ms
+    """)
+  expect result.retries() == 20 + 5 and result.times_handled() == [706ms, 1321ms]
+}
+
 data Moved { actor: ActorId, to: HostId, saved: Int }
 
 fn Run.moves(self) -> List<Moved> {

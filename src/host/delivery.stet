@@ -4,8 +4,26 @@ part of host
 
 // An outbox that has an alarm set.
 type Retry {
+  due: Duration,        // An alarm for any other time has been called off.
   overdue_below: Size,  // Letters with lower numbers were sent before the alarm was set.
-  has_heard: Bool,      // An acknowledgement has come since then.
+  pace: Pace,
+}
+
+// What an actor has lately heard from a correspondent, which decides how it retries.
+type Pace {
+  unanswered: Size = 0,  // How many times it has retried since the last acknowledgement.
+  // How many of its next retries send every overdue letter, and not just one.
+  full_rounds: Size = 0,
+}
+
+// How many usual waits pass before the next retry.
+table usual_waits(unanswered: Size) -> Size {
+  0..=15 => 1
+  16     => 2
+  17     => 4
+  18     => 8
+  19     => 16
+  else   => 32
 }
 
 fn Host.send_letter(edit self, from: ActorId, to: ActorId, letter: Letter) {
@@ -44,30 +62,52 @@ fn Host.deliver(edit self, envelope: Envelope) {
     }
     :ack(number) => {
       @resident(to).acknowledge(from, number)
-      if edit @stays[to].retries.get(from) is some(retry) { retry.has_heard = true }
+      @hear_from(to, from)
     }
   }
 }
 
-fn Host.watch_outbox(edit self, id: ActorId, peer: ActorId) {
+// An acknowledgement starts the count again, and has the other lost letters sent together.
+fn Host.hear_from(edit self, id: ActorId, peer: ActorId) {
+  usual_due = @now + @timeout()
+  edit retry = @stays[id].retries.get(peer) else return
+  if retry.due > usual_due {
+    _ = @stays[id].retries.swap_remove(peer)
+    @watch_outbox(id, peer, Pace { full_rounds: 1 })
+    return
+  }
+
+  // The alarm is soon enough. But the letters that were sent during a long wait won't be overdue
+  // until the one after it.
+  rounds = if usual_waits(retry.pace.unanswered) > 1 { 2 } else { 1 }
+  retry.pace = Pace { full_rounds: max(retry.pace.full_rounds, rounds) }
+}
+
+fn Host.watch_outbox(edit self, id: ActorId, peer: ActorId, pace: Pace = Pace {}) {
   outbox = @resident(id).outboxes[peer]
   if outbox.unacked.is_empty() or @stays[id].retries.has(peer) { return }
-  retry = Retry { overdue_below: outbox.sent, has_heard: false }
-  @stays[id].retries[peer] = retry
-  @set_alarm(@now + @timeout(), id, :retry(peer))
+  due = @now + @timeout() * usual_waits(pace.unanswered)
+  @stays[id].retries[peer] = Retry { due, overdue_below: outbox.sent, pace }
+  @set_alarm(due, id, :retry(peer))
 }
 
 // While the peer is silent, only one letter is sent again, so an outage doesn't cause a flood.
 fn Host.retry(edit self, id: ActorId, peer: ActorId) {
   claim @has_same_actors(old self)
 
-  retry = @stays[id].retries.swap_remove(peer) else panic("an alarm's outbox is being watched")
+  if @stays[id].retries.get(peer)?.due != @now { return }
+  Retry { overdue_below, pace, .. } =
+    @stays[id].retries.swap_remove(peer) else panic("it was just found")
   outbox = @resident(id).outboxes[peer]
-  limit = if retry.has_heard { outbox.unacked.size } else { 1 }
-  overdue = outbox.unacked_below(retry.overdue_below, limit)
+  limit = if pace.full_rounds > 0 { outbox.unacked.size } else { 1 }
+  overdue = outbox.unacked_below(overdue_below, limit)
+  next = Pace {
+    unanswered: pace.unanswered + if overdue.is_empty() { 0 } else { 1 },
+    full_rounds: max(pace.full_rounds - 1, 0),
+  }
 
   // This comes first, because a peer on this host answers at once, and has to be heard.
-  @watch_outbox(id, peer)
+  @watch_outbox(id, peer, next)
   for letter in overdue {
     invariant @has_same_actors(old self)
 
