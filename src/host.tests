@@ -233,6 +233,34 @@ test "an actor doesn't walk out on a correspondent that's on its way to it" {
   expect rig.departures() == [cart]
 }
 
+// The cart has 5 messages with a pinned actor on east, and 3 with ann, who is leaving east.
+test "a correspondent that's leaving counts against a move only if it's bound for the old host" {
+  (destination, savings) = each(("west", 5 - 3), ("north", 5))
+  var rig = Rig("""
+    hosts east west north
+    window 50ms
+    cost 1
+    actor cart at west
+      traffic at_east hello every 1ms from 5ms until 10ms
+      traffic ann hello every 1ms from 5ms until 8ms
+    actor ann at east
+      traffic friend hello every 1ms until 9ms
+    actor at_east at east pinned
+    actor friend at {destination} pinned
+    """)
+  rig.wait_until(10ms)
+  rig.deliver_all()
+  rig.wait_until(50ms)
+
+  // When the cart's window closes, she has either only made her offer, or has set out too.
+  if each(false, true) { rig.negotiate(ann) }
+  rig.wait_until(55ms)
+  rig.negotiate(cart)
+  expect rig.events.last() is some(:departed(actor, move, _))
+    and actor == cart
+    and move.saved == savings
+}
+
 // The test below has a delay of 1ms.
 const usual_wait = 4ms
 

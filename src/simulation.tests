@@ -286,6 +286,25 @@ test "a couple gets together in one move, whoever else they talk to" (seed: Int)
   expect movers.sorted() == List.filled_by(couples, i => i)
 }
 
+// Bo has offered to go to c by the time that the cart's offer reaches b.
+test "a correspondent that's leaving for a third host doesn't count against a move" {
+  result = Run("""
+    hosts a b c
+    delay 5ms
+    actor cart at a
+      traffic ann ping every 10ms until 500ms
+      traffic bo ping every 10ms from 100ms until 500ms
+    actor ann at b pinned
+    actor bo at b
+      traffic cy ping every 5ms from 2ms until 500ms
+    actor cy at c pinned
+    """)
+  expect result.moves() == [
+    Moved { actor: cart, to: HostId(1), saved: 50 },
+    Moved { actor: ActorId(2), to: HostId(2), saved: 100 },
+  ]
+}
+
 // The cart is slow, so it has unread mail and timers when it leaves, at about 45ms.
 const busy_move = """
   hosts east west

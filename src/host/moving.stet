@@ -68,6 +68,13 @@ fn Host.answer_offer(edit self, offer: Offer) {
     packet is :answer(answer) and every peer in answer.staying { (old @stays).has(peer) }
   }
 
+  // It says that a correspondent is coming exactly when that's bound for the offer's host.
+  claim before Host.transmit(host, _, packet) {
+    packet is :answer(answer) and every peer: ActorId {
+      answer.coming.has(peer) == (offer.peers.has(peer) and host.is_bound_for(peer, offer.from))
+    }
+  }
+
   var staying = Set<ActorId>()
   for peer in offer.peers {
     edit stay = @stays.get(peer) else continue
@@ -87,6 +94,11 @@ fn Host.answer_offer(edit self, offer: Offer) {
 // Where an actor has offered to go from here, or has gone and isn't yet known to have arrived.
 fn Host.destination_of(self, id: ActorId) -> HostId? {
   @stays.get(id)?.proposal?.move.to else @parcel(id)?.to.host
+}
+
+spec fn Host.is_bound_for(self, id: ActorId, to: HostId) -> Bool {
+  if @stays.get(id)?.proposal is some(proposal) { return proposal.move.to == to }
+  @disk.get(id)?.parcel is some(parcel) and parcel.to.host == to
 }
 
 // Works out the savings again, from who is really on each of the two hosts.
