@@ -127,6 +127,11 @@ fn Host.resume(edit self, id: ActorId) {
 // Work and retries begin afresh with each stay, so an actor that kept leaving would never finish
 // them. This is time for one message, and for a retry of one letter and then of the rest.
 fn Host.time_to_settle(self, id: ActorId, actor: Actor) -> Duration {
+  // A letter that isn't acknowledged holds an actor back, and with no mail either, nothing does.
+  spec is_all_acked = every _, outbox in actor.outboxes { outbox.unacked.size == 0 }
+  claim if not is_all_acked { result >= @scenario.delay.max * 8 }
+  claim if is_all_acked and actor.mailbox.size == 0 { result == 0s }
+
   has_unacked = actor.outboxes.any((_, outbox) => not outbox.unacked.is_empty())
   for_retries = if has_unacked { @timeout() * 2 } else { 0s }
   for_work = if actor.mailbox.is_empty() { 0s } else { @scenario.script(id).handling_time }

@@ -261,6 +261,39 @@ test "a correspondent that's leaving counts against a move only if it's bound fo
     and move.saved == savings
 }
 
+// The cart's new stay begins at 100ms, and so does a window. The longest delay is 2ms.
+test "a new stay makes no offer for eight delays, but only if a letter is unacknowledged" {
+  window = each(1ms, 15999us, 16ms)
+  is_acknowledged = each(false, true)
+  var rig = Rig("""
+    hosts east west north
+    delay 1ms to 2ms
+    window {window.micros()}us
+    cost 0
+    actor cart at west
+      traffic ann hello at 0s
+      traffic bo hello at 100ms
+    actor ann at east pinned
+    actor bo at north pinned
+    """)
+  rig.wait_until(0s)
+  if is_acknowledged { rig.deliver_all() }
+  rig.wait_until(window)
+  is_move = each(false, true)
+  if is_move { rig.negotiate(cart) }
+  rig.wait_until(99ms)
+  rig.now = 100ms
+  if is_move {
+    rig.release(rig.intercept(packet => packet is :parcel(_)))
+  } else {
+    rig.restart(HostId(1))
+  }
+
+  rig.wire.clear()
+  rig.wait_until(100ms + window)
+  expect rig.wire.any(entry => entry.1 is :offer(_)) == (is_acknowledged or window >= 16ms)
+}
+
 // The test below has a delay of 1ms.
 const usual_wait = 4ms
 

@@ -407,6 +407,33 @@ test "an actor that keeps moving still sends a lost letter again" {
   expect result.moves().size > 10 and result.variables(ActorId(1)) == [1]
 }
 
+// The cart's host restarts at 100ms. Its windows then close at 131ms and at 166ms, and an offer and
+// its answer take 10ms.
+fn departures_after_restart(first_ping: Duration, until: Duration) -> List<(Duration, Int)> {
+  result = Run("""
+    hosts a b
+    delay 5ms
+    window 30ms
+    cost 2
+    crash a at 50ms for 50ms
+    actor ann at b pinned
+    actor cart at a
+      traffic ann ping at {first_ping}
+      traffic ann ping every 7ms from 101ms until {until}
+    """)
+  result.entries.filter_map(entry => {
+    if entry.event is :departed(_, move, _) { (entry.at, move.saved) } else { none }
+  })
+}
+
+test "an actor whose acknowledgement was lost in a crash lets a window pass before it moves" {
+  expect departures_after_restart(48ms, 165ms) == [(176ms, 5)]
+}
+
+test "an actor with nothing to catch up on moves after the first window of a restart" {
+  expect departures_after_restart(10ms, 130ms) == [(141ms, 5)]
+}
+
 // The cart follows its traffic from a to b, c and d. Hosts e and f hear nothing of that, until
 // their actors write to it, at 1s and at 2s.
 const tour = """
