@@ -299,11 +299,12 @@ const usual_wait = 4ms
 
 // What has passed between ann and one correspondent, as seen on the wire.
 type Line {
-  unacked: Map<Size, Duration> = Map(),   // When each letter last went.
+  unacked: Map<Size, Duration> = Map(),  // When each letter last went.
   promised: Map<Size, Duration> = Map(),  // When a letter has to go again, after a long wait.
-  retries: Size = 0,                      // How many in a row are unanswered.
-  first_retry: Duration = 0s,             // When the first of those was.
-  since: Duration = 0s,                   // When the count started.
+  retries: Size = 0,  // How many in a row are unanswered.
+  first_retry: Duration = 0s,  // When the first of those was.
+  since: Duration = 0s,  // When the count started.
+  caught_up_by: Duration = 0s,  // Two usual waits after the acknowledgement that ended a long wait.
 }
 
 // How many usual waits after a lone lost message its nth retry goes.
@@ -328,8 +329,9 @@ fn Line.check_retries(edit self, now: Duration, numbers: [Size]) {
     @first_retry = now
   }
 
-  // Only the two retries after an acknowledgement may carry more than one letter.
-  expect numbers.size <= 1 or @retries < 2
+  // Letters only go together in the first retry after an acknowledgement, or just after a long
+  // wait.
+  expect numbers.size <= 1 or @retries == 0 or now <= @caught_up_by
   if not numbers.is_empty() { @retries += 1 }
   for number in numbers {
     expect now >= @unacked[number] + usual_wait
@@ -349,7 +351,8 @@ fn Line.see_ack(edit self, now: Duration, number: Size) {
   _ = @unacked.swap_remove(number)
   _ = @promised.swap_remove(number)
   if @retries >= 16 {
-    for lost in @unacked.keys() { @promised[lost] = now + usual_wait * 2 }
+    @caught_up_by = now + usual_wait * 2
+    for lost in @unacked.keys() { @promised[lost] = @caught_up_by }
   }
 
   @retries = 0

@@ -178,6 +178,20 @@ test "an acknowledgement at any point in a long wait brings on every lost messag
   expect arrivals[1].at <= 2205ms and arrivals[4].at <= (sent + 10 + 40 + 5) * 1ms
 }
 
+// The same, but two acknowledgements come at 2190ms, and then the retry at 2200ms is lost too.
+test "after acknowledgements late in a long wait, every lost message goes again, answered or not" {
+  result = Run("""
+    {ann_and_db}
+      traffic db put at 0s
+      traffic db put every 1ms from 1570ms until 1573ms
+      traffic db put every 1ms from 2179ms until 2181ms
+    cut a b at 0s for 1600ms
+    cut a b at 2200ms for 1ms
+    """)
+  arrivals = result.entries.filter(entry => entry.event is :received(_, _, _))
+  expect arrivals.size == 6 and arrivals[5].at <= 2189ms + 40ms + 5ms
+}
+
 // The cart's 20th retry is lost at 920ms, and it joins ann at 1215ms, long before its next.
 test "a move starts the count of retries again" {
   result = Run("""

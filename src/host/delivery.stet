@@ -84,6 +84,12 @@ fn Host.hear_from(edit self, id: ActorId, peer: ActorId) {
 }
 
 fn Host.watch_outbox(edit self, id: ActorId, peer: ActorId, pace: Pace = Pace {}) {
+  // No retry is set for more than 32 usual waits away, and the first 16 in a row take just one.
+  claim before Host.set_alarm(_, at, _, _) {
+    usual = old @scenario.delay.max * 4
+    at <= old @now + usual * 32 and (pace.unanswered >= 16 or at == old @now + usual)
+  }
+
   outbox = @resident(id).outboxes[peer]
   if outbox.unacked.is_empty() or @stays[id].retries.has(peer) { return }
   due = @now + @timeout() * usual_waits(pace.unanswered)
