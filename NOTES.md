@@ -1,7 +1,12 @@
 # Notes
 
 ## Open questions about the spec
-None.
+- **Should "within two usual waits" also hold when the wait hasn't grown?** At the usual pace, a
+  letter that's lost just after one that gets through isn't overdue at the next retry. If no other
+  acknowledgement comes, the retry after that sends one letter, and the rest follow its answer, 2.5
+  usual waits after the first acknowledgement with a fixed `delay`. Sending them sooner changes a
+  seed's luck on a lossy network, so that some mail comes later, against rule 9. So rule 9 wins
+  here. To choose the other way, make `rounds` always 2 in `Host.hear_from`.
 
 ## Rules that must always hold
 1. An actor handles each sender's messages once, and in the order sent, however often either moves.
@@ -24,8 +29,9 @@ None.
   lone lost message goes again after 1, 2, … 16, 18, 22, 30, 46, 78, 110, … usual waits.
 - Each correspondent has its own count of retries. Its acknowledgement starts the count again, and
   so does the sender's move or restart. A new message goes at once, and doesn't change the count.
-- After an acknowledgement, the other lost messages go again within two usual waits, however long
-  the wait had grown.
+- After an acknowledgement that ends a longer wait, the other lost messages all go again within two
+  usual waits, however long it had grown. At the usual pace, the next retry takes all those that
+  were sent before its wait began. Otherwise a retry is one message. Either kind counts as one.
 - A parcel goes again after each usual wait, and never slows down.
 - Savings and costs are counted in messages, and a move has to pay for itself within one `window`.
 - A message counts in the window in which it's sent or received, even if it's part of a backlog.

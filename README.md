@@ -83,6 +83,10 @@ includes the number of moves that the actor has made, so old news and repeated p
 (src/custody.stet). Before a move, the new host confirms who is really there and who is coming the
 other way, which stops two actors from swapping places to join each other (src/host/moving.stet).
 
+The usual wait before a retry is four times the longest delay. After 16 unanswered retries in a row
+to one correspondent, each wait is twice the last, up to 32 usual waits. So after a long outage,
+mail can take that long to start flowing again (src/host/delivery.stet).
+
 ## What's proved, and what isn't
 
 **Proved of the code that runs,** one actor or one host at a time:
@@ -96,6 +100,14 @@ other way, which stops two actors from swapping places to join each other (src/h
   is answered, and that window's savings exceed its cost. The savings are its messages with those
   whom the new host vouches for, less those with its neighbors and with those said to be coming.
   There's no other way to depart (src/host/moving.stet).
+- A host says that a correspondent is coming exactly when it has that actor's open offer, or else
+  its parcel, for the host that asked (src/host/moving.stet).
+- The time that an actor is given to catch up is at least eight times the longest delay if it has
+  unacknowledged letters, and nothing if it has neither those nor unread mail. That it makes no
+  offer in that time is only tested (src/host.stet).
+- When a retry is set, it's for at most 32 usual waits away, and for exactly one if fewer than 16
+  have been counted as unanswered. Setting it and counting them are only tested
+  (src/host/delivery.stet).
 - A host only gains an actor from a parcel that's newer than any address it knew, and never turns
   such a parcel away. It only gives one up by saving a parcel with its state, mail and timers, and
   sends no other parcel. A crash leaves its disk as it was (src/host.stet).
@@ -134,7 +146,7 @@ time. Those are left to the audit. Nothing is proved about progress, or about pa
 **Only tested:** choosing the best host; that everything arrives in the end, even after a long
 outage, and soon after the faults are over, even if its actors keep moving (src/progress.tests);
 that a host takes up its mail, retries and parcels again after a restart; shortening trails; that
-the new host says who is coming, so that actors don't swap places; that a seed repeats a run; what
-scripts do, and so an actor's variables; the parser and the report. The tests include made-up worlds
-with every kind of fault, which are compared with a model or stopped at any moment
-(src/chaos.tests).
+actors don't swap places; the timetable of retries, and that an acknowledgement brings on the other
+lost messages (src/host.tests); that a seed repeats a run; what scripts do, and so an actor's
+variables; the parser and the report. The tests include made-up worlds with every kind of fault,
+which are compared with a model or stopped at any moment (src/chaos.tests).
