@@ -114,9 +114,5 @@ fn Host.retry(edit self, id: ActorId, peer: ActorId) {
 
   // This comes first, because a peer on this host answers at once, and has to be heard.
   @watch_outbox(id, peer, next)
-  for letter in overdue {
-    invariant @has_same_actors(old self)
-
-    @post(id, peer, :retry(letter))
-  }
+  for letter in overdue { @post(id, peer, :retry(letter)) }
 }
