@@ -1,12 +1,7 @@
 # Notes
 
 ## Open questions about the spec
-- **Should "within two usual waits" also hold when the wait hasn't grown?** At the usual pace, a
-  letter that's lost just after one that gets through isn't overdue at the next retry. If no other
-  acknowledgement comes, the retry after that sends one letter, and the rest follow its answer, 2.5
-  usual waits after the first acknowledgement with a fixed `delay`. Sending them sooner changes a
-  seed's luck on a lossy network, so that some mail comes later, against rule 9. So rule 9 wins
-  here. To choose the other way, make `rounds` always 2 in `Host.hear_from`.
+None.
 
 ## Rules that must always hold
 1. An actor handles each sender's messages once, and in the order sent, however often either moves.
@@ -22,6 +17,12 @@
    and all its messages are handled, once and in order.
 9. Where no actor has to retry 16 times in a row, mail gets through as soon as it would if retries
    never slowed down.
+10. No host's load ever exceeds its capacity, whatever is lost, repeated or restarted. An actor sets
+    out only if room is held for it, and finds it there however long it's delayed.
+11. Room is never lost for good: within 40 usual waits of the faults being over, a host holds none
+    for a move that won't happen.
+12. Capacities change nothing in a scenario that has no `capacity` line: no packet, no line of the
+    trace, and nothing in the report but its table of hosts.
 
 ## Other rules
 - The usual wait is four times the longest delay. An actor's first 16 unanswered retries in a row to
@@ -32,13 +33,25 @@
 - After an acknowledgement that ends a longer wait, the other lost messages all go again within two
   usual waits, however long it had grown. At the usual pace, the next retry takes all those that
   were sent before its wait began. Otherwise a retry is one message. Either kind counts as one.
+- "Within two usual waits" holds only after a wait that has grown. At the usual pace, it can be 2.5.
 - A parcel goes again after each usual wait, and never slows down.
 - Savings and costs are counted in messages, and a move has to pay for itself within one `window`.
 - A message counts in the window in which it's sent or received, even if it's part of a backlog.
 - Each actor decides alone whether to move.
 - A straggler waits for an old host that's down, even if its sender and its actor are both running.
-- A host has no capacity. It has a disk, which it writes in one piece at each step, before it sends
-  anything. It always comes back from a crash, with that disk.
+- A host has a disk, which it writes in one piece at each step, before it sends anything. It always
+  comes back from a crash, with that disk. The room that it holds is on the disk.
+- A host takes offers in the order they reach it. It refuses one if its load, the room that it holds
+  for others and the actor's size would together exceed its capacity. Otherwise it holds the room.
+- Each copy of a repeated offer is judged as it comes, so a trace may show two refusals, but room is
+  held only once. A host with a capacity ignores an offer if it knows that the actor has since moved.
+- Hosts learn of each other's room only by packets. With no faults, a move takes four, and a refusal
+  two. A host that has held room for one usual wait asks whether the move is still on, and asks again
+  on the timetable of retries. It frees the room when the old host calls the move off.
+- A refused actor keeps working, and at once offers to the best host that hasn't refused it on that
+  window's count, going by where its correspondents are now thought to be. If none pays, or an offer
+  goes unanswered or turns out not to pay, it starts from the best again after its next window.
+- A window that closes while an offer is open, or just as one is made, is ignored.
 - A correspondent counts against a move only if it's on the old host or coming to it. One that's
   leaving for a third host counts for nothing.
 - An actor's window opens with the first message that's counted. Retries, repeats and messages to
@@ -47,6 +60,10 @@
 - When two actors want to join each other, the one whose window closes first moves. If their offers
   cross, it's the one that would save more, and in a tie, the one that was declared first. The other
   still moves if that pays even though it parts them.
+- A refused offer makes no correspondent give way. And an offer to a host that refused the actor last
+  time gives way to one that isn't, whatever they'd save. So if offers cross and only one host has
+  room, the two are together there after the second window at the latest. An actor that gives way
+  offers nowhere else on that window's count. A move or a restart makes it forget who refused it.
 - If the new host doesn't answer an offer within four times the longest delay, the actor stays, and
   is considered again after its next window. Once it has set out, it waits for the new host however
   long that's down.
