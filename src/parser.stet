@@ -24,9 +24,13 @@ pub fn parse(text: Str) -> Scenario {
   for index, line in lines {
     var words = Tokens(line)
     if words.is_at_end() { continue }
-    parser.statement(edit words) catch e { fail ParseError { line: index + 1, message: e.message } }
+    parser.line = index + 1
+    parser.statement(edit words) catch e {
+      fail ParseError { line: parser.line, message: e.message }
+    }
   }
 
+  parser.check_starting_loads()
   parser.scenario
 }
 
@@ -35,12 +39,16 @@ type Parser {
   actor_ids: Map<Text, ActorId> = Map(),
   word_ids: Map<Text, Word> = Map(),
   settings_seen: Set<Text> = Set(),
+  line: Int = 0,
+  // Where each capacity was given. The key is none for the one that names no host.
+  capacity_lines: Map<HostId?, Int> = Map(),
 }
 
 fn Parser.statement(edit self, edit words: Tokens) {
   keyword = words.name()
   match keyword {
     "hosts" => @hosts(edit words)
+    "capacity" => @capacity(edit words)
     "actor" => @actor(edit words)
     "on" => @rule(edit words)
     "traffic" => @traffic(edit words)
@@ -84,7 +92,35 @@ fn Parser.hosts(edit self, edit words: Tokens) {
   }
 }
 
-// actor NAME at HOST [pinned | cost NUMBER] [takes TIME]
+// capacity [HOST] NUMBER
+fn Parser.capacity(edit self, edit words: Tokens) {
+  host: HostId? = if words.is_at_name() { @host_id(edit words) } else { none }
+  if @capacity_lines.has(host) {
+    setting = if host is some(id) { "capacity {@scenario.host_name(id)}" } else { "capacity" }
+    fail Mistake { message: "`{setting}` is given twice" }
+  }
+
+  @capacity_lines[host] = @line
+  match host {
+    some(id) => @scenario.capacities[id] = words.capacity()
+    none => @scenario.default_capacity = words.capacity()
+  }
+}
+
+fn Parser.check_starting_loads(self) {
+  for index, load in @scenario.starting_loads() {
+    host = HostId(index)
+    capacity = @scenario.capacity_of(host) else continue
+    if load <= capacity { continue }
+    excess = "a load of {load.with_commas()}, over its capacity of {capacity.with_commas()}"
+    fail ParseError {
+      line: @capacity_lines.get(host) else @capacity_lines[none],
+      message: "host `{@scenario.host_name(host)}` starts with {excess}",
+    }
+  }
+}
+
+// actor NAME at HOST [pinned | cost NUMBER] [size NUMBER] [takes TIME]
 fn Parser.actor(edit self, edit words: Tokens) {
   name = words.name()
   if Int(@actor_ids[name]) < @scenario.actors.size {
@@ -95,6 +131,7 @@ fn Parser.actor(edit self, edit words: Tokens) {
   var script = Script { name, home: @host_id(edit words) }
   script.is_pinned = words.accept("pinned")
   if not script.is_pinned and words.accept("cost") { script.cost = words.count() }
+  if words.accept("size") { script.size = words.actor_size() }
   if words.accept("takes") { script.handling_time = words.period() }
   @scenario.actors.push(script)
 }

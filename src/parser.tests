@@ -61,6 +61,18 @@ test complaint {
   "cost -1"                                  => "expected a number of messages, but found `-1`"
   "traffic ann hi"                           => "expected `at` or `every`, but the line ends"
   "walk 1s"                                  => "a line can't begin with `walk`"
+  "capacity west 0\ncapacity 1000000000"     => "accepted"
+  "capacity"                                 => "expected a capacity from 0 to a billion, but the line ends"
+  "capacity -1"                              => "expected a capacity from 0 to a billion, but found `-1`"
+  "capacity east 1.5"                        => "expected a capacity from 0 to a billion, but found `1.5`"
+  "capacity east 1000000001"                 => "expected a capacity from 0 to a billion, but found `1000000001`"
+  "capacity north 1"                         => "no `hosts` line above this one has `north`"
+  "capacity 1\ncapacity 1"                   => "`capacity` is given twice"
+  "capacity east 1\ncapacity east 1"         => "`capacity east` is given twice"
+  "actor bo at east pinned size 1000000000"  => "accepted"
+  "actor bo at east size 0"                  => "expected a size from 1 to a billion, but found `0`"
+  "actor bo at east size 1000000001"         => "expected a size from 1 to a billion, but found `1000000001`"
+  "actor bo at east takes 1ms size 2"        => "expected the end of the line, but found `size`"
 }
 
 test "a mistake comes with its line" {
@@ -68,4 +80,27 @@ test "a mistake comes with its line" {
     line: 3,
     message: "this line needs an `actor` line above it",
   }
+}
+
+test "a host has its own capacity, or else the general one, wherever that's written" {
+  scenario = parse("hosts a b\ncapacity b 0\ncapacity 7\nhosts c d\ncapacity d 9")
+  expect List.filled_by(4, host => scenario.capacity_of(HostId(host))) == [7, 0, 7, 9]
+  expect parse("hosts a b\ncapacity b 1").capacity_of(HostId(0)) is none
+}
+
+test "a host can't start over its capacity" {
+  crowd = """
+    hosts east west
+    capacity 3
+    actor ann at east cost 5 size 3 takes 2ms
+    actor db at west pinned size 3
+    actor cart at west
+    """
+  expect parse(crowd) fails ParseError {
+    line: 2,
+    message: "host `west` starts with a load of 4, over its capacity of 3",
+  }
+
+  expect parse("{crowd}\ncapacity west 4") succeeds
+  expect parse("{crowd}\ncapacity west 0") fails ParseError { line: 6, .. }
 }

@@ -10,6 +10,10 @@ pub type Period = Duration where it > 0s
 
 pub type Percent = Int where 0 <= it <= 100
 
+// How much room a host has, and how much of it an actor takes.
+pub type Capacity = Int where 0 <= it <= 1_000_000_000
+pub type ActorSize = Int where 1 <= it <= 1_000_000_000
+
 pub data Scenario {
   hosts: List<Text> = [],
   actors: List<Script> = [],
@@ -22,6 +26,8 @@ pub data Scenario {
   duplication: Percent = 0,
   crashes: List<Crash> = [],
   cuts: List<Cut> = [],
+  capacities: Map<HostId, Capacity> = Map(),
+  default_capacity: Capacity? = none,
 }
 
 // From `start` until just before `end`.
@@ -61,6 +67,18 @@ pub fn Scenario.outages(self, host: HostId) -> List<Span> {
 
 pub fn Scenario.cost_of(self, actor: ActorId) -> Size { @script(actor).cost else @cost }
 
+// Returns none for a host that has no limit.
+pub fn Scenario.capacity_of(self, host: HostId) -> Capacity? {
+  @capacities.get(host) else @default_capacity
+}
+
+// The total size of the actors that start on each host.
+pub fn Scenario.starting_loads(self) -> List<Int> {
+  var loads = List.filled(@hosts.size, 0)
+  for script in @actors { loads[Int(script.home)] += script.size }
+  loads
+}
+
 pub fn Scenario.without_moves(self) -> Scenario {
   Scenario { ..self, actors: @actors.map(script => Script { ..script, is_pinned: true }) }
 }
@@ -71,6 +89,7 @@ pub data Script {
   home: HostId,
   is_pinned: Bool = false,
   cost: Size? = none,  // In place of the scenario's.
+  size: ActorSize = 1,
   handling_time: Period = 1ms,
   variables: List<Text> = [],
   rules: List<Rule> = [],

@@ -1,5 +1,5 @@
 // Reads the words of one line of a scenario file, from left to right.
-import ./scenario { Percent, Period }
+import ./scenario { ActorSize, Capacity, Percent, Period }
 
 // What's wrong with the line. The caller knows its number.
 pub data Mistake { message: Text }
@@ -13,6 +13,8 @@ pub fn Tokens.new(line: Str) -> Tokens {
 }
 
 pub fn Tokens.is_at_end(self) -> Bool { @position == @words.size }
+
+pub fn Tokens.is_at_name(self) -> Bool { @words.get(@position) is some(word) and is_name(word) }
 
 // Takes the next word if it's `keyword`.
 pub fn Tokens.accept(edit self, keyword: Str) -> Bool {
@@ -50,6 +52,14 @@ pub fn Tokens.integer(edit self) -> Int { @next("a whole number", word => word.t
 
 pub fn Tokens.count(edit self) -> Size {
   @next("a number of messages", word => Size.of(try word.to_int()))
+}
+
+pub fn Tokens.capacity(edit self) -> Capacity {
+  @next("a capacity from 0 to a billion", word => Capacity.of(try word.to_int()))
+}
+
+pub fn Tokens.actor_size(edit self) -> ActorSize {
+  @next("a size from 1 to a billion", word => ActorSize.of(try word.to_int()))
 }
 
 pub fn Tokens.time(edit self) -> Duration { @next("a time such as 250ms or 3s", parse_time) }
