@@ -71,6 +71,7 @@ pub fn Audit.inspect(edit self, trip: Trip, packet: Packet) {
     }
     :offer(offer) => @check_offer(trip, offer.bid.actor)
     :answer(answer) => @check_answer(trip, answer)
+    :refusal(_, _) => {}
     :parcel(shipment) => @check_parcel(trip, shipment.actor, shipment.parcel.to)
     :receipt(actor, address) | :shortcut(actor, address) => @check_sighting(actor, address)
   }
@@ -127,7 +128,7 @@ pub fn Audit.observe(edit self, now: Duration, host: HostId, event: Event) {
       @up_since[Int(host)] = none
     }
     :started => @up_since[Int(host)] = now
-    :caught_up(_, _) | :shortened(_, _) => {}
+    :refused(_) | :caught_up(_, _) | :shortened(_, _) => {}
   }
 }
 

@@ -94,7 +94,13 @@ fn Audit.take_step(edit self, step: Step) {
       @observe(at, east, :sent(cart, peer, letter(number)))
     }
     :offer(at) => {
-      offer = Offer { bid: Bid { actor: cart, saved: 0 }, from: east, made_at: at, peers: [] }
+      offer = Offer {
+        bid: Bid { actor: cart, saved: 0 },
+        from: address(east, 0),
+        made_at: at,
+        peers: [],
+      }
+
       @inspect(Trip { from: east, to: west, sent_at: at }, :offer(offer))
     }
     :answer(made_at, staying) => {

@@ -1,20 +1,23 @@
 // The rules that each host follows. A host takes one input at a time, and returns what it wants
 // done. It uses no clock and no network, and sees no other host.
 //
-// A step's changes to `disk` are saved together, before any of its effects are carried out.
-part host/delivery, host/forwarding, host/moving
+// A step's changes to `disk` and `room` are saved together, before any of its effects are carried
+// out.
+part host/admission, host/delivery, host/forwarding, host/moving
 
 import ./actor { Actor, Deed }
 import ./channel { Letter }
 import ./custody { Address, Custody, Parcel }
 import ./placement { Bid, Correspondent, Move, crossing }
 import ./protocol { Answer, Content, Envelope, Event, Luggage, Offer, Packet, Shipment }
+import ./room { Room }
 import ./scenario { ActorId, HostId, Scenario }
 
 pub type Host {
   id: HostId,
   scenario: Frozen<Scenario>,
   disk: Map<ActorId, Custody> = Map(),
+  room: Room?,  // This is on disk too. It's none if the host has no limit.
   stays: Map<ActorId, Stay> = Map(),
   waiting: Map<ActorId, List<Envelope>> = Map(),  // For actors that are on their way here.
   now: Duration = 0s,
@@ -47,9 +50,14 @@ type Chore =
   | send_parcel
 
 pub fn Host.new(id: HostId, scenario: Frozen<Scenario>) -> Host {
-  var host = Host { id, scenario }
+  var host = Host { id, scenario, room: scenario.capacity_of(id).map(capacity => Room(capacity)) }
   for index, script in scenario.actors {
-    if script.home == id { host.disk[ActorId(index)] = Custody(id, script) }
+    if script.home != id { continue }
+    actor = ActorId(index)
+    host.disk[actor] = Custody(id, script)
+    edit room = host.room else continue
+    if not room.hold(actor, script.size, 0s) { panic("no host starts over its capacity") }
+    room.move_in(actor)
   }
 
   host
@@ -86,8 +94,9 @@ pub fn Host.step(edit self, now: Duration, take input: Input) -> List<Effect> {
       for id in @disk.keys() { @resume(id) }
     }
     :packet(:envelope(envelope)) => @receive(envelope)
-    :packet(:offer(offer)) => @answer_offer(offer)
+    :packet(:offer(offer)) => @take_offer(offer)
     :packet(:answer(answer)) => @take_answer(answer)
+    :packet(:refusal(actor, made_at)) => @withdraw(actor, made_at)
     :packet(:parcel(shipment)) => @take_parcel(shipment)
     :packet(:receipt(actor, address)) => @custody(actor).learn(address)
     :packet(:shortcut(actor, address)) => @take_shortcut(actor, address)
@@ -101,7 +110,7 @@ pub fn Host.step(edit self, now: Duration, take input: Input) -> List<Effect> {
 pub fn Host.crash(edit self) -> List<Effect> {
   claim identical(@disk, old @disk) and @id == old @id
 
-  self = Host { id: @id, scenario: @scenario, disk: @disk }
+  self = Host { id: @id, scenario: @scenario, disk: @disk, room: @room }
   [:event(:crashed)]
 }
 

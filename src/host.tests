@@ -215,7 +215,7 @@ fn rivals(lag: Duration) -> Rig {
 
 // Carries an actor's offer and its answer, but not its parcel.
 fn Rig.negotiate(edit self, id: ActorId) {
-  @release(@intercept(packet => packet is :offer(offer) and offer.bid.actor == id))
+  @release(@offer_of(id))
   @release(@intercept(packet => packet is :answer(_)))
 }
 
@@ -424,4 +424,105 @@ test "retries keep to their timetable, through any outages, messages and restart
       for edit line in lines { line = Line { unacked: line.unacked, since: now } }
     }
   }
+}
+
+fn Rig.refusals(self) -> List<ActorId> {
+  @events.filter_map(event => if event is :refused(actor) { actor } else { none })
+}
+
+const east = HostId(0)
+
+// The cart and ann have both just offered to join db, which takes 1 of east's room.
+fn competing(capacity: Int) -> Rig {
+  var rig = Rig("""
+    hosts east west
+    window 50ms
+    cost 1
+    capacity east {capacity}
+    actor cart at west size 3
+      traffic db put every 1ms until 3ms
+    actor ann at west size 2
+      traffic db put every 1ms until 3ms
+    actor db at east pinned
+    """)
+  rig.wait_until(2ms)
+  rig.deliver_all()
+  rig.wait_until(50ms)
+  rig
+}
+
+fn Rig.offer_of(edit self, id: ActorId) -> (HostId, Packet) {
+  @intercept(packet => packet is :offer(offer) and offer.bid.actor == id)
+}
+
+// Returns who gets in, if the offers arrive in this order. Each arrives twice.
+fn admitted(capacity: Int, order: List<ActorId>) -> List<ActorId> {
+  var rig = competing(capacity)
+  for id in order {
+    offer = rig.offer_of(id)
+    for _ in 0..2 { rig.release(offer) }
+  }
+
+  rig.deliver_all()
+  expect order.all(id => rig.refusals().has(id) != rig.departures().has(id))
+  rig.departures()
+}
+
+test admitted {
+  2, [cart, ann] => []
+  3, [cart, ann] => [ann]
+  4, [cart, ann] => [cart]
+  5, [cart, ann] => [cart]
+  5, [ann, cart] => [ann]
+  6, [cart, ann] => [cart, ann]
+}
+
+test "a repeat of an offer that comes after the move holds no room" {
+  var rig = competing(4)
+  offer = rig.offer_of(cart)
+  rig.release(offer)
+  rig.deliver_all()
+  before = copy rig.hosts[0].room
+  rig.release(offer)
+  expect rig.hosts[0].room == before and rig.refusals() == [ann] and rig.wire.is_empty()
+}
+
+// The cart would save more than ann, who is leaving the full host that it wants.
+test "a refused offer makes no correspondent give up its move" {
+  var rig = Rig("""
+    hosts east west north
+    window 50ms
+    cost 1
+    capacity east 2
+    actor cart at west
+      traffic db put every 1ms until 9ms
+      traffic ann hello at 0s
+    actor ann at east
+      traffic bo hello every 1ms until 3ms
+    actor db at east pinned
+    actor bo at north pinned
+    """)
+  rig.wait_until(10ms)
+  rig.deliver_all()
+  rig.wait_until(50ms)
+  rig.release(rig.offer_of(cart))
+  rig.deliver_all()
+  expect rig.refusals() == [cart] and rig.departures() == [ann]
+}
+
+test "an actor finds its room, however long it's delayed and whoever restarts" {
+  var rig = competing(4)
+  rival = rig.offer_of(ann)
+  rig.negotiate(cart)
+  for second in 1..10 {
+    rig.restart(each(east, HostId(1)))
+    rig.wait_until(second * 1s)
+    rig.wire.retain(entry => entry.1 is not :parcel(_))
+    rig.deliver_all()
+  }
+
+  rig.release(rival)
+  rig.wait_until(10s)
+  rig.deliver_all()
+  expect rig.refusals() == [ann] and rig.hosts[0].active(cart) is not none
 }

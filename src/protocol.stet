@@ -9,6 +9,7 @@ pub type Packet =
   | envelope(Envelope)
   | offer(Offer)
   | answer(Answer)
+  | refusal(actor: ActorId, made_at: Duration)
   | parcel(Shipment)
   | receipt(actor: ActorId, address: Address)
   | shortcut(actor: ActorId, address: Address)
@@ -27,7 +28,7 @@ pub data Envelope {
 pub type Content = letter(Letter) | retry(Letter) | ack(number: Size)
 
 // An actor has one offer at a time, so the time at which it was made identifies it.
-pub data Offer { bid: Bid, from: HostId, made_at: Duration, peers: List<ActorId> }
+pub data Offer { bid: Bid, from: Address, made_at: Duration, peers: List<ActorId> }
 
 // Which of the offer's peers are staying on the new host, and which are leaving it for the old one.
 pub data Answer { actor: ActorId, made_at: Duration, staying: Set<ActorId>, coming: Set<ActorId> }
@@ -45,6 +46,7 @@ pub type Event =
   | rang(actor: ActorId, timer: Timer)
   | handled(actor: ActorId, mail: Mail)
   | closed_window(actor: ActorId)
+  | refused(actor: ActorId)  // This host has no room for the actor.
   | departed(actor: ActorId, move: Move, luggage: Luggage)
   | arrived(actor: ActorId)
   | caught_up(actor: ActorId, trail: List<HostId>)  // A forwarded envelope reached its actor.
@@ -58,7 +60,7 @@ pub fn Event.doer(self) -> ActorId? {
     :sent(actor, _, _) | :received(actor, _, _) | :handled(actor, _) => actor
     :set_timer(actor, _) | :rang(actor, _) => actor
     :closed_window(actor) | :departed(actor, _, _) | :caught_up(actor, _) => actor
-    :arrived(_) | :shortened(_, _) | :crashed | :started => none
+    :refused(_) | :arrived(_) | :shortened(_, _) | :crashed | :started => none
   }
 }
 
@@ -74,7 +76,7 @@ pub table Purpose | label: Str {
 
 pub fn Packet.purpose(self) -> Purpose {
   match self {
-    :offer(_) | :answer(_) | :parcel(_) | :receipt(_, _) => :moving
+    :offer(_) | :answer(_) | :refusal(_, _) | :parcel(_) | :receipt(_, _) => :moving
     :shortcut(_, _) => :shortcut
     :envelope(envelope) if not envelope.trail.is_empty() => :forward
     :envelope(envelope) => match envelope.content {

@@ -17,6 +17,7 @@ pub fn describe(scenario: Scenario, entry: Entry) -> Text? {
       "{name(scenario, actor)} handles {scenario.word(word)} from its timer"
     }
     :set_timer(actor, timer) => "{name(scenario, actor)} sets a timer for {seconds(timer.due)}"
+    :refused(actor) => "has no room for {name(scenario, actor)}"
     :departed(actor, move, _) => {
       reason = "to save {move.saved} at a cost of {move.cost}"
       "{name(scenario, actor)} leaves for {scenario.host_name(move.to)}, {reason}"

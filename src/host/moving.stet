@@ -5,8 +5,8 @@
 //   parcel   If the move still pays, the old host stops the actor and sends it.
 //   receipt  The new host has it on disk, so the old one can stop sending it.
 //
-// The first two change nothing on disk, and if one is lost, the actor just stays for another
-// window. They also keep an actor from setting out for a host that's down.
+// If one of the first two is lost, the actor just stays for another window. They also keep an actor
+// from setting out for a host that's down, or that has no room for it (admission.stet).
 part of host
 
 // An offer that hasn't been answered yet.
@@ -51,7 +51,7 @@ fn Host.close_window(edit self, id: ActorId) {
   peers = counts.keys()
   bid = Bid { actor: id, saved: move.saved }
   @stays[id].proposal = Proposal { made_at: @now, move, counts }
-  @transmit(move.to, :offer(Offer { bid, from: @id, made_at: @now, peers }))
+  @transmit(move.to, :offer(Offer { bid, from: @disk[id].address, made_at: @now, peers }))
   @set_alarm(@now + @timeout(), id, :expire_proposal(@now))
 }
 
@@ -71,7 +71,8 @@ fn Host.answer_offer(edit self, offer: Offer) {
   // It says that a correspondent is coming exactly when that's bound for the offer's host.
   claim before Host.transmit(host, _, packet) {
     packet is :answer(answer) and every peer: ActorId {
-      answer.coming.has(peer) == (offer.peers.has(peer) and host.is_bound_for(peer, offer.from))
+      answer.coming.has(peer)
+        == (offer.peers.has(peer) and host.is_bound_for(peer, offer.from.host))
     }
   }
 
@@ -86,9 +87,9 @@ fn Host.answer_offer(edit self, offer: Offer) {
     staying.add(peer)
   }
 
-  coming = Set.of(offer.peers.filter(peer => @destination_of(peer) == offer.from))
+  coming = Set.of(offer.peers.filter(peer => @destination_of(peer) == offer.from.host))
   answer = Answer { actor: offer.bid.actor, made_at: offer.made_at, staying, coming }
-  @transmit(offer.from, :answer(answer))
+  @transmit(offer.from.host, :answer(answer))
 }
 
 // Where an actor has offered to go from here, or has gone and isn't yet known to have arrived.
@@ -127,6 +128,7 @@ fn Host.take_answer(edit self, answer: Answer) {
   move = placement.approve(tally, @id, proposal.move.to, @scenario.cost_of(id)) else return
   luggage = Luggage { mail: @resident(id).mailbox.size, timers: @resident(id).timers.size }
   @disk[id].depart(move)
+  if edit @room is some(room) { room.free(id) }
   _ = @stays.swap_remove(id)
   @announce(:departed(id, move, luggage))
   @send_parcel(id)
@@ -197,6 +199,7 @@ fn Host.take_parcel(edit self, shipment: Shipment) {
   if is_new { @announce(:arrived(id)) }
   @transmit(shipment.from, :receipt(id, shipment.parcel.to))
   if not is_new { return }
+  if edit @room is some(room) { room.move_in(id) }
   spec adopted = self
   @resume(id)
   for envelope in @waiting.swap_remove(id) else [] {
