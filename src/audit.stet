@@ -71,7 +71,7 @@ pub fn Audit.inspect(edit self, trip: Trip, packet: Packet) {
     }
     :offer(offer) => @check_offer(trip, offer.bid.actor)
     :answer(answer) => @check_answer(trip, answer)
-    :refusal(_, _) => {}
+    :refusal(_, _) | :inquiry(_) | :call_off(_, _) => {}
     :parcel(shipment) => @check_parcel(trip, shipment.actor, shipment.parcel.to)
     :receipt(actor, address) | :shortcut(actor, address) => @check_sighting(actor, address)
   }

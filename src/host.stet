@@ -9,15 +9,15 @@ import ./actor { Actor, Deed }
 import ./channel { Letter }
 import ./custody { Address, Custody, Parcel }
 import ./placement { Bid, Correspondent, Move, crossing }
-import ./protocol { Answer, Content, Envelope, Event, Luggage, Offer, Packet, Shipment }
-import ./room { Room }
+import ./protocol { Answer, Content, Envelope, Event, Inquiry, Luggage, Offer, Packet, Shipment }
+import ./room { Hold, Room }
 import ./scenario { ActorId, HostId, Scenario }
 
 pub type Host {
   id: HostId,
   scenario: Frozen<Scenario>,
   disk: Map<ActorId, Custody> = Map(),
-  room: Room?,  // This is on disk too. It's none if the host has no limit.
+  pub readonly room: Room?,  // This is on disk too. It's none if the host has no limit.
   stays: Map<ActorId, Stay> = Map(),
   waiting: Map<ActorId, List<Envelope>> = Map(),  // For actors that are on their way here.
   now: Duration = 0s,
@@ -38,7 +38,7 @@ type Stay {
 pub type Input = start | packet(Packet) | alarm(Alarm)
 pub type Effect = transmit(to: HostId, packet: Packet) | alarm(at: Duration, Alarm) | event(Event)
 
-// An alarm is ignored if its actor has moved since it was set.
+// An alarm is ignored if its actor has moved since it was set, unless it's about room that's held.
 pub type Alarm { actor: ActorId, moves: Size, chore: Chore }
 
 type Chore =
@@ -48,6 +48,7 @@ type Chore =
   | close_window
   | expire_proposal(made_at: Duration)
   | send_parcel
+  | inquire(hold: Hold, unanswered: Size)
 
 pub fn Host.new(id: HostId, scenario: Frozen<Scenario>) -> Host {
   var host = Host { id, scenario, room: scenario.capacity_of(id).map(capacity => Room(capacity)) }
@@ -55,9 +56,7 @@ pub fn Host.new(id: HostId, scenario: Frozen<Scenario>) -> Host {
     if script.home != id { continue }
     actor = ActorId(index)
     host.disk[actor] = Custody(id, script)
-    edit room = host.room else continue
-    if not room.hold(actor, script.size, 0s) { panic("no host starts over its capacity") }
-    room.move_in(actor)
+    if edit host.room is some(room) { room.start_with(actor, script.size) }
   }
 
   host
@@ -97,6 +96,8 @@ pub fn Host.step(edit self, now: Duration, take input: Input) -> List<Effect> {
     :packet(:offer(offer)) => @take_offer(offer)
     :packet(:answer(answer)) => @take_answer(answer)
     :packet(:refusal(actor, made_at)) => @withdraw(actor, made_at)
+    :packet(:inquiry(inquiry)) => @take_inquiry(inquiry)
+    :packet(:call_off(actor, made_at)) => @take_call_off(actor, made_at)
     :packet(:parcel(shipment)) => @take_parcel(shipment)
     :packet(:receipt(actor, address)) => @custody(actor).learn(address)
     :packet(:shortcut(actor, address)) => @take_shortcut(actor, address)
@@ -125,6 +126,7 @@ fn Host.resume(edit self, id: ActorId) {
   claim @has_same_actors(old self)
 
   @send_parcel(id)
+  if @held_for(id) is some(hold) { @watch_hold(id, hold, 0) }
   actor = @active(id) else return
   peers = actor.outboxes.keys()
   @stays[id] = Stay { settled_at: @now + @time_to_settle(id, actor) }
@@ -153,7 +155,7 @@ fn Host.attend(edit self, alarm: Alarm) {
   claim @has_same_actors(old self)
 
   id = alarm.actor
-  if @disk[id].address.moves != alarm.moves { return }
+  if @disk[id].address.moves != alarm.moves and alarm.chore is not :inquire(_, _) { return }
   match alarm.chore {
     :finish_work => @finish_work(id)
     :ring_timers => @ring_timers(id)
@@ -161,6 +163,7 @@ fn Host.attend(edit self, alarm: Alarm) {
     :close_window => @close_window(id)
     :expire_proposal(made_at) => @withdraw(id, made_at)
     :send_parcel => @send_parcel(id)
+    :inquire(hold, unanswered) => @inquire(id, hold, unanswered)
   }
 }
 

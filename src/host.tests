@@ -526,3 +526,85 @@ test "an actor finds its room, however long it's delayed and whoever restarts" {
   rig.deliver_all()
   expect rig.refusals() == [ann] and rig.hosts[0].active(cart) is not none
 }
+
+// Lets time pass, on a network that loses nothing.
+fn Rig.run_until(edit self, time: Duration) {
+  while @now < time {
+    @wait_until(@now + 1ms)
+    @deliver_all()
+  }
+}
+
+// The usual wait is 20ms.
+test "room for a move that doesn't happen is freed, however long the hosts are out of touch" {
+  var rig = competing(4)
+  rig.release(rig.offer_of(cart))
+  calm = each(51ms, 400ms, 1s, 1m)
+  rig.wait_until(calm)
+  if each<HostId?>(none, east, HostId(1)) is some(host) { rig.restart(host) }
+
+  // The inquiries slow down, as retries do.
+  expect rig.wire.count(entry => entry.1 is :inquiry(_)) <= 20 + calm.ms() / 640
+  rig.wire.clear()
+  expect rig.hosts[0].held_for(cart) is not none
+  rig.run_until(calm + 20ms * 32)
+  expect rig.hosts[0].held_for(cart) is none and rig.departures() == []
+  rig.run_until(calm + 2s)
+  expect rig.alarms.is_empty()
+}
+
+// The answer to the cart's offer at 50ms is lost. It then writes to `next`, and offers at 150ms.
+fn second_thoughts(next: Str) -> Rig {
+  var rig = Rig("""
+    hosts east west north
+    window 50ms
+    cost 1
+    capacity east 2
+    actor cart at west
+      traffic ann hello every 1ms until 3ms
+      traffic {next} hello every 1ms from 100ms until 103ms
+    actor ann at east pinned
+    actor bo at north pinned
+    """)
+  rig.run_until(49ms)
+  rig.wait_until(50ms)
+  rig.release(rig.offer_of(cart))
+  rig.wire.clear()
+  rig.wait_until(70ms)
+  rig
+}
+
+test "a late word about an earlier offer doesn't free the room for a later one" {
+  var rig = second_thoughts("ann")
+  inquiry = rig.intercept(packet => packet is :inquiry(_))
+  rig.release(inquiry)
+  call_off = rig.intercept(packet => packet is :call_off(_, _))
+  rig.wait_until(150ms)
+  rig.wire = [rig.offer_of(cart)]
+
+  // They come again after the offer, the answer, the parcel and the receipt.
+  for _ in 0..4 {
+    rig.release(rig.intercept(packet => packet is not :call_off(_, _)))
+    rig.release(inquiry)
+    rig.release(call_off)
+    expect rig.hosts[0].limited_room().places.has(cart)
+  }
+
+  expect rig.hosts[0].active(cart) is not none
+}
+
+test "room is freed when its actor goes elsewhere, whether or not it gets there" {
+  var rig = second_thoughts("bo")
+  rig.wait_until(150ms)
+  rig.negotiate(cart)
+  if each(false, true) {
+    rig.release(rig.intercept(packet => packet is :parcel(_)))
+    rig.release((east, :shortcut(cart, Address { host: HostId(2), moves: 1 })))
+  }
+
+  rig.wire.clear()
+  rig.wait_until(170ms)
+  rig.wire.retain(entry => entry.1 is :inquiry(_))
+  rig.deliver_all()
+  expect rig.departures() == [cart] and rig.hosts[0].held_for(cart) is none
+}

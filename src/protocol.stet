@@ -10,6 +10,8 @@ pub type Packet =
   | offer(Offer)
   | answer(Answer)
   | refusal(actor: ActorId, made_at: Duration)
+  | inquiry(Inquiry)
+  | call_off(actor: ActorId, made_at: Duration)
   | parcel(Shipment)
   | receipt(actor: ActorId, address: Address)
   | shortcut(actor: ActorId, address: Address)
@@ -32,6 +34,9 @@ pub data Offer { bid: Bid, from: Address, made_at: Duration, peers: List<ActorId
 
 // Which of the offer's peers are staying on the new host, and which are leaving it for the old one.
 pub data Answer { actor: ActorId, made_at: Duration, staying: Set<ActorId>, coming: Set<ActorId> }
+
+// A host that holds room for an offer asks whether the move is still on.
+pub data Inquiry { actor: ActorId, made_at: Duration, from: HostId }
 
 pub data Shipment { actor: ActorId, from: HostId, parcel: Parcel }
 
@@ -76,7 +81,8 @@ pub table Purpose | label: Str {
 
 pub fn Packet.purpose(self) -> Purpose {
   match self {
-    :offer(_) | :answer(_) | :refusal(_, _) | :parcel(_) | :receipt(_, _) => :moving
+    :offer(_) | :answer(_) | :parcel(_) | :receipt(_, _) => :moving
+    :refusal(_, _) | :inquiry(_) | :call_off(_, _) => :moving
     :shortcut(_, _) => :shortcut
     :envelope(envelope) if not envelope.trail.is_empty() => :forward
     :envelope(envelope) => match envelope.content {

@@ -1,6 +1,6 @@
 // What a host with a capacity has on disk about its room: who lives there, and who it's held for.
 // An actor that's on its way has a place here already, so the places cover the host's whole load.
-import ./scenario { ActorId, ActorSize, Capacity }
+import ./scenario { ActorId, ActorSize, Capacity, HostId }
 
 pub type Room {
   pub readonly capacity: Capacity,
@@ -8,30 +8,47 @@ pub type Room {
   taken: Int = 0,
 }
 
-pub data Place {
-  size: ActorSize,
-  // When the offer that it's held for was made. It's none once the actor is here.
-  offer: Duration?,
-}
+// There's no hold once the actor is here.
+pub data Place { size: ActorSize, hold: Hold? }
+
+// The offer that room is held for.
+pub data Hold { from: HostId, made_at: Duration }
 
 pub fn Room.new(capacity: Capacity) -> Room { Room { capacity } }
 
-// Returns false if the actor doesn't fit. One that has a place keeps it, for its newest offer.
-pub fn Room.hold(edit self, id: ActorId, size: ActorSize, made_at: Duration) -> Bool {
-  if edit @places.get(id) is some(place) {
-    if place.offer is some(earlier) { place.offer = max(earlier, made_at) }
-    return true
-  }
+// Adds an actor whose home this is.
+pub fn Room.start_with(edit self, id: ActorId, size: ActorSize) {
+  if not @add(id, Place { size, hold: none }) { panic("no host starts over its capacity") }
+}
 
-  if @taken + size > @capacity { return false }
-  @places[id] = Place { size, offer: made_at }
-  @taken += size
+// Returns false if the actor doesn't fit. One that has a place keeps it, for its newest offer.
+pub fn Room.hold(edit self, id: ActorId, size: ActorSize, hold: Hold) -> Bool {
+  edit place = @places.get(id) else return @add(id, Place { size, hold })
+  if place.hold is some(earlier) and earlier.made_at < hold.made_at { place.hold = hold }
+  true
+}
+
+fn Room.add(edit self, id: ActorId, place: Place) -> Bool {
+  require not @places.has(id)
+
+  if @taken + place.size > @capacity { return false }
+  @places[id] = place
+  @taken += place.size
+  true
+}
+
+pub fn Room.held_for(self, id: ActorId) -> Hold? { (try @places.get(id)).hold }
+
+// Frees the room that's held for that offer. Returns false if there's none.
+pub fn Room.call_off(edit self, id: ActorId, made_at: Duration) -> ignorable Bool {
+  if @held_for(id)?.made_at != made_at { return false }
+  @free(id)
   true
 }
 
 pub fn Room.move_in(edit self, id: ActorId) {
   edit place = @places.get(id) else panic("an actor only sets out if room is held for it")
-  place.offer = none
+  place.hold = none
 }
 
 pub fn Room.free(edit self, id: ActorId) {

@@ -1,4 +1,7 @@
 // Keeps a host within its capacity. It holds room before it answers an offer, or else refuses it.
+//
+// Room that's held never just runs out, since the actor may be on its way, however late. Only the
+// old host knows, so if no parcel comes, this one asks until it has the actor or the move is off.
 part of host
 
 // A refusal comes before the answer, so it makes no correspondent give way.
@@ -7,7 +10,7 @@ fn Host.take_offer(edit self, offer: Offer) {
   if @room is not none {
     // A repeat can be so late that its actor has moved since.
     if @address_of(id).moves > offer.from.moves { return }
-    if not @hold_room(id, offer.made_at) {
+    if not @hold_room(id, Hold { from: offer.from.host, made_at: offer.made_at }) {
       @announce(:refused(id))
       @transmit(offer.from.host, :refusal(id, offer.made_at))
       return
@@ -17,7 +20,36 @@ fn Host.take_offer(edit self, offer: Offer) {
   @answer_offer(offer)
 }
 
-fn Host.hold_room(edit self, id: ActorId, made_at: Duration) -> Bool {
-  edit room = @room else panic("only a host with a capacity holds room")
-  room.hold(id, @scenario.script(id).size, made_at)
+fn Host.hold_room(edit self, id: ActorId, hold: Hold) -> Bool {
+  earlier = @held_for(id)
+  if not @limited_room().hold(id, @scenario.script(id).size, hold) { return false }
+  if @held_for(id) != earlier { @watch_hold(id, hold, 0) }
+  true
+}
+
+// With no faults, a parcel comes well within the first wait.
+fn Host.watch_hold(edit self, id: ActorId, hold: Hold, unanswered: Size) {
+  @set_alarm(@now + @timeout() * usual_waits(unanswered), id, :inquire(hold, unanswered))
+}
+
+fn Host.inquire(edit self, id: ActorId, hold: Hold, unanswered: Size) {
+  if @held_for(id) != hold { return }
+  @transmit(hold.from, :inquiry(Inquiry { actor: id, made_at: hold.made_at, from: @id }))
+  @watch_hold(id, hold, unanswered + 1)
+}
+
+// A move that's still on needs no reply, since its parcel is sent until it arrives.
+fn Host.take_inquiry(edit self, inquiry: Inquiry) {
+  if @destination_of(inquiry.actor) == inquiry.from { return }
+  @transmit(inquiry.from, :call_off(inquiry.actor, inquiry.made_at))
+}
+
+fn Host.take_call_off(edit self, id: ActorId, made_at: Duration) {
+  @limited_room().call_off(id, made_at)
+}
+
+fn Host.held_for(self, id: ActorId) -> Hold? { (try @room).held_for(id) }
+
+fn Host.limited_room(self) -> edit Room {
+  @room else panic("only a host with a capacity holds room")
 }
