@@ -71,7 +71,8 @@ pub fn Audit.inspect(edit self, trip: Trip, packet: Packet) {
     }
     :offer(offer) => @check_offer(trip, offer.bid.actor)
     :answer(answer) => @check_answer(trip, answer)
-    :refusal(_, _) | :inquiry(_) | :call_off(_, _) => {}
+    :refusal(actor, made_at) => @note_refusal(trip, actor, made_at)
+    :inquiry(_) | :call_off(_, _) => {}
     :parcel(shipment) => @check_parcel(trip, shipment.actor, shipment.parcel.to)
     :receipt(actor, address) | :shortcut(actor, address) => @check_sighting(actor, address)
   }
@@ -109,6 +110,7 @@ pub fn Audit.observe(edit self, now: Duration, host: HostId, event: Event) {
       if reminded != word { fail Violation { actor, broken: :timer } }
     }
     :closed_window(actor) => @check_window(now, host, actor)
+    :heard_refusal(actor) => @reuse_window(now, host, actor)
     :departed(actor, move, _) => {
       script = @scenario.script(actor)
       if script.is_pinned or move.saved <= (script.cost else @scenario.cost) {

@@ -85,6 +85,7 @@ type Step =
   | talk(at: Duration, peer: ActorId, messages: Size)  // The cart writes to the peer.
   | offer(at: Duration)                                // It's for the cart, from east to west.
   | answer(made_at: Duration, staying: List<ActorId>)
+  | refusal(made_at: Duration)
   | warning(staying: ActorId, coming: ActorId)  // An answer to the offer that was made at 1s.
 
 fn Audit.take_step(edit self, step: Step) {
@@ -106,6 +107,9 @@ fn Audit.take_step(edit self, step: Step) {
     :answer(made_at, staying) => {
       answer = Answer { actor: cart, made_at, staying: Set.of(staying), coming: Set() }
       @inspect(Trip { from: west, to: east, sent_at: made_at }, :answer(answer))
+    }
+    :refusal(made_at) => {
+      @inspect(Trip { from: west, to: east, sent_at: made_at }, :refusal(cart, made_at))
     }
     :warning(staying, coming) => {
       answer = Answer {
@@ -130,6 +134,7 @@ fn verdict_on_steps(steps: List<Step>) -> Broken? {
 }
 
 fn close_at(time: Duration) -> Step { :event(time, east, :closed_window(cart)) }
+fn rebuff_at(time: Duration) -> Step { :event(time, east, :heard_refusal(cart)) }
 fn leave(saved: Size) -> Step { :event(2s, east, departed(cart, saved)) }
 
 // The cart writes 9 times to bo in the west, twice to ann beside it, and 4 times to cy in the
@@ -158,6 +163,9 @@ test verdict_after_talk {
   [:talk(2s, bo, 1)]                                => :window
   [:offer(1s)]                                      => :window
   [close_at(1s), :offer(2s)]                        => :window
+  [close_at(1s), :offer(1s), :refusal(1s), rebuff_at(2s), :offer(2s), :answer(2s, [bo]), leave(7)] => none
+  [close_at(1s), :offer(1s), :refusal(1s), rebuff_at(2s), :offer(3s)] => :window
+  [close_at(1s), :offer(1s), :refusal(0s), rebuff_at(2s)] => :window
 }
 
 // The events follow a window in which the cart was measured to save 6.

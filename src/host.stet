@@ -95,7 +95,7 @@ pub fn Host.step(edit self, now: Duration, take input: Input) -> List<Effect> {
     :packet(:envelope(envelope)) => @receive(envelope)
     :packet(:offer(offer)) => @take_offer(offer)
     :packet(:answer(answer)) => @take_answer(answer)
-    :packet(:refusal(actor, made_at)) => @withdraw(actor, made_at)
+    :packet(:refusal(actor, made_at)) => @take_refusal(actor, made_at)
     :packet(:inquiry(inquiry)) => @take_inquiry(inquiry)
     :packet(:call_off(actor, made_at)) => @take_call_off(actor, made_at)
     :packet(:parcel(shipment)) => @take_parcel(shipment)

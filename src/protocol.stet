@@ -51,7 +51,8 @@ pub type Event =
   | rang(actor: ActorId, timer: Timer)
   | handled(actor: ActorId, mail: Mail)
   | closed_window(actor: ActorId)
-  | refused(actor: ActorId)  // This host has no room for the actor.
+  | refused(actor: ActorId)        // This host has no room for the actor.
+  | heard_refusal(actor: ActorId)  // Of its open offer, so it may make another.
   | departed(actor: ActorId, move: Move, luggage: Luggage)
   | arrived(actor: ActorId)
   | caught_up(actor: ActorId, trail: List<HostId>)  // A forwarded envelope reached its actor.
@@ -63,7 +64,7 @@ pub type Event =
 pub fn Event.doer(self) -> ActorId? {
   match self {
     :sent(actor, _, _) | :received(actor, _, _) | :handled(actor, _) => actor
-    :set_timer(actor, _) | :rang(actor, _) => actor
+    :set_timer(actor, _) | :rang(actor, _) | :heard_refusal(actor) => actor
     :closed_window(actor) | :departed(actor, _, _) | :caught_up(actor, _) => actor
     :refused(_) | :arrived(_) | :shortened(_, _) | :crashed | :started => none
   }

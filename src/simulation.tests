@@ -547,3 +547,91 @@ test "a run fails if a second host has an actor, even one that does nothing" {
   simulation.hosts[1] = Host(HostId(1), Frozen.of(mistaken))
   expect simulation.play(_ => {}) fails Violation { actor: cart, broken: :place }
 }
+
+// Each refusal, as when it was made, the host and the actor.
+fn Run.refusals(self) -> List<Text> {
+  scenario = @simulation.scenario
+  @entries.filter_map(entry => {
+    :refused(actor) = entry.event else return none
+    "{entry.at.ms()} {scenario.host_name(entry.host)} {scenario.script(actor).name}"
+  })
+}
+
+// In each of two windows, the cart would save 50 at b, 25 at c or d, and too little at e.
+const choosy = """
+  hosts a b c d e
+  delay 5ms
+  capacity 1
+  capacity e 2
+  actor cart at a
+    traffic at_b ping every 10ms until 1s
+    traffic at_d ping every 20ms until 1s
+    traffic at_c ping every 20ms until 1s
+    traffic at_e ping every 25ms until 1s
+  actor at_b at b pinned
+  actor at_c at c pinned
+  actor at_d at d pinned
+  actor at_e at e pinned
+  """
+
+test "a refused actor tries each host that pays, and starts from the best after its next window" {
+  result = Run(choosy)
+  expect result.refusals()
+    == ["505 b cart", "515 c cart", "525 d cart", "1005 b cart", "1015 c cart", "1025 d cart"]
+  expect result.moves() == [] and result.simulation.network.packets(:moving) == 6 * 2
+  expect result.simulation.audit.handled == 240
+}
+
+test "a refused actor goes to the next best host with room, even if each refusal comes twice" {
+  result = Run("{choosy}\ncapacity d 2\nduplicate {each(0, 100)}%")
+  expect result.moves() == [Moved { actor: cart, to: HostId(3), saved: 25 }]
+}
+
+test "an offer that goes unanswered is the last of its window" {
+  result = Run("{choosy}\ncapacity d 2\ncut a c at 510ms for 1ms")
+  expect result.refusals() == ["505 b cart", "1005 b cart", "1015 c cart"]
+  expect result.moves().size == 1
+}
+
+// The refusal comes back at 15ms. A second window, of one message, closes around then.
+test "the next offer goes by the same count, even if another window has closed since" {
+  result = Run("""
+    hosts a b c
+    delay 5ms
+    window 5ms
+    cost 1
+    capacity b 1
+    actor cart at a
+      traffic at_b ping every 1ms until 3ms
+      traffic at_c ping every 1ms until 2ms
+      traffic at_c ping at {each(9, 10, 11)}ms
+    actor at_b at b pinned
+    actor at_c at c pinned
+    """)
+  expect result.moves() == [Moved { actor: cart, to: HostId(2), saved: 2 }]
+}
+
+// At 13ms, the cart hears b's refusal and offers to c, gives way to ann, and closes a window that
+// would take it to d. If it offered to d then, it would take c's answer for d's.
+test "an actor never makes two offers at one moment" {
+  result = Run("""
+    hosts a b c d e
+    delay 5ms
+    window 3ms
+    cost 0
+    capacity b 1
+    capacity d 1
+    actor cart at a cost 1
+      traffic at_b ping every 1ms until 3ms
+      traffic at_c ping every 1ms until 2ms
+      traffic at_d ping every 1ms from 10ms until 13ms
+    actor ann at e
+      traffic cart ping every 1ms from 5ms until 7ms
+      traffic at_a ping at 6ms
+    actor at_a at a pinned
+    actor at_b at b pinned
+    actor at_c at c pinned
+    actor at_d at d pinned
+    """)
+  expect result.moves() == [Moved { actor: ActorId(1), to: HostId(0), saved: 3 }]
+}

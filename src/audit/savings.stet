@@ -8,7 +8,7 @@ type Measurements { open: Window? = none, closed: Window? = none, offer: OpenOff
 type Window { end: Duration, messages: Map<ActorId, Int> = Map() }
 
 // An offer that's repeated on the way is answered twice, and the old host may go by either answer.
-type OpenOffer { to: HostId, window: Window, answers: List<Answer> = [] }
+type OpenOffer { to: HostId, window: Window, answers: List<Answer> = [], is_refused: Bool = false }
 
 fn Audit.measurements_of(edit self, host: HostId, actor: ActorId) -> edit Measurements {
   @measurements[Int(host)].get_or_insert(actor, Measurements {})
@@ -30,7 +30,7 @@ fn Audit.check_window(edit self, now: Duration, host: HostId, actor: ActorId) {
   if measured.closed?.end != now { fail Violation { actor, broken: :window } }
 }
 
-// An offer rests on the window that has just closed.
+// An offer rests on the window that has just closed, or has just been reused.
 fn Audit.check_offer(edit self, trip: Trip, actor: ActorId) {
   edit measured = @measurements_of(trip.from, actor)
   window = measured.closed.take() else fail Violation { actor, broken: :window }
@@ -46,6 +46,20 @@ fn Audit.check_answer(edit self, trip: Trip, answer: Answer) {
 
   edit offer = @measurements_of(trip.to, answer.actor).offer else return
   if offer.to == trip.from and offer.window.end == answer.made_at { offer.answers.push(answer) }
+}
+
+fn Audit.note_refusal(edit self, trip: Trip, actor: ActorId, made_at: Duration) {
+  edit offer = @measurements_of(trip.to, actor).offer else return
+  if offer.to == trip.from and offer.window.end == made_at { offer.is_refused = true }
+}
+
+// A refused actor may offer again at once, as if the same window had closed just now.
+fn Audit.reuse_window(edit self, now: Duration, host: HostId, actor: ActorId) {
+  violation = Violation { actor, broken: :window }
+  edit measured = @measurements_of(host, actor)
+  offer = measured.offer.take() else fail violation
+  if not offer.is_refused { fail violation }
+  measured.closed = Window { ..offer.window, end: now }
 }
 
 fn Audit.check_savings(edit self, host: HostId, actor: ActorId, move: Move) {

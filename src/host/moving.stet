@@ -10,7 +10,12 @@
 part of host
 
 // An offer that hasn't been answered yet.
-type Proposal { made_at: Duration, move: Move, counts: Map<ActorId, Size> }
+type Proposal {
+  made_at: Duration,
+  move: Move,
+  counts: Map<ActorId, Size>,
+  tried: Set<HostId>,  // The hosts that have refused the actor, on these counts.
+}
 
 // A window opens with the first message that's counted, so an idle actor costs nothing.
 fn Host.count_message(edit self, id: ActorId, peer: ActorId) {
@@ -43,16 +48,39 @@ fn Host.close_window(edit self, id: ActorId) {
   counts = replace(edit @stays[id].counts, Map())
   @announce(:closed_window(id))
   if @stays[id].proposal is not none or @now < @stays[id].settled_at { return }
-  tally = counts.map((actor, messages) => {
+  @make_offer(id, counts, Set())
+}
+
+// Offers the actor to the best host that it hasn't tried, if a move there would pay.
+fn Host.make_offer(
+  edit self,
+  id: ActorId,
+  take counts: Map<ActorId, Size>,
+  take tried: Set<HostId>,
+) {
+  claim @has_same_actors(old self)
+
+  var tally = counts.map((actor, messages) => {
     Correspondent { actor, host: @address_of(actor).host, messages }
   })
 
+  tally.retain(peer => not tried.has(peer.host))
   move = placement.best_move(tally, @id, @scenario.cost_of(id)) else return
   peers = counts.keys()
   bid = Bid { actor: id, saved: move.saved }
-  @stays[id].proposal = Proposal { made_at: @now, move, counts }
+  @stays[id].proposal = Proposal { made_at: @now, move, counts, tried }
+
+  // An offer is known by its time, so a window that closes at this moment mustn't make another.
+  @stays[id].settled_at = @now + 1us
   @transmit(move.to, :offer(Offer { bid, from: @disk[id].address, made_at: @now, peers }))
   @set_alarm(@now + @timeout(), id, :expire_proposal(@now))
+}
+
+fn Host.take_refusal(edit self, id: ActorId, made_at: Duration) {
+  var proposal = @withdraw(id, made_at) else return
+  @announce(:heard_refusal(id))
+  _ = proposal.tried.add(proposal.move.to)
+  @make_offer(id, proposal.counts, proposal.tried)
 }
 
 // Removes the actor's proposal, if it's still the one that was made at that time.
