@@ -32,6 +32,7 @@ type Stay {
   retries: Map<ActorId, Retry> = Map(),
   counts: Map<ActorId, Size> = Map(),  // Messages to and from each correspondent, in this window.
   proposal: Proposal? = none,
+  refused_by: Set<HostId> = Set(),  // The hosts that had no room for it when they last replied.
   shortcut_times: Map<HostId, Duration> = Map(),  // When each host was last sent one.
 }
 

@@ -47,10 +47,16 @@ pub fn best_move(tally: [Correspondent], from: HostId, cost: Size) -> Move? {
 }
 
 // An actor that wants to move, and what it expects to save.
-pub data Bid { actor: ActorId, saved: Int }
+pub data Bid {
+  actor: ActorId,
+  saved: Int,
+  was_refused: Bool = false,  // The host that it wants had no room for it last time.
+}
 
-// Two actors that each want to join the other would only swap places, so one has to stay.
+// Two actors that each want to join the other would only swap places, so one has to stay. A bid
+// that's likely to be refused again comes last, or it could hold the other back in every window.
 pub fn Bid.gives_way_to(self, other: Bid) -> Bool {
+  if @was_refused != other.was_refused { return @was_refused }
   @saved < other.saved or (@saved == other.saved and Int(@actor) > Int(other.actor))
 }
 

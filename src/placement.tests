@@ -31,3 +31,9 @@ test "no other host would have been cheaper" (counts: List<(Place, u8)>, cost: u
   chosen = decision(counts.map(count => (Int(count.0), Size(count.1))), cost)
   expect prices.find_min_by(price => price) == (chosen?.0 else 0)
 }
+
+test "a bid that was refused last time gives way to one that wasn't, whatever it would save" {
+  refused = Bid { actor: ActorId(0), saved: 99, was_refused: true }
+  expect refused.gives_way_to(Bid { actor: ActorId(1), saved: 1 })
+  expect not refused.gives_way_to(Bid { actor: ActorId(1), saved: 1, was_refused: true })
+}

@@ -635,3 +635,48 @@ test "an actor never makes two offers at one moment" {
     """)
   expect result.moves() == [Moved { actor: ActorId(1), to: HostId(0), saved: 3 }]
 }
+
+// Each also has a second choice, which is always full. If both hosts start full, then one gains
+// room when its guest leaves, at about 600ms.
+test "two that want to join each other end up where there's room, however their offers cross" {
+  set_time_limit(120s)
+  roomy = each(0, 1)
+  lag = each(0, 1, 5, 6, 10, 15)
+  result = Run("""
+    hosts h0 h1 full spare
+    delay 5ms
+    window 100ms
+    cost 1
+    run 1s
+    capacity 1
+    capacity spare 2
+    capacity h{roomy} {each(2, 3)}
+    actor a at h0
+      traffic b hello every 5ms
+      traffic aside hello every {each(4, 1000)}ms
+    actor b at h1
+      traffic a hello every 5ms from {lag}ms
+      traffic aside hello every 20ms from {lag}ms
+    actor aside at full pinned
+    actor guest at h{roomy}
+      traffic friend hello every 5ms from 500ms
+    actor friend at spare pinned
+    """)
+  for actor in 0..2 {
+    expect result.simulation.find(ActorId(actor)).host == HostId(roomy)
+  }
+
+  expect result.moves().size == 2
+}
+
+// The cart would save more than ann, and has an offer open whenever hers arrives.
+test "an actor that keeps being refused doesn't keep a correspondent from joining it" {
+  result = Run("""
+    {choosy}
+    hosts f
+    capacity a 2
+    actor ann at f cost 5
+      traffic cart ping every 50ms from {each(0..30)}ms until 1s
+    """)
+  expect result.moves() == [Moved { actor: ActorId(5), to: HostId(0), saved: 10 }]
+}

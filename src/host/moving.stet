@@ -13,6 +13,7 @@ part of host
 type Proposal {
   made_at: Duration,
   move: Move,
+  bid: Bid,
   counts: Map<ActorId, Size>,
   tried: Set<HostId>,  // The hosts that have refused the actor, on these counts.
 }
@@ -67,8 +68,8 @@ fn Host.make_offer(
   tally.retain(peer => not tried.has(peer.host))
   move = placement.best_move(tally, @id, @scenario.cost_of(id)) else return
   peers = counts.keys()
-  bid = Bid { actor: id, saved: move.saved }
-  @stays[id].proposal = Proposal { made_at: @now, move, counts, tried }
+  bid = Bid { actor: id, saved: move.saved, was_refused: @stays[id].refused_by.has(move.to) }
+  @stays[id].proposal = Proposal { made_at: @now, move, bid, counts, tried }
 
   // An offer is known by its time, so a window that closes at this moment mustn't make another.
   @stays[id].settled_at = @now + 1us
@@ -79,6 +80,7 @@ fn Host.make_offer(
 fn Host.take_refusal(edit self, id: ActorId, made_at: Duration) {
   var proposal = @withdraw(id, made_at) else return
   @announce(:heard_refusal(id))
+  _ = @stays[id].refused_by.add(proposal.move.to)
   _ = proposal.tried.add(proposal.move.to)
   @make_offer(id, proposal.counts, proposal.tried)
 }
@@ -108,7 +110,7 @@ fn Host.answer_offer(edit self, offer: Offer) {
   for peer in offer.peers {
     edit stay = @stays.get(peer) else continue
     if stay.proposal is some(proposal) {
-      if not Bid { actor: peer, saved: proposal.move.saved }.gives_way_to(offer.bid) { continue }
+      if not proposal.bid.gives_way_to(offer.bid) { continue }
       stay.proposal = none
     }
 
@@ -152,6 +154,7 @@ fn Host.take_answer(edit self, answer: Answer) {
 
   id = answer.actor
   proposal = @withdraw(id, answer.made_at) else return
+  _ = @stays[id].refused_by.swap_remove(proposal.move.to)
   tally = @confirmed_tally(proposal, answer)
   move = placement.approve(tally, @id, proposal.move.to, @scenario.cost_of(id)) else return
   luggage = Luggage { mail: @resident(id).mailbox.size, timers: @resident(id).timers.size }
