@@ -1,6 +1,6 @@
 // Checks the runtime's promises on every run. The audit keeps its own books, from what it has seen
 // happen, and no host can read them.
-part audit/savings, audit/timers, audit/trails
+part audit/loads, audit/savings, audit/timers, audit/trails
 
 import ./actor { Actor, Mail, Timer }
 import ./channel { Letter, Word }
@@ -25,6 +25,9 @@ pub table Broken | message: Str {
   trail          | "had a message sent somewhere other than further along its trail"
   rumor          | "was said to be at an address that it hadn't reached"
   ack            | "acknowledged a message that it hadn't received"
+  capacity       | "was promised room that its host didn't have"
+  refusal        | "was refused by a host that had room"
+  unheld_room    | "used or lost room that wasn't being held for it"
 }
 
 pub data Violation { actor: ActorId, broken: Broken }
@@ -32,6 +35,8 @@ pub data Violation { actor: ActorId, broken: Broken }
 pub type Audit {
   pub readonly sent: Int = 0,
   pub readonly handled: Int = 0,
+  pub readonly loads: List<Load>,  // For each host.
+  promised: List<Promised>,        // For each host.
   scenario: Frozen<Scenario>,
   places: List<Place>,
   // The hosts that each actor has been sent to, starting with its home.
@@ -50,6 +55,8 @@ type Place = active(HostId) | heading(HostId)
 
 pub fn Audit.new(scenario: Frozen<Scenario>) -> Audit {
   Audit {
+    loads: scenario.starting_loads().map(load => Load { start: load, peak: load, now: load }),
+    promised: scenario.hosts.map(_ => Promised {}),
     scenario,
     places: scenario.actors.map(script => Place.active(script.home)),
     routes: scenario.actors.map(script => List.filled(1, script.home)),
@@ -70,7 +77,10 @@ pub fn Audit.inspect(edit self, trip: Trip, packet: Packet) {
       if envelope.content is :ack(number) { @check_ack(Pair { from: to, to: from }, number) }
     }
     :offer(offer) => @check_offer(trip, offer.bid.actor)
-    :answer(answer) => @check_answer(trip, answer)
+    :answer(answer) => {
+      @check_answer(trip, answer)
+      @promise_room(trip.from, answer.actor)
+    }
     :refusal(actor, made_at) => @note_refusal(trip, actor, made_at)
     :inquiry(_) | :call_off(_, _) => {}
     :parcel(shipment) => @check_parcel(trip, shipment.actor, shipment.parcel.to)
@@ -110,6 +120,8 @@ pub fn Audit.observe(edit self, now: Duration, host: HostId, event: Event) {
       if reminded != word { fail Violation { actor, broken: :timer } }
     }
     :closed_window(actor) => @check_window(now, host, actor)
+    :refused(actor) => if @fits(host, actor) { fail Violation { actor, broken: :refusal } }
+    :freed_room(actor) => @end_promise(host, actor)
     :heard_refusal(actor) => @reuse_window(now, host, actor)
     :departed(actor, move, _) => {
       script = @scenario.script(actor)
@@ -120,6 +132,7 @@ pub fn Audit.observe(edit self, now: Duration, host: HostId, event: Event) {
       @check_savings(host, actor, move)
       @change_place(actor, :active(host), :heading(move.to))
       @routes[Int(actor)].push(move.to)
+      @shift_load(actor, host, move.to)
     }
     :arrived(actor) => {
       @change_place(actor, :heading(host), :active(host))
@@ -130,7 +143,7 @@ pub fn Audit.observe(edit self, now: Duration, host: HostId, event: Event) {
       @up_since[Int(host)] = none
     }
     :started => @up_since[Int(host)] = now
-    :refused(_) | :caught_up(_, _) | :shortened(_, _) => {}
+    :caught_up(_, _) | :shortened(_, _) => {}
   }
 }
 

@@ -288,3 +288,29 @@ test verdict_on_packet {
   east, east, ack(0)                            => :ack
   east, east, ack(2)                            => :ack
 }
+
+// West has bo, and `spare` more room. The steps follow the cart's offer to go there.
+fn verdict_on_room(spare: Int, steps: List<Step>) -> Broken? {
+  var audit = Audit(Frozen.of(parser.parse("{world}\ncapacity west {1 + spare}")))
+  offered: List<Step> = [:talk(0s, bo, 6), close_at(1s), :offer(1s)]
+  for step in offered + steps {
+    audit.take_step(step) catch violation { return violation.broken }
+  }
+
+  none
+}
+
+fn refuse(actor: ActorId) -> Step { :event(1s, west, :refused(actor)) }
+fn free_room() -> Step { :event(1s, west, :freed_room(cart)) }
+
+test verdict_on_room {
+  0, [refuse(cart)]                                      => none
+  0, [:answer(1s, [bo])]                                 => :capacity
+  1, [refuse(cart)]                                      => :refusal
+  1, [:answer(1s, [bo]), refuse(ann), leave(6), :answer(1s, [bo]), refuse(ann)] => none
+  1, [:answer(1s, [bo]), refuse(cart)]                   => :refusal
+  2, [:answer(1s, [bo]), :answer(1s, [bo]), refuse(ann)] => :refusal
+  1, [:answer(1s, [bo]), free_room(), refuse(ann)]       => :refusal
+  1, [:answer(1s, [bo]), free_room(), leave(6)]          => :unheld_room
+  1, [:answer(1s, [bo]), leave(6), free_room()]          => :unheld_room
+}

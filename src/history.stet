@@ -32,6 +32,7 @@ pub fn History.record(edit self, entry: Entry) {
     :caught_up(_, trail) => @stragglers.increment(trail.size)
     :shortened(_, _) => @shortcuts += 1
     :sent(_, _, _) | :received(_, _, _) | :set_timer(_, _) | :handled(_, _) => {}
-    :rang(_, _) | :closed_window(_) | :refused(_) | :heard_refusal(_) | :crashed | :started => {}
+    :rang(_, _) | :closed_window(_) | :crashed | :started => {}
+    :refused(_) | :freed_room(_) | :heard_refusal(_) => {}
   }
 }

@@ -52,6 +52,7 @@ pub type Event =
   | handled(actor: ActorId, mail: Mail)
   | closed_window(actor: ActorId)
   | refused(actor: ActorId)        // This host has no room for the actor.
+  | freed_room(actor: ActorId)     // It was held for a move that has been called off.
   | heard_refusal(actor: ActorId)  // Of its open offer, so it may make another.
   | departed(actor: ActorId, move: Move, luggage: Luggage)
   | arrived(actor: ActorId)
@@ -66,7 +67,7 @@ pub fn Event.doer(self) -> ActorId? {
     :sent(actor, _, _) | :received(actor, _, _) | :handled(actor, _) => actor
     :set_timer(actor, _) | :rang(actor, _) | :heard_refusal(actor) => actor
     :closed_window(actor) | :departed(actor, _, _) | :caught_up(actor, _) => actor
-    :refused(_) | :arrived(_) | :shortened(_, _) | :crashed | :started => none
+    :refused(_) | :freed_room(_) | :arrived(_) | :shortened(_, _) | :crashed | :started => none
   }
 }
 

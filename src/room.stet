@@ -40,7 +40,7 @@ fn Room.add(edit self, id: ActorId, place: Place) -> Bool {
 pub fn Room.held_for(self, id: ActorId) -> Hold? { (try @places.get(id)).hold }
 
 // Frees the room that's held for that offer. Returns false if there's none.
-pub fn Room.call_off(edit self, id: ActorId, made_at: Duration) -> ignorable Bool {
+pub fn Room.call_off(edit self, id: ActorId, made_at: Duration) -> Bool {
   if @held_for(id)?.made_at != made_at { return false }
   @free(id)
   true

@@ -32,7 +32,8 @@ pub fn describe(scenario: Scenario, entry: Entry) -> Text? {
     }
     :crashed => "crashes"
     :started => "starts"
-    :received(_, _, _) | :rang(_, _) | :closed_window(_) | :heard_refusal(_) => return none
+    :received(_, _, _) | :rang(_, _) | :closed_window(_) => return none
+    :freed_room(_) | :heard_refusal(_) => return none
   }
 
   "{seconds(entry.at)} {scenario.host_name(entry.host)}: {what}"

@@ -45,7 +45,7 @@ fn Host.take_inquiry(edit self, inquiry: Inquiry) {
 }
 
 fn Host.take_call_off(edit self, id: ActorId, made_at: Duration) {
-  @limited_room().call_off(id, made_at)
+  if @limited_room().call_off(id, made_at) { @announce(:freed_room(id)) }
 }
 
 fn Host.held_for(self, id: ActorId) -> Hold? { (try @room).held_for(id) }

@@ -1,0 +1,45 @@
+// Follows each host's load from the moves that were seen, and the room that it holds from the
+// offers that it was seen to answer. It shares no code with the hosts' own Room.
+part of audit
+
+// An actor counts at its new host from the moment that it sets out.
+pub data Load { start: Int, peak: Int, now: Int }
+
+// Whom a host has promised room, not counting those who have set out, and their total size.
+type Promised { actors: Set<ActorId> = Set(), size: Int = 0 }
+
+fn Audit.fits(self, host: HostId, actor: ActorId) -> Bool {
+  capacity = @scenario.capacity_of(host) else return true
+  taken = @loads[Int(host)].now + @promised[Int(host)].size
+  @is_expected(host, actor) or taken + @scenario.script(actor).size <= capacity
+}
+
+fn Audit.is_expected(self, host: HostId, actor: ActorId) -> Bool {
+  @promised[Int(host)].actors.has(actor) or @places[Int(actor)] == :heading(host)
+}
+
+// To answer an offer is to promise the room.
+fn Audit.promise_room(edit self, host: HostId, actor: ActorId) {
+  if @scenario.capacity_of(host) is none or @is_expected(host, actor) { return }
+  if not @fits(host, actor) { fail Violation { actor, broken: :capacity } }
+  edit promised = @promised[Int(host)]
+  _ = promised.actors.add(actor)
+  promised.size += @scenario.script(actor).size
+}
+
+// The room is used or freed. Only one of those can happen, so it's never freed under a move.
+fn Audit.end_promise(edit self, host: HostId, actor: ActorId) {
+  if @scenario.capacity_of(host) is none { return }
+  edit promised = @promised[Int(host)]
+  if not promised.actors.swap_remove(actor) { fail Violation { actor, broken: :unheld_room } }
+  promised.size -= @scenario.script(actor).size
+}
+
+fn Audit.shift_load(edit self, actor: ActorId, from: HostId, to: HostId) {
+  @end_promise(to, actor)
+  size = @scenario.script(actor).size
+  @loads[Int(from)].now -= size
+  edit load = @loads[Int(to)]
+  load.now += size
+  load.peak = max(load.peak, load.now)
+}
