@@ -1,7 +1,7 @@
 // The audit is content with mail that waits forever, so these tests say how long it may wait.
 import random
 import ./parser
-import ./scenario { ActorId }
+import ./scenario { ActorId, HostId }
 import ./simulation
 
 // Actors that write to each other in bursts, and outages that are over by `calm`. No packet is lost
@@ -102,4 +102,30 @@ fn restless_world(seed: Int) -> Text {
 
 test "no message waits more than 200ms, even for an actor that never stops moving" (seed: Int) {
   expect longest_wait(restless_world(seed)) <= 200ms
+}
+
+// The cart's offer reaches b at 105ms, and with no fault, its parcel does at 115ms. A usual wait is
+// 20ms. The doc's offer comes just 40 of them after the fault is over.
+test "once the faults are over, room that wasn't used is free within 40 usual waits" {
+  set_time_limit(120s)
+  start = each(100..122) * 1ms
+  length = each(1ms, 30ms, 400ms, 1030ms, 1m)
+  late = start + length + 20ms * 40 - 105ms
+  text = """
+    hosts a b c
+    delay 5ms
+    window 100ms
+    cost 0
+    run 2m
+    duplicate {each(0, 100)}%
+    capacity b 2
+    {each("crash a", "crash b", "cut a b")} at {start.ms()}ms for {length.ms()}ms
+    actor cart at a
+      traffic db put at 0s
+    actor doc at c
+      traffic db put at {late.ms()}ms
+    actor db at b pinned
+    """
+  outcome = simulation.run(parser.parse(text), 1, _ => {})
+  expect [0, 1].count(actor => outcome.find(ActorId(actor)).host == HostId(1)) == 1
 }
