@@ -1,7 +1,7 @@
 // Keeps what the report needs from the events of a run.
 import ./placement { Move }
 import ./protocol { Luggage }
-import ./scenario { ActorId }
+import ./scenario { ActorId, HostId }
 import ./simulation { Entry }
 
 pub data Relocation {
@@ -17,6 +17,7 @@ pub type History {
   // How many stragglers reached their actor after each number of hops.
   pub readonly stragglers: Map<Size, Int> = Map(),
   pub readonly shortcuts: Int = 0,
+  refused: Map<HostId, Set<ActorId>> = Map(),
   latest_relocation: Map<ActorId, Size> = Map(),
 }
 
@@ -30,9 +31,13 @@ pub fn History.record(edit self, entry: Entry) {
     }
     :arrived(actor) => @relocations[@latest_relocation[actor]].arrived = entry.at
     :caught_up(_, trail) => @stragglers.increment(trail.size)
+    :refused(actor) => _ = @refused.get_or_insert(entry.host, Set()).add(actor)
     :shortened(_, _) => @shortcuts += 1
     :sent(_, _, _) | :received(_, _, _) | :set_timer(_, _) | :handled(_, _) => {}
     :rang(_, _) | :closed_window(_) | :crashed | :started => {}
-    :refused(_) | :freed_room(_) | :heard_refusal(_) => {}
+    :freed_room(_) | :heard_refusal(_) => {}
   }
 }
+
+// How many different actors the host turned away.
+pub fn History.refused_by(self, host: HostId) -> Size { @refused.get(host)?.size else 0 }

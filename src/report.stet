@@ -2,7 +2,7 @@
 import unicode { Align }
 import ./history { History, Relocation }
 import ./protocol { Purpose }
-import ./scenario { ActorId, Scenario }
+import ./scenario { ActorId, HostId, Scenario }
 import ./simulation { Simulation }
 
 // `baseline` is a run of the same scenario in which no actor moved.
@@ -12,6 +12,7 @@ pub fn report(run: Simulation, history: History, baseline: Simulation) -> Text {
     moves(run.scenario, history),
     forwarding(history),
     actors(run),
+    hosts(run, history),
     traffic(run, baseline),
     verdict(run, baseline, history),
   ].join("\n")
@@ -44,6 +45,23 @@ fn actors(run: Simulation) -> Text {
   }
 
   section("Actors", rows, [])
+}
+
+fn hosts(run: Simulation, history: History) -> Text {
+  var rows: List<List<Text>> = [["host", "capacity", "start", "peak", "end", "refused"]]
+  for index, load in run.audit.loads {
+    host = HostId(index)
+    rows.push([
+      run.scenario.host_name(host),
+      if run.scenario.capacity_of(host) is some(limit) { limit.with_commas() } else { "none" },
+      load.start.with_commas(),
+      load.peak.with_commas(),
+      load.now.with_commas(),
+      history.refused_by(host).with_commas(),
+    ])
+  }
+
+  section("Hosts", rows, [:left, :right, :right, :right, :right, :right])
 }
 
 fn moves(scenario: Scenario, history: History) -> Text {
