@@ -372,3 +372,236 @@ test "loads go by size, and an actor in transit counts at its new host" with sce
     expect run_command("", input: input) == CommandResult { stdout }
   })
 }
+
+test "an actor goes to the best host that has room" with scenarios {
+  input = """
+    hosts a b c d
+    delay 5ms
+    capacity d 2
+    capacity 1
+    actor cart at a
+      traffic ann ping every 10ms until 500ms
+      traffic cy ping every 20ms until 500ms
+      traffic bo ping every 20ms until 500ms
+      traffic cy ping every 20ms from 600ms until 1s
+    actor ann at b pinned
+    actor bo at c pinned
+    actor cy at d pinned
+    """
+  stdout = """
+    Ran 4 actors on 4 hosts for 10s.
+    Messages: 120 sent, 120 handled once and in order, 0 still waiting.
+    Faults: 0 packets lost, 0 duplicated, 0 crashes.
+
+    Moves
+          at  actor  from  to  savings  cost  mail  timers    pause
+      0.530s  cart   a     d        25    20     0       1  5.000ms
+
+    Forwarding
+      no stragglers delivered
+
+    Actors
+      actor  host  state
+      cart   d
+      ann    b
+      bo     c
+      cy     d
+
+    Hosts
+      host  capacity  start  peak  end  refused
+      a            1      1     1    0        0
+      b            1      1     1    1        1
+      c            1      1     1    1        1
+      d            2      1     2    2        0
+
+    Traffic between hosts
+                         without moves  with moves  saved
+      messages                     120         100     20
+      acknowledgements             120         100     20
+      retries                        0           0      0
+      forwarding hops                0           0      0
+      shortening trails              0           0      0
+      arranging moves                0           8     -8
+      all packets                  240         208     32
+
+    1 move saved 20 of the 120 messages between hosts, for a stated cost of 20.
+
+    """
+  with_tool(() => {
+    expect run_command("", input: input) == CommandResult { stdout }
+  })
+}
+
+test "an actor's room is free as soon as it sets out" with scenarios {
+  input = """
+    hosts a b c
+    delay 5ms
+    capacity b 2
+    actor cart at a
+      traffic db put every 10ms until 1s
+    actor db at b pinned
+    actor guest at b
+      traffic cy ping every 10ms from 493ms until 990ms
+    actor cy at c pinned
+    """
+  stdout = """
+    Ran 4 actors on 3 hosts for 10s.
+    Messages: 150 sent, 150 handled once and in order, 0 still waiting.
+    Faults: 0 packets lost, 0 duplicated, 0 crashes.
+
+    Moves
+          at  actor  from  to  savings  cost  mail  timers    pause
+      1.003s  guest  b     c        50    20     0       0  5.000ms
+      1.010s  cart   a     b        50    20     0       0  5.000ms
+
+    Forwarding
+      no stragglers delivered
+
+    Actors
+      actor  host  state
+      cart   b
+      db     b
+      guest  c
+      cy     c
+
+    Hosts
+      host  capacity  start  peak  end  refused
+      a         none      1     1    0        0
+      b            2      2     2    2        1
+      c         none      1     2    2        0
+
+    Traffic between hosts
+                         without moves  with moves  saved
+      messages                     150         150      0
+      acknowledgements             150         150      0
+      retries                        0           0      0
+      forwarding hops                0           0      0
+      shortening trails              0           0      0
+      arranging moves                0          10    -10
+      all packets                  300         310    -10
+
+    2 moves saved 0 of the 150 messages between hosts, for a stated cost of 40.
+
+    """
+  with_tool(() => {
+    expect run_command("", input: input) == CommandResult { stdout }
+  })
+}
+
+test "two full hosts don't trade actors" with scenarios {
+  input = """
+    hosts a b
+    delay 5ms
+    capacity 2
+    actor ann at a pinned
+    actor bo at b pinned
+    actor cart at a
+      traffic bo ping every 10ms until 500ms
+    actor doc at b
+      traffic ann ping every 10ms until 500ms
+    """
+  stdout = """
+    Ran 4 actors on 2 hosts for 10s.
+    Messages: 100 sent, 100 handled once and in order, 0 still waiting.
+    Faults: 0 packets lost, 0 duplicated, 0 crashes.
+
+    Moves
+      none
+
+    Forwarding
+      no stragglers delivered
+
+    Actors
+      actor  host  state
+      ann    a
+      bo     b
+      cart   a
+      doc    b
+
+    Hosts
+      host  capacity  start  peak  end  refused
+      a            2      2     2    2        1
+      b            2      2     2    2        1
+
+    Traffic between hosts
+                         without moves  with moves  saved
+      messages                     100         100      0
+      acknowledgements             100         100      0
+      retries                        0           0      0
+      forwarding hops                0           0      0
+      shortening trails              0           0      0
+      arranging moves                0           4     -4
+      all packets                  200         204     -4
+
+    0 moves saved 0 of the 100 messages between hosts, for a stated cost of 0.
+
+    """
+  with_tool(() => {
+    expect run_command("", input: input) == CommandResult { stdout }
+  })
+}
+
+test "if one of two actors is refused, the other joins it" with scenarios {
+  input = """
+    hosts a b
+    delay 5ms
+    capacity a 3
+    capacity b 1
+    actor ann at a
+      traffic log note at 0s
+      traffic bo ping every 10ms from 100ms until 600ms
+    actor log at a pinned
+    actor bo at b
+    """
+  stdout = """
+    Ran 3 actors on 2 hosts for 10s.
+    Messages: 51 sent, 51 handled once and in order, 0 still waiting.
+    Faults: 0 packets lost, 0 duplicated, 0 crashes.
+
+    Moves
+          at  actor  from  to  savings  cost  mail  timers    pause
+      0.615s  bo     b     a        50    20     0       0  5.000ms
+
+    Forwarding
+      no stragglers delivered
+
+    Actors
+      actor  host  state
+      ann    a
+      log    a
+      bo     a
+
+    Hosts
+      host  capacity  start  peak  end  refused
+      a            3      2     3    3        0
+      b            1      1     1    0        1
+
+    Traffic between hosts
+                         without moves  with moves  saved
+      messages                      50          50      0
+      acknowledgements              50          50      0
+      retries                        0           0      0
+      forwarding hops                0           0      0
+      shortening trails              0           0      0
+      arranging moves                0           6     -6
+      all packets                  100         106     -6
+
+    1 move saved 0 of the 50 messages between hosts, for a stated cost of 20.
+
+    """
+  with_tool(() => {
+    expect run_command("", input: input) == CommandResult { stdout }
+  })
+}
+
+test "a host that starts over its capacity is bad input" with scenarios {
+  input = """
+    hosts east west
+    capacity 3
+    actor ann at east size 3
+    actor db at west pinned size 3
+    actor cart at west
+    """
+  message = "line 2: host `west` starts with a load of 4, over its capacity of 3"
+  with_tool(() => { expect run_command("", input: input) == refusal(message) })
+}
