@@ -67,6 +67,10 @@ pub fn Host.step(edit self, now: Duration, take input: Input) -> List<Effect> {
   // There's one way to move, so that function's claims cover every move.
   claim never uses Custody.depart except [Host.take_answer]
 
+  // Likewise, there's one way to answer an offer. Only a departure or a call-off frees room.
+  claim never uses Host.answer_offer except [Host.take_offer]
+  claim never uses Room.free except [Host.take_answer, Room.call_off]
+
   // No envelope, answer or parcel is ignored, so the claims on these functions cover each one.
   claim if old input is :packet(:envelope(envelope)) { Host.receive(_, envelope) called }
   claim if old input is :packet(:answer(answer)) { Host.take_answer(_, answer) called }
@@ -110,7 +114,7 @@ pub fn Host.step(edit self, now: Duration, take input: Input) -> List<Effect> {
 
 // Forgets everything but the disk. The host's alarms are lost too, and its next input is `start`.
 pub fn Host.crash(edit self) -> List<Effect> {
-  claim identical(@disk, old @disk) and @id == old @id
+  claim identical(@disk, old @disk) and identical(@room, old @room) and @id == old @id
 
   self = Host { id: @id, scenario: @scenario, disk: @disk, room: @room }
   [:event(:crashed)]

@@ -5,8 +5,10 @@ import ./scenario { ActorId, ActorSize, Capacity, HostId }
 pub type Room {
   pub readonly capacity: Capacity,
   pub readonly places: Map<ActorId, Place> = Map(),
-  taken: Int = 0,
+  pub readonly taken: Int = 0,
 }
+  // Those who live here and those that room is held for all fit together.
+  claim @taken == @places.values().sum(place => place.size) and @taken <= @capacity
 
 // There's no hold once the actor is here.
 pub data Place { size: ActorSize, hold: Hold? }
@@ -23,6 +25,12 @@ pub fn Room.start_with(edit self, id: ActorId, size: ActorSize) {
 
 // Returns false if the actor doesn't fit. One that has a place keeps it, for its newest offer.
 pub fn Room.hold(edit self, id: ActorId, size: ActorSize, hold: Hold) -> Bool {
+  // An actor is refused exactly when it has no place, and doesn't fit beside those who do.
+  claim result
+    == ((old @places).has(id)
+      or (old @places).values().sum(other => other.size) + size <= @capacity)
+  claim @places.has(id) == result and @keeps_others(old self, id)
+
   edit place = @places.get(id) else return @add(id, Place { size, hold })
   if place.hold is some(earlier) and earlier.made_at < hold.made_at { place.hold = hold }
   true
@@ -41,6 +49,11 @@ pub fn Room.held_for(self, id: ActorId) -> Hold? { (try @places.get(id)).hold }
 
 // Frees the room that's held for that offer. Returns false if there's none.
 pub fn Room.call_off(edit self, id: ActorId, made_at: Duration) -> Bool {
+  // It never takes the place of an actor that has arrived, or one that's held for another offer.
+  claim result == ((old @places).get(id)?.hold is some(hold) and hold.made_at == made_at)
+  claim @places.get(id) == if result { none } else { (old @places).get(id) }
+  claim @keeps_others(old self, id)
+
   if @held_for(id)?.made_at != made_at { return false }
   @free(id)
   true
@@ -54,4 +67,11 @@ pub fn Room.move_in(edit self, id: ActorId) {
 pub fn Room.free(edit self, id: ActorId) {
   place = @places.swap_remove(id) else panic("the caller knows that the actor has a place")
   @taken -= place.size
+}
+
+// Nobody else has gained or lost a place since `before`.
+spec fn Room.keeps_others(self, before: Room, id: ActorId) -> Bool {
+  every other: ActorId {
+    other == id or @places.get(other) == before.places.get(other)
+  }
 }

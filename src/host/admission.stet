@@ -6,6 +6,14 @@ part of host
 
 // A refusal comes before the answer, so it makes no correspondent give way.
 fn Host.take_offer(edit self, offer: Offer) {
+  // A host with a capacity only answers for an actor that has a place there.
+  claim before Host.answer_offer(host, answered) {
+    old @room is none or (host.room is some(room) and room.places.has(answered.bid.actor))
+  }
+
+  // An offer that isn't answered changes no actor's plans.
+  claim if Host.answer_offer never called { identical(@stays, old @stays) }
+
   id = offer.bid.actor
   if @room is not none {
     // A repeat can be so late that its actor has moved since.
@@ -40,6 +48,12 @@ fn Host.inquire(edit self, id: ActorId, hold: Hold, unanswered: Size) {
 
 // A move that's still on needs no reply, since its parcel is sent until it arrives.
 fn Host.take_inquiry(edit self, inquiry: Inquiry) {
+  // A move is called off exactly when there's neither an open offer nor a parcel for that host.
+  claim (Host.transmit called) == not (old self).is_bound_for(inquiry.actor, inquiry.from)
+  claim before Host.transmit(_, to, packet) {
+    to == inquiry.from and packet == :call_off(inquiry.actor, inquiry.made_at)
+  }
+
   if @destination_of(inquiry.actor) == inquiry.from { return }
   @transmit(inquiry.from, :call_off(inquiry.actor, inquiry.made_at))
 }
