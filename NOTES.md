@@ -62,8 +62,8 @@ None.
   still moves if that pays even though it parts them.
 - A refused offer makes no correspondent give way. And an offer to a host that refused the actor last
   time gives way to one that isn't, whatever they'd save. So if offers cross and only one host has
-  room, the two are together there after the second window at the latest. An actor that gives way
-  offers nowhere else on that window's count. A move or a restart makes it forget who refused it.
+  room, the first try may come to nothing, and they meet after a later window. An actor that gives
+  way offers nowhere else on that window's count. A move or a restart makes it forget who refused it.
 - If the new host doesn't answer an offer within four times the longest delay, the actor stays, and
   is considered again after its next window. Once it has set out, it waits for the new host however
   long that's down.

@@ -40,7 +40,11 @@ A `#` starts a comment, and indentation is optional. A time is a whole number of
 | `loss N%`, `duplicate N%` | How many packets are lost, or arrive twice. | `0%` |
 | `crash HOST at TIME for TIME` | The host loses its memory, and restarts from its disk. | |
 | `cut HOST HOST at TIME for TIME` | Packets sent between the two are lost. | |
-| `actor NAME at HOST [pinned \| cost N] [takes TIME]` | An actor, and how long it takes over each message. A pinned one never moves. | `takes 1ms` |
+| `capacity [HOST] N` | The most that a host's actors' sizes may add up to. With no host, it's for every one that has no line of its own. | no limit |
+| `actor NAME at HOST [pinned \| cost N] [size N] [takes TIME]` | An actor, the room that it needs, and how long it takes over each message. A pinned one never moves. | `size 1`, `takes 1ms` |
+
+A capacity is from 0 and a size from 1, both up to a billion. No host may start over its capacity.
+Size doesn't change the cost of a move.
 
 These lines belong to the actor above them:
 
@@ -61,6 +65,9 @@ itself), `add VARIABLE N` and `set VARIABLE N`. Variables start at 0.
   nowhere, exactly, in milliseconds with three decimals. It's `unfinished` if the run ended first.
 - **Forwarding.** A straggler is a message or an acknowledgement that was sent to an old address. A
   shortcut is taken when a host on the trail is pointed straight at the actor.
+- **Hosts.** `start`, `peak` and `end` are loads: the total size of the host's actors, without room
+  that's only held. An actor counts at its new host from the moment that it sets out. `refused` is
+  how many different actors the host turned away.
 - **Traffic between hosts.** Every packet that was sent is in one row, the runtime's own included.
 
 ## Limits
@@ -72,8 +79,11 @@ itself), `add VARIABLE N` and `set VARIABLE N`. Variables start at 0.
 - Each actor decides alone. A group that talks mostly among itself stays where it is, even if it
   would gain by moving as one.
 - A straggler waits for an old host that's down, even if its sender and its actor are both running.
-- Hosts have no capacity, so actors that talk only to each other end up on one host, unless they're
-  `pinned`. A host always comes back from a crash, with its disk.
+- Nobody is pushed out to make room, and two full hosts don't trade actors. Room goes to the first
+  offer that fits, and not to the one that would save most.
+- With no `capacity`, actors that talk only to each other end up on one host, unless they're `pinned`.
+- Room that's held for an actor stays held while its old host is down or cut off.
+- A host always comes back from a crash, with its disk.
 
 ## How it works
 
@@ -82,6 +92,10 @@ are numbered from sender to receiver, and retried until acknowledged (src/channe
 includes the number of moves that the actor has made, so old news and repeated parcels are harmless
 (src/custody.stet). Before a move, the new host confirms who is really there and who is coming the
 other way, which stops two actors from swapping places to join each other (src/host/moving.stet).
+
+A host with a capacity holds room on its disk before it answers an offer, or else refuses it, and the
+actor tries the next best host. If the actor doesn't come, the host asks the old one, and frees the
+room when that calls the move off (src/host/admission.stet).
 
 The usual wait before a retry is four times the longest delay. After 16 unanswered retries in a row
 to one correspondent, each wait is twice the last, up to 32 usual waits. So after a long outage,
@@ -114,21 +128,30 @@ mail can take that long to start flowing again (src/host/delivery.stet).
 - A host delivers each envelope that it gets, or forwards it to a newer address than it was aimed
   at, or keeps it in memory if it knows of none. So no hop leads back to an older address
   (src/host/forwarding.stet).
+- The places that a host has given, to its own actors and to those that it holds room for, never add
+  up to more than its capacity. A place is denied exactly when the actor has none and doesn't fit. A
+  call-off frees only room that's held for that very offer (src/room.stet).
+- A host with a capacity answers an offer only if the actor has a place there, and an offer that it
+  doesn't answer changes no actor's plans there. Asked about a move, a host calls it off exactly when
+  it has neither an open offer nor a parcel for the host that asked (src/host/admission.stet).
 - A run only succeeds if its audit was closed at the end, and nothing uses the real clock or the
   machine's random numbers (src/simulation.stet, src/main.stet).
 
-**Proved of two models,** which main doesn't run. They join the real `Actor` and `Custody` by a wire
-that loses, repeats and reorders whatever it's given:
+**Proved of three models,** which main doesn't run. They join the real `Actor`, `Custody` and `Room`
+by a wire that loses, repeats and reorders whatever it's given:
 - Among any number of actors, what one has handled from another is the start of what that one sent
   it, and one of the two still has each of the rest (src/proofs/stream.stet).
 - Over any number of hosts and moves, an actor is never active on two hosts and never lost, and it
   arrives with exactly the state, mail and timers that it left with (src/proofs/journey.stet).
+- Among any number of actors, those that are on a host or on their way to it never exceed its
+  capacity, and each that sets out finds its room (src/proofs/booking.stet).
 
 **Where the proofs stop.** It isn't proved that the hosts and the network together take only the
 models' steps: that a host passes on only real letters, acknowledgements and addresses, each to the
-right place. Nor is it proved that a host counts each message once, closes a window on time, looks up
-the right cost, knows who its neighbors are, or wakes an actor for its timers and tells it the right
-time. Those are left to the audit. Nothing is proved about progress, or about panics.
+right place, or that no actor makes two offers at one moment. Nor is it proved that a host counts
+each message once, closes a window on time, looks up the right cost, knows who its neighbors are, or
+wakes an actor for its timers and tells it the right time. Those are left to the audit. Nothing is
+proved about progress, or about panics.
 
 **Checked on every run,** by an audit that keeps its own books from the hosts' events and packets
 (src/audit.stet):
@@ -137,16 +160,20 @@ time. Those are left to the audit. Nothing is proved about progress, or about pa
 - An actor acts only on the one host that has it, and at the end no other host's disk has it active.
 - Each move's savings exceed that actor's cost, and equal the audit's own count of one window's
   messages, with correspondents that were really on the two hosts, or were said to be coming.
+- A host promises only room that it has, and refuses only an actor that doesn't fit. An actor sets
+  out only for room that's still promised to it, so no load exceeds its capacity.
 - Each envelope follows its actor's route, so it makes no more hops than the actor has made moves.
   No host is told that an actor has been at an address that it hasn't reached.
 - Each timer, of `after` or of `traffic`, rings once: when it's due, or as soon after that as its
   actor is active.
 - No message or timer is missing at the end.
 
-**Only tested:** choosing the best host; that everything arrives in the end, even after a long
-outage, and soon after the faults are over, even if its actors keep moving (src/progress.tests);
-that a host takes up its mail, retries and parcels again after a restart; shortening trails; that
-actors don't swap places; the timetable of retries, and that an acknowledgement brings on the other
-lost messages (src/host.tests); that a seed repeats a run; what scripts do, and so an actor's
-variables; the parser and the report. The tests include made-up worlds with every kind of fault,
-which are compared with a model or stopped at any moment (src/chaos.tests).
+**Only tested:** choosing the best host, and the next best after a refusal; that room that isn't
+used is freed, and within 40 usual waits; that two actors meet where there's room; that everything
+arrives in the end, even after a long outage, and soon after the faults are over, even if its actors
+keep moving (src/progress.tests); that a host takes up its mail, retries and parcels again after a
+restart; shortening trails; that actors don't swap places; the timetable of retries, and that an
+acknowledgement brings on the other lost messages (src/host.tests); that a seed repeats a run; what
+scripts do, and so an actor's variables; the parser and the report. The tests include made-up worlds
+with every kind of fault, with and without capacities, which are compared with a model or stopped at
+any moment (src/chaos.tests).
