@@ -633,6 +633,7 @@ test "an actor never makes two offers at one moment" {
     actor at_c at c pinned
     actor at_d at d pinned
     """)
+  expect result.refusals() == ["8 b cart"]
   expect result.moves() == [Moved { actor: ActorId(1), to: HostId(0), saved: 3 }]
 }
 
