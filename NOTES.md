@@ -1,7 +1,11 @@
 # Notes
 
 ## Open questions about the spec
-None.
+- What should a host do when its new capacity is less than its load and the room that it holds? To
+  change on time would break rule 10, and nobody is pushed out. So "as soon afterwards as it can" is
+  taken to cover this: the change waits until they fit, and meanwhile the host refuses new offers.
+  If too few actors ever leave, it's never made, and the Hosts table shows the old capacity, with no
+  word of the change. Is that what's wanted, and should the report mention a change that's waiting?
 
 ## Rules that must always hold
 1. An actor handles each sender's messages once, and in the order sent, however often either moves.
@@ -23,6 +27,8 @@ None.
     for a move that won't happen.
 12. Capacities change nothing in a scenario that has no `capacity` line: no packet, no line of the
     trace, and nothing in the report but its table of hosts.
+13. A change of capacity is never made early, and a restart never undoes one.
+14. Changes of capacity make no difference to the trace or the report of a scenario that has none.
 
 ## Other rules
 - The usual wait is four times the longest delay. An actor's first 16 unanswered retries in a row to
@@ -48,6 +54,15 @@ None.
 - Hosts learn of each other's room only by packets. With no faults, a move takes four, and a refusal
   two. A host that has held room for one usual wait asks whether the move is still on, and asks again
   on the timetable of retries. It frees the room when the old host calls the move off.
+- A change of capacity that has to wait is made the moment that a departure or a call-off lets it,
+  restarts or not. If a later change falls due first, that takes its place, and it's never made.
+- While a change waits, room that's held is kept for that offer alone. A newer offer from the same
+  actor frees it, and is refused.
+- A host with no limit, that will be given one during the run, holds room and asks about it from the
+  start, so that it knows who's on the way. So a move to it that doesn't happen costs those packets.
+- A host that crashes just as a change falls due makes it when it starts again.
+- A change `at 0s` is made just after its host starts. The starting load has to fit the capacity
+  from before it.
 - A refused actor keeps working, and at once offers to the best host that hasn't refused it on that
   window's count, going by where its correspondents are now thought to be. If none pays, or an offer
   goes unanswered or turns out not to pay, it starts from the best again after its next window.
