@@ -605,3 +605,20 @@ test "a host that starts over its capacity is bad input" with scenarios {
   message = "line 2: host `west` starts with a load of 4, over its capacity of 3"
   with_tool(() => { expect run_command("", input: input) == refusal(message) })
 }
+
+test "two changes for one host at one time are bad input, and so is one for no host"
+    with scenarios {
+  twice = """
+    hosts east west
+    capacity west 2 at 1s
+    capacity east 2 at 1s
+    capacity west 3 at 1000ms
+    actor cart at east
+    """
+  with_tool(() => {
+    expect run_command("", input: twice)
+      == refusal("line 4: host `west` already has a change of capacity at 1s")
+    expect run_command("", input: "hosts a b\ncapacity 3 at 1s\nactor cart at a")
+      == refusal("line 2: a capacity with `at` needs a host")
+  })
+}

@@ -1,8 +1,8 @@
 // Reads a scenario file. README.md describes the format.
 import ./channel { Word }
 import ./scenario {
-  Action, ActorId, Comparison, Condition, Crash, Cut, Delay, HostId, Rule, Scenario, Script, Span,
-  Traffic,
+  Action, ActorId, Change, Comparison, Condition, Crash, Cut, Delay, HostId, Rule, Scenario, Script,
+  Span, Traffic,
 }
 import ./tokens { Mistake, Tokens }
 
@@ -31,6 +31,7 @@ pub fn parse(text: Str) -> Scenario {
   }
 
   parser.check_starting_loads()
+  for _, edit changes in parser.scenario.changes { changes.sort_by(change => change.at) }
   parser.scenario
 }
 
@@ -42,6 +43,7 @@ type Parser {
   line: Int = 0,
   // Where each capacity was given. The key is none for the one that names no host.
   capacity_lines: Map<HostId?, Int> = Map(),
+  change_times: Set<(HostId, Duration)> = Set(),
 }
 
 fn Parser.statement(edit self, edit words: Tokens) {
@@ -93,8 +95,16 @@ fn Parser.hosts(edit self, edit words: Tokens) {
 }
 
 // capacity [HOST] NUMBER
+// capacity HOST NUMBER at TIME
 fn Parser.capacity(edit self, edit words: Tokens) {
   host: HostId? = if words.is_at_name() { @host_id(edit words) } else { none }
+  capacity = words.capacity()
+  if words.accept("at") {
+    id = host else fail Mistake { message: "a capacity with `at` needs a host" }
+    @add_change(id, Change { at: words.time(), capacity })
+    return
+  }
+
   if @capacity_lines.has(host) {
     setting = if host is some(id) { "capacity {@scenario.host_name(id)}" } else { "capacity" }
     fail Mistake { message: "`{setting}` is given twice" }
@@ -102,9 +112,18 @@ fn Parser.capacity(edit self, edit words: Tokens) {
 
   @capacity_lines[host] = @line
   match host {
-    some(id) => @scenario.capacities[id] = words.capacity()
-    none => @scenario.default_capacity = words.capacity()
+    some(id) => @scenario.capacities[id] = capacity
+    none => @scenario.default_capacity = capacity
   }
+}
+
+fn Parser.add_change(edit self, host: HostId, change: Change) {
+  if not @change_times.add((host, change.at)) {
+    name = @scenario.host_name(host)
+    fail Mistake { message: "host `{name}` already has a change of capacity at {change.at}" }
+  }
+
+  @scenario.changes.get_or_insert(host, []).push(change)
 }
 
 fn Parser.check_starting_loads(self) {

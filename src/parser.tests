@@ -69,6 +69,11 @@ test complaint {
   "capacity north 1"                         => "no `hosts` line above this one has `north`"
   "capacity 1\ncapacity 1"                   => "`capacity` is given twice"
   "capacity east 1\ncapacity east 1"         => "`capacity east` is given twice"
+  "capacity 3 at 1s"                         => "a capacity with `at` needs a host"
+  "capacity east 3 at"                       => "expected a time such as 250ms or 3s, but the line ends"
+  "capacity east 1000000001 at 1s"           => "expected a capacity from 0 to a billion, but found `1000000001`"
+  "capacity east 0 at 0s"                    => "accepted"
+  "capacity 0\ncapacity east 1 at 0s"        => "host `east` starts with a load of 1, over its capacity of 0"
   "actor bo at east pinned size 1000000000"  => "accepted"
   "actor bo at east size 0"                  => "expected a size from 1 to a billion, but found `0`"
   "actor bo at east size 1000000001"         => "expected a size from 1 to a billion, but found `1000000001`"
@@ -103,4 +108,11 @@ test "a host can't start over its capacity" {
 
   expect parse("{crowd}\ncapacity west 4") succeeds
   expect parse("{crowd}\ncapacity west 0") fails ParseError { line: 6, .. }
+}
+
+test "changes may come in any order, and don't alter the capacity that a host starts with" {
+  scenario = parse("hosts a b\ncapacity b 2 at 3s\ncapacity 7\ncapacity b 9 at 1s")
+  expect scenario.capacity_of(HostId(1)) == 7 and not scenario.changes.has(HostId(0))
+  expect scenario.changes[HostId(1)]
+    == [Change { at: 1s, capacity: 9 }, Change { at: 3s, capacity: 2 }]
 }

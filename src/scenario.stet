@@ -28,7 +28,11 @@ pub data Scenario {
   cuts: List<Cut> = [],
   capacities: Map<HostId, Capacity> = Map(),
   default_capacity: Capacity? = none,
+  changes: Map<HostId, List<Change>> = Map(),  // Each host's are in order of time.
 }
+
+// A host is to have this capacity from that time, or as soon afterwards as it can.
+pub data Change { at: Duration, capacity: Capacity }
 
 // From `start` until just before `end`.
 pub data Span { start: Duration, end: Duration }
@@ -67,7 +71,7 @@ pub fn Scenario.outages(self, host: HostId) -> List<Span> {
 
 pub fn Scenario.cost_of(self, actor: ActorId) -> Size { @script(actor).cost else @cost }
 
-// Returns none for a host that has no limit.
+// The capacity that a host starts with. It's none if there's no limit.
 pub fn Scenario.capacity_of(self, host: HostId) -> Capacity? {
   @capacities.get(host) else @default_capacity
 }
