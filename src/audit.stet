@@ -8,7 +8,7 @@ import ./custody { Address }
 import ./network { Trip }
 import ./placement { Move }
 import ./protocol { Answer, Envelope, Event, Packet }
-import ./scenario { ActorId, HostId, Scenario, Script }
+import ./scenario { ActorId, Capacity, Change, HostId, Scenario, Script }
 
 // Only a bug in the runtime can cause one of these.
 pub table Broken | message: Str {
@@ -37,6 +37,7 @@ pub type Audit {
   pub readonly handled: Int = 0,
   pub readonly loads: List<Load>,  // For each host.
   promised: List<Promised>,        // For each host.
+  limits: List<Limit>,             // For each host.
   scenario: Frozen<Scenario>,
   places: List<Place>,
   // The hosts that each actor has been sent to, starting with its home.
@@ -57,6 +58,7 @@ pub fn Audit.new(scenario: Frozen<Scenario>) -> Audit {
   Audit {
     loads: scenario.starting_loads().map(load => Load { start: load, peak: load, now: load }),
     promised: scenario.hosts.map(_ => Promised {}),
+    limits: List.filled_by(scenario.hosts.size, index => Limit(scenario, HostId(index))),
     scenario,
     places: scenario.actors.map(script => Place.active(script.home)),
     routes: scenario.actors.map(script => List.filled(1, script.home)),
@@ -79,6 +81,7 @@ pub fn Audit.inspect(edit self, trip: Trip, packet: Packet) {
     :offer(offer) => @check_offer(trip, offer.bid.actor)
     :answer(answer) => {
       @check_answer(trip, answer)
+      @follow_changes(trip.sent_at, trip.from)
       @promise_room(trip.from, answer.actor)
     }
     :refusal(actor, made_at) => @note_refusal(trip, actor, made_at)
@@ -93,6 +96,7 @@ pub fn Audit.observe(edit self, now: Duration, host: HostId, event: Event) {
     if @places[Int(actor)] != :active(host) { fail Violation { actor, broken: :place } }
   }
 
+  @follow_changes(now, host)
   match event {
     :sent(from, to, letter) => {
       @sent += 1
@@ -122,6 +126,7 @@ pub fn Audit.observe(edit self, now: Duration, host: HostId, event: Event) {
     :closed_window(actor) => @check_window(now, host, actor)
     :refused(actor) => if @fits(host, actor) { fail Violation { actor, broken: :refusal } }
     :freed_room(actor) => @end_promise(host, actor)
+    :resized(capacity) => @resize(host, capacity)
     :heard_refusal(actor) => @reuse_window(now, host, actor)
     :departed(actor, move, _) => {
       script = @scenario.script(actor)

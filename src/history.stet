@@ -35,7 +35,7 @@ pub fn History.record(edit self, entry: Entry) {
     :shortened(_, _) => @shortcuts += 1
     :sent(_, _, _) | :received(_, _, _) | :set_timer(_, _) | :handled(_, _) => {}
     :rang(_, _) | :closed_window(_) | :crashed | :started => {}
-    :freed_room(_) | :heard_refusal(_) => {}
+    :freed_room(_) | :heard_refusal(_) | :resized(_) => {}
   }
 }
 

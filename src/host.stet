@@ -17,7 +17,7 @@ pub type Host {
   id: HostId,
   scenario: Frozen<Scenario>,
   disk: Map<ActorId, Custody> = Map(),
-  pub readonly room: Room?,  // This is on disk too. It's none if the host has no limit.
+  pub readonly room: Room?,  // This is on disk too. It's none if the host never has a limit.
   stays: Map<ActorId, Stay> = Map(),
   waiting: Map<ActorId, List<Envelope>> = Map(),  // For actors that are on their way here.
   now: Duration = 0s,
@@ -36,7 +36,7 @@ type Stay {
   shortcut_times: Map<HostId, Duration> = Map(),  // When each host was last sent one.
 }
 
-pub type Input = start | packet(Packet) | alarm(Alarm)
+pub type Input = start | change_due | packet(Packet) | alarm(Alarm)
 pub type Effect = transmit(to: HostId, packet: Packet) | alarm(at: Duration, Alarm) | event(Event)
 
 // An alarm is ignored if its actor has moved since it was set, unless it's about room that's held.
@@ -52,7 +52,8 @@ type Chore =
   | inquire(hold: Hold, unanswered: Size)
 
 pub fn Host.new(id: HostId, scenario: Frozen<Scenario>) -> Host {
-  var host = Host { id, scenario, room: scenario.capacity_of(id).map(capacity => Room(capacity)) }
+  var host = Host { id, scenario, room: none }
+  if scenario.is_ever_limited(id) { host.room = Room(scenario.capacity_of(id)) }
   for index, script in scenario.actors {
     if script.home != id { continue }
     actor = ActorId(index)
@@ -95,8 +96,10 @@ pub fn Host.step(edit self, now: Duration, take input: Input) -> List<Effect> {
   match take input {
     :start => {
       @announce(:started)
+      @take_change()
       for id in @disk.keys() { @resume(id) }
     }
+    :change_due => @take_change()
     :packet(:envelope(envelope)) => @receive(envelope)
     :packet(:offer(offer)) => @take_offer(offer)
     :packet(:answer(answer)) => @take_answer(answer)

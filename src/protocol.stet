@@ -3,7 +3,7 @@ import ./actor { Mail, Timer }
 import ./channel { Letter }
 import ./custody { Address, Parcel }
 import ./placement { Bid, Move }
-import ./scenario { ActorId, HostId }
+import ./scenario { ActorId, Capacity, HostId }
 
 pub type Packet =
   | envelope(Envelope)
@@ -54,6 +54,7 @@ pub type Event =
   | refused(actor: ActorId)        // This host has no room for the actor.
   | freed_room(actor: ActorId)     // It was held for a move that has been called off.
   | heard_refusal(actor: ActorId)  // Of its open offer, so it may make another.
+  | resized(capacity: Capacity)
   | departed(actor: ActorId, move: Move, luggage: Luggage)
   | arrived(actor: ActorId)
   | caught_up(actor: ActorId, trail: List<HostId>)  // A forwarded envelope reached its actor.
@@ -67,7 +68,8 @@ pub fn Event.doer(self) -> ActorId? {
     :sent(actor, _, _) | :received(actor, _, _) | :handled(actor, _) => actor
     :set_timer(actor, _) | :rang(actor, _) | :heard_refusal(actor) => actor
     :closed_window(actor) | :departed(actor, _, _) | :caught_up(actor, _) => actor
-    :refused(_) | :freed_room(_) | :arrived(_) | :shortened(_, _) | :crashed | :started => none
+    :refused(_) | :freed_room(_) | :resized(_) => none
+    :arrived(_) | :shortened(_, _) | :crashed | :started => none
   }
 }
 

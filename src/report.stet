@@ -53,7 +53,7 @@ fn hosts(run: Simulation, history: History) -> Text {
     host = HostId(index)
     rows.push([
       run.scenario.host_name(host),
-      if run.scenario.capacity_of(host) is some(limit) { limit.with_commas() } else { "none" },
+      if run.hosts[index].room?.capacity is some(limit) { limit.with_commas() } else { "none" },
       load.start.with_commas(),
       load.peak.with_commas(),
       load.now.with_commas(),

@@ -1,14 +1,19 @@
 // What a host with a capacity has on disk about its room: who lives there, and who it's held for.
 // An actor that's on its way has a place here already, so the places cover the host's whole load.
-import ./scenario { ActorId, ActorSize, Capacity, HostId }
+// A host that will only get its capacity later keeps this from the start, so that it knows them
+// all.
+import ./scenario { ActorId, ActorSize, Capacity, Change, HostId }
 
 pub type Room {
-  pub readonly capacity: Capacity,
+  pub readonly capacity: Capacity?,         // It's none while there's no limit.
+  pub readonly pending: Capacity? = none,   // A change that has fallen due, and isn't yet made.
+  pub readonly last_due: Duration? = none,  // The time of the latest change that it has been given.
   pub readonly places: Map<ActorId, Place> = Map(),
   pub readonly taken: Int = 0,
 }
   // Those who live here and those that room is held for all fit together.
-  claim @taken == @places.values().sum(place => place.size) and @taken <= @capacity
+  claim @taken == @places.values().sum(place => place.size)
+  claim if @capacity is some(limit) { @taken <= limit }
 
 // There's no hold once the actor is here.
 pub data Place { size: ActorSize, hold: Hold? }
@@ -16,7 +21,7 @@ pub data Place { size: ActorSize, hold: Hold? }
 // The offer that room is held for.
 pub data Hold { from: HostId, made_at: Duration }
 
-pub fn Room.new(capacity: Capacity) -> Room { Room { capacity } }
+pub fn Room.new(capacity: Capacity?) -> Room { Room { capacity } }
 
 // Adds an actor whose home this is.
 pub fn Room.start_with(edit self, id: ActorId, size: ActorSize) {
@@ -25,10 +30,11 @@ pub fn Room.start_with(edit self, id: ActorId, size: ActorSize) {
 
 // Returns false if the actor doesn't fit. One that has a place keeps it, for its newest offer.
 pub fn Room.hold(edit self, id: ActorId, size: ActorSize, hold: Hold) -> Bool {
-  // An actor is refused exactly when it has no place, and doesn't fit beside those who do.
-  claim result
-    == ((old @places).has(id)
-      or (old @places).values().sum(other => other.size) + size <= @capacity)
+  // An actor is refused exactly when it has no place, and either doesn't fit beside those who do,
+  // or would keep a change waiting.
+  spec needed = (old @places).values().sum(other => other.size) + size
+  spec fits = if old @capacity is some(limit) { needed <= limit } else { true }
+  claim result == ((old @places).has(id) or (fits and @pending is none))
   claim @places.has(id) == result and @keeps_others(old self, id)
 
   edit place = @places.get(id) else return @add(id, Place { size, hold })
@@ -39,7 +45,8 @@ pub fn Room.hold(edit self, id: ActorId, size: ActorSize, hold: Hold) -> Bool {
 fn Room.add(edit self, id: ActorId, place: Place) -> Bool {
   require not @places.has(id)
 
-  if @taken + place.size > @capacity { return false }
+  if @pending is not none { return false }
+  if @capacity is some(limit) and @taken + place.size > limit { return false }
   @places[id] = place
   @taken += place.size
   true
@@ -67,6 +74,22 @@ pub fn Room.move_in(edit self, id: ActorId) {
 pub fn Room.free(edit self, id: ActorId) {
   place = @places.swap_remove(id) else panic("the caller knows that the actor has a place")
   @taken -= place.size
+}
+
+// Takes on a change, in place of any that's waiting. One that it has had before does nothing.
+pub fn Room.plan(edit self, change: Change) {
+  if @last_due is some(time) and change.at <= time { return }
+  @last_due = change.at
+  @pending = change.capacity
+}
+
+// Makes the change that's waiting, if the places fit it, and returns the new capacity.
+pub fn Room.resize(edit self) -> Capacity? {
+  capacity = try @pending
+  if @taken > capacity { return none }
+  @capacity = capacity
+  @pending = none
+  capacity
 }
 
 // Nobody else has gained or lost a place since `before`.

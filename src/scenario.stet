@@ -76,6 +76,17 @@ pub fn Scenario.capacity_of(self, host: HostId) -> Capacity? {
   @capacities.get(host) else @default_capacity
 }
 
+// Says whether the host has a capacity, or is due to be given one before the run ends.
+pub fn Scenario.is_ever_limited(self, host: HostId) -> Bool {
+  @capacity_of(host) is not none or @latest_change(host, @length - 1us) is not none
+}
+
+// The last of the host's changes that has fallen due by `now`.
+pub fn Scenario.latest_change(self, host: HostId, now: Duration) -> Change? {
+  changes = try @changes.get(host)
+  changes[..changes.partition_point(change => change.at <= now)].last()
+}
+
 // The total size of the actors that start on each host.
 pub fn Scenario.starting_loads(self) -> List<Int> {
   var loads = List.filled(@hosts.size, 0)

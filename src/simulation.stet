@@ -23,7 +23,7 @@ pub type Simulation {
 // `boot` counts the host's crashes, so that its alarms from before one can be ignored.
 data Power { is_on: Bool = false, boot: Int = 0 }
 
-type Occasion = start | packet(Packet) | alarm(boot: Int, alarm: Alarm) | crash
+type Occasion = start | change_due | packet(Packet) | alarm(boot: Int, alarm: Alarm) | crash
 
 // Appointments for the same time are kept in the order that they were made. The occasion is boxed
 // because the agenda spends its time moving appointments about.
@@ -103,6 +103,10 @@ fn Simulation.new(scenario: Frozen<Scenario>, seed: Int) -> Simulation {
       simulation.schedule(outage.start, host, :crash)
       simulation.schedule(outage.end, host, :start)
     }
+
+    // So at any one moment, a change comes after a crash, and before every packet and alarm.
+    changes = scenario.changes.get(host) else continue
+    for change in changes { simulation.schedule(change.at, host, :change_due) }
   }
 
   simulation
@@ -121,6 +125,7 @@ fn Simulation.happen(
       power.is_on = true
       host.step(now, :start)
     }
+    :change_due => if power.is_on { host.step(now, :change_due) } else { [] }
     :packet(packet) => if power.is_on { host.step(now, :packet(packet)) } else { [] }
     :alarm(boot, alarm) => if boot == power.boot { host.step(now, :alarm(alarm)) } else { [] }
     :crash => {

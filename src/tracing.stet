@@ -18,6 +18,7 @@ pub fn describe(scenario: Scenario, entry: Entry) -> Text? {
     }
     :set_timer(actor, timer) => "{name(scenario, actor)} sets a timer for {seconds(timer.due)}"
     :refused(actor) => "has no room for {name(scenario, actor)}"
+    :resized(capacity) => "now has a capacity of {capacity}"
     :departed(actor, move, _) => {
       reason = "to save {move.saved} at a cost of {move.cost}"
       "{name(scenario, actor)} leaves for {scenario.host_name(move.to)}, {reason}"

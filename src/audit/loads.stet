@@ -8,10 +8,38 @@ pub data Load { start: Int, peak: Int, now: Int }
 // Whom a host has promised room, not counting those who have set out, and their total size.
 type Promised { actors: Set<ActorId> = Set(), size: Int = 0 }
 
+type Limit {
+  capacity: Capacity?,
+  pending: Capacity? = none,  // The latest change that has fallen due, until it's made.
+  upcoming: List<Change>,     // The soonest is last.
+}
+
+fn Limit.new(scenario: Scenario, host: HostId) -> Limit {
+  upcoming = scenario.changes.get(host)?.reversed() else []
+  Limit { capacity: scenario.capacity_of(host), upcoming }
+}
+
+fn Audit.follow_changes(edit self, now: Duration, host: HostId) {
+  edit limit = @limits[Int(host)]
+  while limit.upcoming.last() is some(change) and change.at <= now {
+    limit.pending = change.capacity
+    _ = limit.upcoming.pop()
+  }
+}
+
+fn Audit.resize(edit self, host: HostId, capacity: Capacity) {
+  edit limit = @limits[Int(host)]
+  limit.capacity = capacity
+  limit.pending = none
+}
+
+fn Audit.taken(self, host: HostId) -> Int { @loads[Int(host)].now + @promised[Int(host)].size }
+
+// An offer is judged by the latest change that's due, even if that has to wait.
 fn Audit.fits(self, host: HostId, actor: ActorId) -> Bool {
-  capacity = @scenario.capacity_of(host) else return true
-  taken = @loads[Int(host)].now + @promised[Int(host)].size
-  @is_expected(host, actor) or taken + @scenario.script(actor).size <= capacity
+  limit = @limits[Int(host)]
+  capacity = limit.pending else limit.capacity else return true
+  @is_expected(host, actor) or @taken(host) + @scenario.script(actor).size <= capacity
 }
 
 fn Audit.is_expected(self, host: HostId, actor: ActorId) -> Bool {
@@ -20,7 +48,7 @@ fn Audit.is_expected(self, host: HostId, actor: ActorId) -> Bool {
 
 // To answer an offer is to promise the room.
 fn Audit.promise_room(edit self, host: HostId, actor: ActorId) {
-  if @scenario.capacity_of(host) is none or @is_expected(host, actor) { return }
+  if not @scenario.is_ever_limited(host) or @is_expected(host, actor) { return }
   if not @fits(host, actor) { fail Violation { actor, broken: :capacity } }
   edit promised = @promised[Int(host)]
   _ = promised.actors.add(actor)
@@ -29,7 +57,7 @@ fn Audit.promise_room(edit self, host: HostId, actor: ActorId) {
 
 // The room is used or freed. Only one of those can happen, so it's never freed under a move.
 fn Audit.end_promise(edit self, host: HostId, actor: ActorId) {
-  if @scenario.capacity_of(host) is none { return }
+  if not @scenario.is_ever_limited(host) { return }
   edit promised = @promised[Int(host)]
   if not promised.actors.swap_remove(actor) { fail Violation { actor, broken: :unheld_room } }
   promised.size -= @scenario.script(actor).size

@@ -2,6 +2,9 @@
 //
 // Room that's held never just runs out, since the actor may be on its way, however late. Only the
 // old host knows, so if no parcel comes, this one asks until it has the actor or the move is off.
+//
+// Nobody is pushed out, and no promise is taken back. So a change to a capacity that the places
+// don't fit waits until enough of them are freed, and meanwhile no new ones are given.
 part of host
 
 // A refusal comes before the answer, so it makes no correspondent give way.
@@ -59,11 +62,23 @@ fn Host.take_inquiry(edit self, inquiry: Inquiry) {
 }
 
 fn Host.take_call_off(edit self, id: ActorId, made_at: Duration) {
-  if @limited_room().call_off(id, made_at) { @announce(:freed_room(id)) }
+  if not @limited_room().call_off(id, made_at) { return }
+  @announce(:freed_room(id))
+  @resize()
+}
+
+fn Host.take_change(edit self) {
+  change = @scenario.latest_change(@id, @now) else return
+  @limited_room().plan(change)
+  @resize()
+}
+
+fn Host.resize(edit self) {
+  if edit @room is some(room) and room.resize() is some(capacity) { @announce(:resized(capacity)) }
 }
 
 fn Host.held_for(self, id: ActorId) -> Hold? { (try @room).held_for(id) }
 
 fn Host.limited_room(self) -> edit Room {
-  @room else panic("only a host with a capacity holds room")
+  @room else panic("only a host that ever has a capacity holds room")
 }

@@ -162,6 +162,7 @@ fn Host.take_answer(edit self, answer: Answer) {
   if edit @room is some(room) { room.free(id) }
   _ = @stays.swap_remove(id)
   @announce(:departed(id, move, luggage))
+  @resize()
   @send_parcel(id)
 }
 

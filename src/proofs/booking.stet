@@ -20,8 +20,9 @@ type Guest {
 
 pub type Booking { room: Room, guests: List<Guest> = [] }
   // The actors that are here or on their way always fit.
-  claim @guests.sum(guest => if guest.stage is :heading | :here { guest.size } else { 0 })
-    <= @room.capacity
+  claim if @room.capacity is some(limit) {
+    @guests.sum(guest => if guest.stage is :heading | :here { guest.size } else { 0 }) <= limit
+  }
 
   // One that has set out finds its room.
   claim every i, guest in @guests {
