@@ -1,7 +1,6 @@
 // What a host with a capacity has on disk about its room: who lives there, and who it's held for.
 // An actor that's on its way has a place here already, so the places cover the host's whole load.
-// A host that will only get its capacity later keeps this from the start, so that it knows them
-// all.
+// A host that only gets its capacity later keeps this from the start, so that it misses none.
 import ./scenario { ActorId, ActorSize, Capacity, Change, HostId }
 
 pub type Room {

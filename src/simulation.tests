@@ -736,6 +736,13 @@ test "a smaller capacity waits for room that's held, only until the move is call
   expect resizing("{lost_answer}\ncapacity b 1 at 500ms") == (["500 b 1"], "a")
 }
 
+// The answer and the inquiries are lost, so the room is still held when a second offer comes.
+test "a change that's waiting gets held room ahead of the same actor's next offer" {
+  lines = "traffic db put at 101ms\ncut a b at 105ms for 90ms\nduplicate {each(0, 100)}%"
+  expect resizing("{lines}\ncapacity b 1 at {each(110, 206)}ms") == (["206 b 1"], "a")
+  expect resizing("{lines}\ncapacity b 2 at 110ms") == (["110 b 2"], "b")
+}
+
 test "a host refuses offers while a change waits, unless a later one has taken its place" {
   lines = "{each("", "capacity b 9")}\ncapacity b 0 at 10ms"
   expect resizing(lines) == ([], "a")

@@ -21,6 +21,13 @@ fn Host.take_offer(edit self, offer: Offer) {
   if @room is not none {
     // A repeat can be so late that its actor has moved since.
     if @address_of(id).moves > offer.from.moves { return }
+
+    // A newer offer shows that the earlier one is off. If it inherited the room, an actor that kept
+    // offering could keep a change waiting for good.
+    if @room?.pending is not none and @held_for(id) is some(hold) and hold.made_at < offer.made_at {
+      @take_call_off(id, hold.made_at)
+    }
+
     if not @hold_room(id, Hold { from: offer.from.host, made_at: offer.made_at }) {
       @announce(:refused(id))
       @transmit(offer.from.host, :refusal(id, offer.made_at))
