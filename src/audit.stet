@@ -28,9 +28,13 @@ pub table Broken | message: Str {
   capacity       | "was promised room that its host didn't have"
   refusal        | "was refused by a host that had room"
   unheld_room    | "used or lost room that wasn't being held for it"
+  change         | "made a change of capacity that wasn't due"
+  overload       | "changed to a capacity that its load and its promises didn't fit"
+  late_change    | "didn't change its capacity when it could have"
 }
 
-pub data Violation { actor: ActorId, broken: Broken }
+// There's no actor if it's about a host's change of capacity.
+pub data Violation { actor: ActorId?, broken: Broken }
 
 pub type Audit {
   pub readonly sent: Int = 0,
@@ -178,8 +182,9 @@ fn Audit.change_place(edit self, actor: ActorId, before: Place, after: Place) {
 pub data Outcome { actor: Actor, active_on: List<HostId> }
 
 // Checks that each actor is only where it was seen to go, and that whatever hasn't been handled by
-// the end of a run is still kept by some actor.
-pub fn Audit.close(self, outcomes: [Outcome]) {
+// the end of a run is still kept by some actor. No change of capacity may be overdue.
+pub fn Audit.close(edit self, outcomes: [Outcome]) {
+  for index in 0..@limits.size { @follow_changes(@scenario.length, HostId(index)) }
   var letters = Set<(Pair, Letter)>()
   for index, Outcome { actor, active_on } in outcomes {
     id = ActorId(index)

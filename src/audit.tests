@@ -314,3 +314,37 @@ test verdict_on_room {
   1, [:answer(1s, [bo]), free_room(), leave(6)]          => :unheld_room
   1, [:answer(1s, [bo]), leave(6), free_room()]          => :unheld_room
 }
+
+// West has bo and no limit, and is to change to 1 at 2s, and to 5 at 4s. The cart has offered.
+fn verdict_on_changes(steps: List<Step>) -> Broken? {
+  var audit =
+    Audit(Frozen.of(parser.parse("{world}\ncapacity west 1 at 2s\ncapacity west 5 at 4s")))
+  offered: List<Step> = [:talk(0s, bo, 6), close_at(1s), :offer(1s)]
+  for step in offered + steps {
+    audit.take_step(step) catch violation { return violation.broken }
+  }
+
+  none
+}
+
+fn in_west(time: Duration, event: Event) -> Step { :event(time, west, event) }
+fn resize(time: Duration, capacity: Capacity) -> Step { in_west(time, :resized(capacity)) }
+
+test verdict_on_changes {
+  [resize(2s, 1), resize(4s, 5)]                  => none
+  [resize(1s, 1)]                                 => :change
+  [resize(2s, 5)]                                 => :change
+  [resize(2s, 1), resize(2s, 1)]                  => :change
+  [resize(3s, 1)]                                 => :late_change
+  [resize(4s, 5)]                                 => :late_change
+  [in_west(2s, :crashed), in_west(5s, :started), resize(5s, 5)] => none
+  [in_west(2s, :crashed), in_west(5s, :started), resize(5s, 1)] => :change
+  [in_west(2s, :crashed), in_west(5s, :started), resize(6s, 5)] => :late_change
+  [:answer(1s, [bo]), resize(2s, 1)]              => :overload
+  [:answer(1s, [bo]), leave(6), resize(2s, 1)]    => :overload
+  [:answer(1s, [bo]), leave(6), resize(4s, 5)]    => none
+  [:answer(1s, [bo]), in_west(3s, :freed_room(cart)), resize(3s, 1)] => none
+  [:answer(1s, [bo]), in_west(3s, :freed_room(cart)), resize(4s, 5)] => :late_change
+  [:answer(1s, [bo]), in_west(3s, :refused(ann))] => none
+  [:answer(2s, [bo])]                             => :capacity
+}

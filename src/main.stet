@@ -33,7 +33,7 @@ fn read_scenario(file: cli.File?) -> Scenario {
 
 fn run_audited(scenario: Scenario, seed: Int, watch: fn(Entry)) -> Simulation {
   simulation.run(scenario, seed, watch) catch violation {
-    name = scenario.script(violation.actor).name
+    name = if violation.actor is some(actor) { scenario.script(actor).name } else { "a host" }
     fail Failure.broken_promise("a bug in the runtime: {name} {violation.broken.message}")
   }
 }

@@ -548,6 +548,13 @@ test "a run fails if a second host has an actor, even one that does nothing" {
   expect simulation.play(_ => {}) fails Violation { actor: cart, broken: :place }
 }
 
+test "a run fails if a host misses a change of capacity, even if nothing else happens" {
+  text = "hosts east west\ncapacity east 1 at 1s\nactor cart at east"
+  var simulation = Simulation(Frozen.of(parser.parse(text)), 1)
+  simulation.hosts = quiet_world().hosts
+  expect simulation.play(_ => {}) fails Violation { actor: none, broken: :late_change }
+}
+
 // Each refusal, as when it was made, the host and the actor.
 fn Run.refusals(self) -> List<Text> {
   scenario = @simulation.scenario

@@ -12,6 +12,7 @@ type Limit {
   capacity: Capacity?,
   pending: Capacity? = none,  // The latest change that has fallen due, until it's made.
   upcoming: List<Change>,     // The soonest is last.
+  as_of: Duration = 0s,
 }
 
 fn Limit.new(scenario: Scenario, host: HostId) -> Limit {
@@ -19,16 +20,31 @@ fn Limit.new(scenario: Scenario, host: HostId) -> Limit {
   Limit { capacity: scenario.capacity_of(host), upcoming }
 }
 
+// This comes before each event or answer of the host's, so its room is the same between two calls.
 fn Audit.follow_changes(edit self, now: Duration, host: HostId) {
-  edit limit = @limits[Int(host)]
-  while limit.upcoming.last() is some(change) and change.at <= now {
+  while @limits[Int(host)].upcoming.last() is some(change) and change.at <= now {
+    @pass_time(change.at, host)
+    edit limit = @limits[Int(host)]
     limit.pending = change.capacity
     _ = limit.upcoming.pop()
+  }
+
+  @pass_time(now, host)
+}
+
+// No time may pass while a host that's up could make a change.
+fn Audit.pass_time(edit self, until: Duration, host: HostId) {
+  since = replace(edit @limits[Int(host)].as_of, until)
+  capacity = @limits[Int(host)].pending else return
+  if since < until and @up_since[Int(host)] is not none and @taken(host) <= capacity {
+    fail Violation { actor: none, broken: :late_change }
   }
 }
 
 fn Audit.resize(edit self, host: HostId, capacity: Capacity) {
+  if @taken(host) > capacity { fail Violation { actor: none, broken: :overload } }
   edit limit = @limits[Int(host)]
+  if limit.pending != capacity { fail Violation { actor: none, broken: :change } }
   limit.capacity = capacity
   limit.pending = none
 }
