@@ -4,7 +4,7 @@
 // what each actor must have counted.
 import random
 import ./parser
-import ./scenario { ActorId, HostId, Scenario }
+import ./scenario { ActorId, Change, HostId, Scenario }
 import ./simulation
 
 type World { text: Text, expected: List<List<i128>> }
@@ -78,9 +78,30 @@ fn cramped(take scenario: Scenario, seed: Int) -> Scenario {
   scenario
 }
 
-fn World.scenario(self, seed: Int, is_cramped: Bool) -> Scenario {
+// Gives each host some changes of capacity while the world is busy, often to less than its load.
+fn resized(take scenario: Scenario, seed: Int) -> Scenario {
+  var rng = random.new(seed)
+  for host, load in scenario.starting_loads() {
+    var at = rng.below(200) * 1ms
+    for _ in 0..rng.below(8) {
+      change = Change { at, capacity: rng.below(load + 8) }
+      scenario.changes.get_or_insert(HostId(host), []).push(change)
+      at += rng.between(1, 200) * 1ms
+    }
+  }
+
+  scenario
+}
+
+type Capacities = unlimited | cramped | changing
+
+fn World.scenario(self, seed: Int, capacities: Capacities) -> Scenario {
   scenario = parser.parse(@text)
-  if is_cramped { cramped(scenario, seed) } else { scenario }
+  match capacities {
+    :unlimited => scenario
+    :cramped => cramped(scenario, seed)
+    :changing => resized(cramped(scenario, seed), seed)
+  }
 }
 
 // Says whether each host's actors fit it, going by the disks. One in transit is at its new host.
@@ -91,8 +112,13 @@ fn is_within_capacity(outcome: simulation.Simulation) -> Bool {
   }
 
   expect loads == outcome.audit.loads.map(load => load.now)
+  for index, host in outcome.hosts {
+    if host.room?.capacity is some(capacity) and loads[index] > capacity { return false }
+  }
+
   outcome.scenario.capacities.all((host, capacity) => {
-    loads[Int(host)] <= outcome.audit.loads[Int(host)].peak <= capacity
+    outcome.scenario.changes.has(host)
+      or loads[Int(host)] <= outcome.audit.loads[Int(host)].peak <= capacity
   })
 }
 
@@ -103,17 +129,22 @@ data Workout {
   shortcuts: Int = 0,
   refusals: Int = 0,
   call_offs: Int = 0,
+  changes: Int = 0,
+  changes_that_waited: Int = 0,  // For a departure or a call-off.
 }
 
-fn check_world(seed: Int, is_cramped: Bool = false) -> Workout {
+fn check_world(seed: Int, capacities: Capacities = :unlimited) -> Workout {
   world = World(seed)
-  var workout = Workout {}
-  outcome = simulation.run(world.scenario(seed, is_cramped), seed, entry => {
+  var workout = Workout {}, has_just_freed_room = false
+  outcome = simulation.run(world.scenario(seed, capacities), seed, entry => {
     expect entry.at < 10m  // The world goes quiet well before its time is up.
     if entry.event is :arrived(_) { workout.moves += 1 }
     if entry.event is :shortened(_, _) { workout.shortcuts += 1 }
     if entry.event is :refused(_) { workout.refusals += 1 }
     if entry.event is :freed_room(_) { workout.call_offs += 1 }
+    if entry.event is :resized(_) { workout.changes += 1 }
+    if entry.event is :resized(_) and has_just_freed_room { workout.changes_that_waited += 1 }
+    has_just_freed_room = entry.event is :freed_room(_) | :departed(_, _, _)
     if entry.event is :caught_up(_, trail) {
       workout.longest_trail = max(workout.longest_trail, trail.size)
     }
@@ -138,7 +169,12 @@ fn check_world(seed: Int, is_cramped: Bool = false) -> Workout {
 
 test "every world ends as the model says, with nothing left over" (seed: Int) {
   set_time_limit(120s)
-  for is_cramped in [false, true] { _ = check_world(seed, is_cramped) }
+  for capacities in [Capacities.unlimited, :cramped] { _ = check_world(seed, capacities) }
+}
+
+test "every world whose capacities change ends as the model says too" (seed: Int) {
+  set_time_limit(120s)
+  _ = check_world(seed, :changing)
 }
 
 test "the worlds are hard enough to matter" {
@@ -151,10 +187,52 @@ test "the worlds are hard enough to matter" {
 
 test "the cramped worlds are hard enough to matter" {
   set_time_limit(120s)
-  workouts = List.filled_by(20, seed => check_world(seed, is_cramped: true))
+  workouts = List.filled_by(20, seed => check_world(seed, :cramped))
   expect workouts.sum(workout => workout.moves) > 100
   expect workouts.sum(workout => workout.refusals) > 100
   expect workouts.sum(workout => workout.call_offs) > 20
+}
+
+test "the worlds whose capacities change are hard enough to matter" {
+  set_time_limit(120s)
+  workouts = List.filled_by(20, seed => check_world(seed, :changing))
+  expect workouts.sum(workout => workout.moves) > 100
+  expect workouts.sum(workout => workout.changes) > 100
+  expect workouts.sum(workout => workout.changes_that_waited) > 10
+}
+
+// This goes by the trace alone, and not by the audit or the hosts' rooms.
+test "in a trace, no load exceeds its capacity, and no change is early or repeated" (seed: Int) {
+  set_time_limit(120s)
+  scenario = World(seed).scenario(seed, :changing)
+  var loads = scenario.starting_loads(), made = Set<(HostId, Duration)>()
+  var limits = List.filled_by(loads.size, host => scenario.capacity_of(HostId(host)))
+  outcome = simulation.run(scenario, seed, entry => {
+    if entry.event is :departed(actor, move, _) {
+      loads[Int(move.from)] -= scenario.script(actor).size
+      loads[Int(move.to)] += scenario.script(actor).size
+    }
+
+    if entry.event is :resized(capacity) {
+      due = scenario.changes[entry.host].last_where(change => change.at <= entry.at)
+        else panic("no change is due")
+      expect capacity == due.capacity and not made.has((entry.host, due.at))
+      made.add((entry.host, due.at))
+      limits[Int(entry.host)] = capacity
+    }
+
+    for host, load in loads {
+      if limits[host] is some(limit) { expect load <= limit }
+    }
+  })
+
+  // Each host ends with the capacity that it last announced, and has made its last change if it
+  // can.
+  expect outcome.hosts.map(host => host.room?.capacity) == limits
+  for host, changes in scenario.changes {
+    last = changes[changes.size - 1]
+    expect made.has((host, last.at)) == (loads[Int(host)] <= last.capacity)
+  }
 }
 
 type Milliseconds = Int where 1 <= it <= 1000
@@ -162,8 +240,8 @@ type Milliseconds = Int where 1 <= it <= 1000
 // The audit's closing check finds nothing to look at in a world that has gone quiet.
 test "a world that's stopped at any moment has lost nothing" (seed: Int, length: Milliseconds) {
   set_time_limit(120s)
-  for is_cramped in [false, true] {
-    scenario = Scenario { ..World(seed).scenario(seed, is_cramped), length: length * 1ms }
+  for capacities in Capacities.all {
+    scenario = Scenario { ..World(seed).scenario(seed, capacities), length: length * 1ms }
     expect is_within_capacity(simulation.run(scenario, seed, _ => {}))
   }
 }
