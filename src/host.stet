@@ -72,6 +72,9 @@ pub fn Host.step(edit self, now: Duration, take input: Input) -> List<Effect> {
   claim never uses Host.answer_offer except [Host.take_offer]
   claim never uses Room.free except [Host.take_answer, Room.call_off]
 
+  // And there's one way to take on a change of capacity.
+  claim never uses Room.plan except [Host.take_change]
+
   // No envelope, answer or parcel is ignored, so the claims on these functions cover each one.
   claim if old input is :packet(:envelope(envelope)) { Host.receive(_, envelope) called }
   claim if old input is :packet(:answer(answer)) { Host.take_answer(_, answer) called }

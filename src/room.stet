@@ -14,6 +14,12 @@ pub type Room {
   claim @taken == @places.values().sum(place => place.size)
   claim if @capacity is some(limit) { @taken <= limit }
 
+  // The capacity only ever changes to the one that was waiting, and that's then used up.
+  claim every method {
+    @capacity == old @capacity
+      or (old @pending is some(next) and @capacity == next and @pending is none)
+  }
+
 // There's no hold once the actor is here.
 pub data Place { size: ActorSize, hold: Hold? }
 
@@ -77,6 +83,14 @@ pub fn Room.free(edit self, id: ActorId) {
 
 // Takes on a change, in place of any that's waiting. One that it has had before does nothing.
 pub fn Room.plan(edit self, change: Change) {
+  // Only a later change counts, so the one that a restart finds is never made again.
+  spec is_news = if old @last_due is some(latest) { change.at > latest } else { true }
+  claim if is_news {
+    @pending == change.capacity and @last_due == change.at
+  } else {
+    identical(self, old self)
+  }
+
   if @last_due is some(time) and change.at <= time { return }
   @last_due = change.at
   @pending = change.capacity
@@ -84,6 +98,15 @@ pub fn Room.plan(edit self, change: Change) {
 
 // Makes the change that's waiting, if the places fit it, and returns the new capacity.
 pub fn Room.resize(edit self) -> Capacity? {
+  // It's made exactly when they fit, and otherwise it goes on waiting. Nobody loses a place.
+  claim if old @pending is some(next) and @places.values().sum(place => place.size) <= next {
+    result == next and @capacity == next and @pending is none
+  } else {
+    result is none and identical(self, old self)
+  }
+
+  claim identical(@places, old @places)
+
   capacity = try @pending
   if @taken > capacity { return none }
   @capacity = capacity

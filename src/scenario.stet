@@ -83,6 +83,11 @@ pub fn Scenario.is_ever_limited(self, host: HostId) -> Bool {
 
 // The last of the host's changes that has fallen due by `now`.
 pub fn Scenario.latest_change(self, host: HostId, now: Duration) -> Change? {
+  // It's one of that host's, and is never early.
+  claim if result is some(found) {
+    found.at <= now and @changes.get(host) is some(own) and own.has(found)
+  }
+
   changes = try @changes.get(host)
   changes[..changes.partition_point(change => change.at <= now)].last()
 }

@@ -75,6 +75,9 @@ fn Host.take_call_off(edit self, id: ActorId, made_at: Duration) {
 }
 
 fn Host.take_change(edit self) {
+  // A change is never early.
+  claim before Room.plan(_, planned) { planned.at <= old @now }
+
   change = @scenario.latest_change(@id, @now) else return
   @limited_room().plan(change)
   @resize()

@@ -1,9 +1,9 @@
 // A proof that a host's load never exceeds its capacity. A Booking has one host's real Room, any
 // number of actors that come and go, and a wire that never forgets: any offer, answer or call-off
 // that was ever sent may arrive at any time, any number of times, or never. A restart leaves a Room
-// as it was, and at worst withdraws an offer.
+// as it was, and at worst withdraws an offer. The capacity may be changed at any time.
 import ../room { Hold, Place, Room }
-import ../scenario { ActorId, ActorSize, Capacity }
+import ../scenario { ActorId, ActorSize, Capacity, Change }
 
 // Where an actor stands with this host.
 type Stage = away | offering | heading | here
@@ -48,7 +48,7 @@ spec fn Guest.is_in_step(self, place: Place?) -> Bool {
     and (not (is_under_way and @answers.has(@latest)) or place?.hold?.made_at == @latest)
 }
 
-pub fn Booking.new(capacity: Capacity) -> Booking { Booking { room: Room(capacity) } }
+pub fn Booking.new(capacity: Capacity?) -> Booking { Booking { room: Room(capacity) } }
 
 pub fn Booking.add_actor(edit self, size: ActorSize, is_at_home: Bool) {
   if is_at_home { @room.start_with(ActorId(@guests.size), size) }
@@ -104,4 +104,16 @@ pub fn Booking.leave(edit self, actor: Size) {
   @room.free(ActorId(actor))
   guest.stage = :away
   guest.has_place = false
+}
+
+pub fn Booking.plan(edit self, change: Change) { @room.plan(change) }
+
+pub fn Booking.resize(edit self) { _ = @room.resize() }
+
+// While a change waits, the host takes an offer as calling off an earlier one.
+pub fn Booking.supersede(edit self, actor: Size, made_at: Duration) {
+  edit guest = @guests[actor]
+  hold = @room.held_for(ActorId(actor)) else return
+  if made_at > guest.latest or made_at <= hold.made_at { return }
+  if @room.call_off(ActorId(actor), hold.made_at) { guest.has_place = false }
 }
