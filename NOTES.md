@@ -48,7 +48,8 @@
 - A host has a disk, which it writes in one piece at each step, before it sends anything. It always
   comes back from a crash, with that disk. The room that it holds is on the disk.
 - A host takes offers in the order they reach it. It refuses one if its load, the room that it holds
-  for others and the actor's size would together exceed its capacity. Otherwise it holds the room.
+  for others and the actor's size would together exceed its capacity, or if a change of capacity is
+  waiting. Otherwise it holds the room.
 - Each copy of a repeated offer is judged as it comes, so a trace may show two refusals, but room is
   held only once. A host with a capacity ignores an offer if it knows that the actor has since moved.
 - Hosts learn of each other's room only by packets. With no faults, a move takes four, and a refusal

@@ -40,11 +40,19 @@ A `#` starts a comment, and indentation is optional. A time is a whole number of
 | `loss N%`, `duplicate N%` | How many packets are lost, or arrive twice. | `0%` |
 | `crash HOST at TIME for TIME` | The host loses its memory, and restarts from its disk. | |
 | `cut HOST HOST at TIME for TIME` | Packets sent between the two are lost. | |
-| `capacity [HOST] N` | The most that a host's actors' sizes may add up to. With no host, it's for every one that has no line of its own. | no limit |
+| `capacity [HOST] N` | The most that a host's actors' sizes may add up to. With no host, it's for every one that has no such line of its own. | no limit |
+| `capacity HOST N at TIME` | The host changes its capacity at that time, or as soon afterwards as it can. | |
 | `actor NAME at HOST [pinned \| cost N] [size N] [takes TIME]` | An actor, the room that it needs, and how long it takes over each message. A pinned one never moves. | `size 1`, `takes 1ms` |
 
 A capacity is from 0 and a size from 1, both up to a billion. No host may start over its capacity.
 Size doesn't change the cost of a move.
+
+A host may have any number of changes, in any order, but no two at one time. Until the first, it has
+the capacity that the lines without `at` give it. A change comes before any offer of the same moment,
+and one at or after the `run` time never happens. A change waits while its host is down, or while the
+host's load and the room that it holds add up to more than N. Meanwhile the host takes on nobody new.
+If several have fallen due, only the latest is made. `--trace` shows when:
+`2.000000s b: now has a capacity of 3`.
 
 These lines belong to the actor above them:
 
@@ -67,7 +75,7 @@ itself), `add VARIABLE N` and `set VARIABLE N`. Variables start at 0.
   shortcut is taken when a host on the trail is pointed straight at the actor.
 - **Hosts.** `start`, `peak` and `end` are loads: the total size of the host's actors, without room
   that's only held. An actor counts at its new host from the moment that it sets out. `refused` is
-  how many different actors the host turned away.
+  how many different actors the host turned away. `capacity` is the one that it has at the end.
 - **Traffic between hosts.** Every packet that was sent is in one row, the runtime's own included.
 
 ## Limits
@@ -81,6 +89,8 @@ itself), `add VARIABLE N` and `set VARIABLE N`. Variables start at 0.
 - A straggler waits for an old host that's down, even if its sender and its actor are both running.
 - Nobody is pushed out to make room, and two full hosts don't trade actors. Room goes to the first
   offer that fits, and not to the one that would save most.
+- A smaller capacity pushes nobody out either. If too few actors leave of their own accord, the change
+  is never made, and the report shows the capacity from before it.
 - With no `capacity`, actors that talk only to each other end up on one host, unless they're `pinned`.
 - Room that's held for an actor stays held while its old host is down or cut off.
 - A host always comes back from a crash, with its disk.
@@ -95,7 +105,8 @@ other way, which stops two actors from swapping places to join each other (src/h
 
 A host with a capacity holds room on its disk before it answers an offer, or else refuses it, and the
 actor tries the next best host. If the actor doesn't come, the host asks the old one, and frees the
-room when that calls the move off (src/host/admission.stet).
+room when that calls the move off (src/host/admission.stet). A host that only gets a capacity later
+in the run does all that from the start, so that it knows who's on the way.
 
 The usual wait before a retry is four times the longest delay. After 16 unanswered retries in a row
 to one correspondent, each wait is twice the last, up to 32 usual waits. So after a long outage,
@@ -129,8 +140,13 @@ mail can take that long to start flowing again (src/host/delivery.stet).
   at, or keeps it in memory if it knows of none. So no hop leads back to an older address
   (src/host/forwarding.stet).
 - The places that a host has given, to its own actors and to those that it holds room for, never add
-  up to more than its capacity. A place is denied exactly when the actor has none and doesn't fit. A
-  call-off frees only room that's held for that very offer (src/room.stet).
+  up to more than its capacity, however that changes. A place is denied exactly when the actor has
+  none, and either it doesn't fit or a change is waiting. A call-off frees only room that's held for
+  that very offer (src/room.stet).
+- Told the time, a host takes on no change of capacity that isn't yet due, and none that's as old as
+  one it has had. Its capacity only changes to the one that's waiting. When it tries a change, that's
+  made exactly if its places fit. A crash leaves all of this as it was. That it picks the latest
+  change, and tries it as soon as it can, is left to the audit (src/room.stet, src/host/admission.stet).
 - A host with a capacity answers an offer only if the actor has a place there, and an offer that it
   doesn't answer changes no actor's plans there. Asked about a move, a host calls it off exactly when
   it has neither an open offer nor a parcel for the host that asked (src/host/admission.stet).
@@ -144,7 +160,7 @@ by a wire that loses, repeats and reorders whatever it's given:
 - Over any number of hosts and moves, an actor is never active on two hosts and never lost, and it
   arrives with exactly the state, mail and timers that it left with (src/proofs/journey.stet).
 - Among any number of actors, those that are on a host or on their way to it never exceed its
-  capacity, and each that sets out finds its room (src/proofs/booking.stet).
+  capacity, however that changes, and each that sets out finds its room (src/proofs/booking.stet).
 
 **Where the proofs stop.** It isn't proved that the hosts and the network together take only the
 models' steps: that a host passes on only real letters, acknowledgements and addresses, each to the
@@ -160,8 +176,11 @@ proved about progress, or about panics.
 - An actor acts only on the one host that has it, and at the end no other host's disk has it active.
 - Each move's savings exceed that actor's cost, and equal the audit's own count of one window's
   messages, with correspondents that were really on the two hosts, or were said to be coming.
-- A host promises only room that it has, and refuses only an actor that doesn't fit. An actor sets
-  out only for room that's still promised to it, so no load exceeds its capacity.
+- A host promises only room that it has, and refuses only an actor that doesn't fit, going by any
+  change that's waiting. An actor sets out only for room that's still promised to it, and a new
+  capacity covers the host's load and its promises, so no load exceeds its capacity.
+- A host makes only the latest change of capacity that's due, once, and at the first moment that it's
+  up and fits it.
 - Each envelope follows its actor's route, so it makes no more hops than the actor has made moves.
   No host is told that an actor has been at an address that it hasn't reached.
 - Each timer, of `after` or of `traffic`, rings once: when it's due, or as soon after that as its
@@ -175,5 +194,5 @@ keep moving (src/progress.tests); that a host takes up its mail, retries and par
 restart; shortening trails; that actors don't swap places; the timetable of retries, and that an
 acknowledgement brings on the other lost messages (src/host.tests); that a seed repeats a run; what
 scripts do, and so an actor's variables; the parser and the report. The tests include made-up worlds
-with every kind of fault, with and without capacities, which are compared with a model or stopped at
-any moment (src/chaos.tests).
+with every kind of fault, with capacities that are fixed, changing or absent, which are compared with
+a model or stopped at any moment (src/chaos.tests).
