@@ -20,6 +20,15 @@ pub type Room {
       or (old @pending is some(next) and @capacity == next and @pending is none)
   }
 
+  // One that's waiting stays until it's made, unless a later one takes its place.
+  claim every method {
+    if @last_due == old @last_due {
+      @pending == old @pending or (@pending is none and @capacity == old @pending)
+    } else {
+      if old @last_due is some(earlier) { @last_due is some(later) and later > earlier }
+    }
+  }
+
 // There's no hold once the actor is here.
 pub data Place { size: ActorSize, hold: Hold? }
 
