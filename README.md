@@ -121,10 +121,10 @@ mail can take that long to start flowing again (src/host/delivery.stet).
 - Each timer that was set is still waiting, or has rung exactly once. Told the time, an actor rings
   all that are due and no others. An `after` timer is set for its delay and leaves one reminder, and
   a timer of `traffic` sends one message (src/actor.stet).
-- Each window's count starts from nothing. An actor departs exactly when an offer that's still open
-  is answered, and that window's savings exceed its cost. The savings are its messages with those
-  whom the new host vouches for, less those with its neighbors and with those said to be coming.
-  There's no other way to depart (src/host/moving.stet).
+- An actor departs exactly when its open offer is answered and the savings exceed its cost, and in no
+  other way. The savings are its messages with those whom the new host vouches for, less those with
+  its neighbors and with those said to be coming. Each window's count starts from nothing, and is the
+  one that its first offer goes by (src/host/moving.stet).
 - A host says that a correspondent is coming exactly when it has that actor's open offer, or else
   its parcel, for the host that asked (src/host/moving.stet).
 - The time that an actor is given to catch up is at least eight times the longest delay if it has
@@ -135,21 +135,21 @@ mail can take that long to start flowing again (src/host/delivery.stet).
   (src/host/delivery.stet).
 - A host only gains an actor from a parcel that's newer than any address it knew, and never turns
   such a parcel away. It only gives one up by saving a parcel with its state, mail and timers, and
-  sends no other parcel. A crash leaves its disk as it was (src/host.stet).
+  sends no other parcel. A crash leaves its disk as it was, the record of its room included
+  (src/host.stet).
 - A host delivers each envelope that it gets, or forwards it to a newer address than it was aimed
   at, or keeps it in memory if it knows of none. So no hop leads back to an older address
   (src/host/forwarding.stet).
-- The places that a host has given, to its own actors and to those that it holds room for, never add
-  up to more than its capacity, however that changes. A place is denied exactly when the actor has
-  none, and either it doesn't fit or a change is waiting. A call-off frees only room that's held for
-  that very offer (src/room.stet).
-- Told the time, a host takes on no change of capacity that isn't yet due, and none that's as old as
-  one it has had. Its capacity only changes to the one that's waiting. When it tries a change, that's
-  made exactly if its places fit. A crash leaves all of this as it was. That it picks the latest
-  change, and tries it as soon as it can, is left to the audit (src/room.stet, src/host/admission.stet).
-- A host with a capacity answers an offer only if the actor has a place there, and an offer that it
-  doesn't answer changes no actor's plans there. Asked about a move, a host calls it off exactly when
-  it has neither an open offer nor a parcel for the host that asked (src/host/admission.stet).
+- In a host's record of its room, the places given to actors never add up to more than the capacity
+  in force. The record denies a place exactly when the actor has none, and either it doesn't fit or a
+  change is waiting. Calling off an offer frees only the room held for that offer (src/room.stet).
+- A host that keeps such a record answers an offer only if the actor has a place in it. An offer that
+  it doesn't answer changes no actor's plans there (src/host/admission.stet).
+- No change of capacity is taken on before it's due. The record never takes one twice, or goes back
+  to an older one. Its capacity only changes to the one that's waiting, and when the host tries that
+  change, it's made exactly if the places fit (src/room.stet, src/host/admission.stet).
+- When a host deals with a question about a move, it calls the move off exactly if it has neither an
+  open offer nor a parcel for the host that asked (src/host/admission.stet).
 - A run only succeeds if its audit was closed at the end, and nothing uses the real clock or the
   machine's random numbers (src/simulation.stet, src/main.stet).
 
@@ -159,15 +159,24 @@ by a wire that loses, repeats and reorders whatever it's given:
   it, and one of the two still has each of the rest (src/proofs/stream.stet).
 - Over any number of hosts and moves, an actor is never active on two hosts and never lost, and it
   arrives with exactly the state, mail and timers that it left with (src/proofs/journey.stet).
-- Among any number of actors, those that are on a host or on their way to it never exceed its
-  capacity, however that changes, and each that sets out finds its room (src/proofs/booking.stet).
+- Among any number of actors, those that are on a host or on their way to it never exceed the
+  capacity in force, and each that sets out finds its room. A smaller capacity that's still waiting
+  isn't in force (src/proofs/booking.stet).
 
-**Where the proofs stop.** It isn't proved that the hosts and the network together take only the
-models' steps: that a host passes on only real letters, acknowledgements and addresses, each to the
-right place, or that no actor makes two offers at one moment. Nor is it proved that a host counts
-each message once, closes a window on time, looks up the right cost, knows who its neighbors are, or
-wakes an actor for its timers and tells it the right time. Those are left to the audit. Nothing is
-proved about progress, or about panics.
+**Where the proofs stop.** They cover the parts, and not all of how a host uses them. These aren't
+proved, and are left to the audit:
+- That a host passes on only real letters, acknowledgements and addresses, each to the right place,
+  as the models assume.
+- That it counts each message once, closes a window on time, goes by the same count after a refusal,
+  looks up the right cost, and knows who its neighbors are.
+- That it wakes an actor for its timers, and goes by the right time.
+- That its record of room has the scenario's capacity, and each of its actors at the right size. So
+  a real run's loads are checked to fit, and not proved to.
+- That it refuses an actor only when the record denies it a place.
+- That it makes the latest change that's due, as soon as it can, and that starting again after a
+  crash undoes none.
+
+Nothing is proved about progress, or about panics.
 
 **Checked on every run,** by an audit that keeps its own books from the hosts' events and packets
 (src/audit.stet):
@@ -187,12 +196,19 @@ proved about progress, or about panics.
   actor is active.
 - No message or timer is missing at the end.
 
-**Only tested:** choosing the best host, and the next best after a refusal; that room that isn't
-used is freed, and within 40 usual waits; that two actors meet where there's room; that everything
-arrives in the end, even after a long outage, and soon after the faults are over, even if its actors
-keep moving (src/progress.tests); that a host takes up its mail, retries and parcels again after a
-restart; shortening trails; that actors don't swap places; the timetable of retries, and that an
-acknowledgement brings on the other lost messages (src/host.tests); that a seed repeats a run; what
-scripts do, and so an actor's variables; the parser and the report. The tests include made-up worlds
-with every kind of fault, with capacities that are fixed, changing or absent, which are compared with
-a model or stopped at any moment (src/chaos.tests).
+**Only tested:**
+- Choosing the best host, and the next best after a refusal. That two actors meet where there's room,
+  and don't swap places.
+- That no actor makes two offers at one moment, which the model of loads assumes.
+- That a host replies to each offer and deals with each question about a move. That room that isn't
+  used is freed, and within 40 usual waits.
+- That everything arrives in the end, even after a long outage, and soon after the faults are over,
+  even if its actors keep moving (src/progress.tests).
+- That a host takes up its mail, retries and parcels again after a restart.
+- The timetable of retries, and that an acknowledgement brings on the other lost messages
+  (src/host.tests).
+- Shortening trails, that a seed repeats a run, what scripts do (and so an actor's variables), the
+  parser and the report.
+
+The tests include made-up worlds with every kind of fault, and with capacities that are fixed,
+changing or absent. They're compared with a model, or stopped at any moment (src/chaos.tests).
