@@ -104,6 +104,43 @@ test "no message waits more than 200ms, even for an actor that never stops movin
   expect longest_wait(restless_world(seed)) <= 200ms
 }
 
+// The job visits each shard in turn, on a host of its own. At `calm`, when the job has finished,
+// the boss writes to its first address. A usual wait is 4ms.
+fn trail_world(shards: Size, calm: Duration, edit rng: random.Rng) -> Text {
+  var text = """
+    hosts home first {List.filled_by(shards, shard => "h{shard}").join(" ")}
+    delay 1us to 1ms
+    duplicate {rng.below(30)}%
+    window 5ms
+    cost 0
+    actor boss at home pinned
+      traffic job status every 1ms from {calm.ms()}ms until {calm.ms() + rng.between(1, 3)}ms
+    actor job at first
+
+    """
+
+  for shard in 0..shards {
+    text.add("traffic s{shard} scan every 10ms from {shard * 100}ms until {shard * 100 + 100}ms\n")
+  }
+
+  for shard in 0..shards { text.add("actor s{shard} at h{shard} pinned\n") }
+  text
+}
+
+// A hop may cost as many tries as it takes to get three packets in a row through. Luck is allowed
+// for by doubling that, and adding 30 hops. Tries are at most 32 usual waits apart.
+test "under steady losses, each move on a trail only adds to a message's wait" (seed: Int) {
+  set_time_limit(120s)
+  var rng = random.new(seed)
+  shards = rng.between(1, 60)
+  loss = rng.between(0, 60)
+  tries = (2 * (shards + 30) * 100.pow(3)).ceil_div((100 - loss).pow(3))
+  allowed = 4ms * 32 * tries
+  calm = 1m
+  text = "{trail_world(shards, calm, edit rng)}loss {loss}%\nrun {(calm + allowed * 2).ms()}ms"
+  expect longest_wait(text, calm) <= allowed
+}
+
 // The cart's offer reaches b at 105ms, and with no fault, its parcel does at 115ms. A usual wait is
 // 20ms. The doc's offer comes just 40 of them after the fault is over.
 test "once the faults are over, room that wasn't used is free within 40 usual waits" {
