@@ -14,7 +14,8 @@
 4. A move or a restart loses nothing: not the actor, its state, its unread mail or its timers. A
    timer rings once, and never early.
 5. A message sent to an old address still arrives, despite losses and restarts, and is never
-   forwarded in a circle.
+   forwarded in a circle. Under steady losses, each move on its trail adds to its wait, and doesn't
+   multiply it.
 6. Once the faults are over, waiting messages get through, however often their actors move.
 7. The same scenario and seed always give the same report.
 8. However long an outage lasts, once it's over, a waiting actor tries again within 32 usual waits,
@@ -44,6 +45,9 @@
 - Savings and costs are counted in messages, and a move has to pay for itself within one `window`.
 - A message counts in the window in which it's sent or received, even if it's part of a backlog.
 - Each actor decides alone whether to move.
+- Only a retry shortens a trail on its way, and only from its second hop on. Each such hop costs one
+  more packet, unless that host doesn't yet know that the actor reached the next one. That packet
+  isn't retried, and doesn't change the sender's count of retries.
 - A straggler waits for an old host that's down, even if its sender and its actor are both running.
 - A host has a disk, which it writes in one piece at each step, before it sends anything. It always
   comes back from a crash, with that disk. The room that it holds is on the disk.

@@ -72,7 +72,7 @@ itself), `add VARIABLE N` and `set VARIABLE N`. Variables start at 0.
   old one. `mail` and `timers` are what it took along, and `pause` is how long it was active
   nowhere, exactly, in milliseconds with three decimals. It's `unfinished` if the run ended first.
 - **Forwarding.** A straggler is a message or an acknowledgement that was sent to an old address. A
-  shortcut is taken when a host on the trail is pointed straight at the actor.
+  shortcut is taken when a host on the trail is pointed further along it, or straight at the actor.
 - **Hosts.** `start`, `peak` and `end` are loads: the total size of the host's actors, without room
   that's only held. An actor counts at its new host from the moment that it sets out. `refused` is
   how many different actors the host turned away. `capacity` is the one that it has at the end.
@@ -102,6 +102,11 @@ are numbered from sender to receiver, and retried until acknowledged (src/channe
 includes the number of moves that the actor has made, so old news and repeated parcels are harmless
 (src/custody.stet). Before a move, the new host confirms who is really there and who is coming the
 other way, which stops two actors from swapping places to join each other (src/host/moving.stet).
+
+A straggler that reaches its actor has the hosts on its trail pointed straight there. A retry doesn't
+have to get that far: each later host that forwards it tells the first one where it went next. So the
+next try starts further on, and under steady losses the wait is in proportion to the trail
+(src/host/forwarding.stet).
 
 A host with a capacity holds room on its disk before it answers an offer, or else refuses it, and the
 actor tries the next best host. If the actor doesn't come, the host asks the old one, and frees the
@@ -203,7 +208,8 @@ Nothing is proved about progress, or about panics.
 - That a host replies to each offer and deals with each question about a move. That room that isn't
   used is freed, and within 40 usual waits.
 - That everything arrives in the end, even after a long outage, and soon after the faults are over,
-  even if its actors keep moving (src/progress.tests).
+  even if its actors keep moving. That under steady losses, each move on a trail only adds to a
+  message's wait (src/progress.tests).
 - That a host takes up its mail, retries and parcels again after a restart.
 - The timetable of retries, and that an acknowledgement brings on the other lost messages
   (src/host.tests).

@@ -72,6 +72,12 @@ pub fn Custody.learn(edit self, seen: Address) -> ignorable Bool {
   true
 }
 
+// Returns the address, if other hosts may learn it. While there's a parcel, the actor may not have
+// got there, and a new host that had learned the address would take the parcel for a repeat.
+pub fn Custody.sighting(self) -> Address? {
+  if @parcel is none { @address } else { none }
+}
+
 pub type Route = deliver | forward(to: Address) | wait
 
 // Decides what to do with a message that was sent to this host, for the address `aim`.

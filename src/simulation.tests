@@ -499,6 +499,24 @@ test "an old host still forwards after a restart, and despite losses" (seed: Int
   expect result.variables(cart) == [156]
 }
 
+// Host a points to c, and c to d, but that link is cut. The first retry sets out at 1020ms.
+test "a retry that doesn't get all the way still shortens the trail, by one packet" {
+  result = Run("{tour}\ndelay 5ms\ncut c d at 1s for 1h")
+  expect result.entries.any(entry => {
+    entry == Entry { at: 1035ms, host: HostId(0), event: :shortened(cart, HostId(3)) }
+  })
+
+  expect result.trails_after(1s) == ["a", "a"] and result.variables(cart) == [156]
+  expect result.simulation.network.packets(:shortcut) == 2
+}
+
+// The cart's parcel for d is lost until 1500ms, so only c may know that address.
+test "a trail isn't shortened to a host that its actor hasn't reached" {
+  result = Run("{tour}\ndelay 5ms\ncut c d at 472ms for 1028ms")
+  expect result.entries.any(entry => entry.event is :arrived(_) and entry.at > 1500ms)
+  expect result.variables(cart) == [156]
+}
+
 // The cart piles up timers or unread mail, and carries them through many moves or restarts.
 test "a run's appointments stay in proportion to what happens in it" (seed: Int) {
   var rng = random.new(seed)

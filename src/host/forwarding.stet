@@ -1,7 +1,8 @@
 // Passes stragglers along the trail that an actor has left, and shortens that trail.
 //
 // Every envelope has its sender's address, so an acknowledgement tells the first host where to
-// write next time. A shortcut does the same for the hosts in between.
+// write next time. A shortcut does the same for the hosts in between. Both need a straggler that
+// has got all the way, so a retry also shortens the trail behind it as it goes.
 part of host
 
 // What's waiting is only kept in memory. It hasn't been acknowledged, so its sender still has it.
@@ -15,7 +16,11 @@ fn Host.receive(edit self, envelope: Envelope) {
   claim if Host.deliver never called {
     known = @disk[envelope.to].address
     if known.moves > envelope.aim.moves {
-      @effects.size == old @effects.size + 1
+      // Nothing else is sent, except that a later hop may give the first host that address.
+      (@effects.size == old @effects.size + 1
+          or (@effects.size == old @effects.size + 2
+            and envelope.trail.first() is some(first)
+            and @effects[old @effects.size] == :transmit(first, :shortcut(envelope.to, known))))
         and @effects.last() is some(:transmit(host, :envelope(next)))
         and host == known.host
         and next.aim == known
@@ -33,10 +38,19 @@ fn Host.receive(edit self, envelope: Envelope) {
       @deliver(envelope)
     }
     :forward(aim) => {
+      if envelope.content is :retry(_) { @shorten_behind(envelope) }
       @transmit(aim.host, :envelope(Envelope { ..envelope, aim, trail: envelope.trail + [@id] }))
     }
     :wait => @waiting.get_or_insert(envelope.to, []).push(envelope)
   }
+}
+
+// Points the trail's first host past this one, so that the next try needn't survive the same hops
+// again. It's not the sender's host that's told, since the sender may move, and others may write.
+fn Host.shorten_behind(edit self, envelope: Envelope) {
+  first = envelope.trail.first() else return
+  address = @disk[envelope.to].sighting() else return
+  if first != @id { @transmit(first, :shortcut(envelope.to, address)) }
 }
 
 // The last host on the trail already points here. A shortcut isn't retried, because a later

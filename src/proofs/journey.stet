@@ -54,6 +54,13 @@ pub type Journey {
     }
   }
 
+  // Only the host with its parcel knows an address that the actor hasn't reached.
+  claim every custody in @hosts {
+    custody.parcel is not none
+      or custody.address.moves < @route.size - 1
+      or @hosts[@route[@route.size - 1]].actor is not none
+  }
+
   claim every parcel in @parcels { is_on(@route, parcel.to) }
   claim every parcel in @parcels {
     @hosts[@route[@route.size - 1]].actor is not none or is_current(@route, @latest, parcel)
@@ -130,6 +137,11 @@ pub fn Journey.deliver_parcel(edit self, which: Size) {
 // The host that has the actor puts its address on a message.
 pub fn Journey.announce(edit self, host: Size) {
   if @hosts[host].actor is not none { @sightings.push(@hosts[host].address) }
+}
+
+// Any host passes on what it knows, to shorten a trail.
+pub fn Journey.pass_on(edit self, host: Size) {
+  if @hosts[host].sighting() is some(seen) { @sightings.push(seen) }
 }
 
 pub fn Journey.deliver_sighting(edit self, host: Size, which: Size) {
