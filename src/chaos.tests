@@ -4,7 +4,8 @@
 // what each actor must have counted.
 import random
 import ./parser
-import ./scenario { ActorId, Change, HostId, Scenario }
+import ./protocol { Purpose }
+import ./scenario { ActorId, Change, Crash, Cut, HostId, Scenario, Span }
 import ./simulation
 
 type World { text: Text, expected: List<List<i128>> }
@@ -244,4 +245,54 @@ test "a world that's stopped at any moment has lost nothing" (seed: Int, length:
     scenario = Scenario { ..World(seed).scenario(seed, capacities), length: length * 1ms }
     expect is_within_capacity(simulation.run(scenario, seed, _ => {}))
   }
+}
+
+// Adds an outage that never ends. It begins around one of the world's moves, if there are any.
+fn stranded(take scenario: Scenario, seed: Int) -> Scenario {
+  var rng = random.new(seed), moves = List<(Duration, HostId, HostId)>()
+  _ = simulation.run(scenario, seed, entry => {
+    if entry.event is :departed(_, move, _) { moves.push((entry.at, move.from, move.to)) }
+  })
+
+  (at, from, to) = rng.choice(moves) else (0s, HostId(0), HostId(1))
+  span = Span { start: max(at + rng.between(-5, 5) * 1ms, 0s), end: 1h }
+  match rng.below(3) {
+    0 => scenario.crashes.push(Crash { host: from, span })
+    1 => scenario.crashes.push(Crash { host: to, span })
+    else => scenario.cuts.push(Cut { one: from, other: to, span })
+  }
+
+  scenario
+}
+
+// How many parcels, holds and outboxes are waiting for an answer.
+fn unanswered(outcome: simulation.Simulation) -> Int {
+  var count = 0
+  for host in outcome.hosts {
+    for index in 0..outcome.scenario.actors.size {
+      id = ActorId(index)
+      if host.parcel(id) is not none { count += 1 }
+      if host.room?.held_for(id) is not none { count += 1 }
+      actor = host.active(id) else continue
+      count += actor.outboxes.count((_, outbox) => not outbox.unacked.is_empty())
+    }
+  }
+
+  count
+}
+
+// Leaves out the packets that are only ever sent because another has arrived.
+fn unprompted_packets(outcome: simulation.Simulation) -> Int {
+  prompted = [Purpose.ack, :forward, :shortcut].sum(purpose => outcome.network.packets(purpose))
+  outcome.network.all_packets() - prompted
+}
+
+// After five minutes, all that can be done has been.
+test "in a long outage, whatever is waiting sends one packet in 32 usual waits" (seed: Int) {
+  set_time_limit(120s)
+  scenario = stranded(World(seed).scenario(seed, :cramped), seed)
+  long_wait = scenario.delay.max * 4 * 32
+  early = simulation.run(Scenario { ..scenario, length: 5m }, seed, _ => {})
+  late = simulation.run(Scenario { ..scenario, length: 5m + long_wait * 10 }, seed, _ => {})
+  expect unprompted_packets(late) - unprompted_packets(early) <= unanswered(early) * 10
 }
