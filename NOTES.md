@@ -19,9 +19,10 @@
 6. Once the faults are over, waiting messages get through, however often their actors move.
 7. The same scenario and seed always give the same report.
 8. However long an outage lasts, once it's over, a waiting actor tries again within 32 usual waits,
-   and all its messages are handled, once and in order.
-9. Where no actor has to retry 16 times in a row, mail gets through as soon as it would if retries
-   never slowed down.
+   and all its messages are handled, once and in order. An actor in transit is sent again within 32
+   usual waits too.
+9. Where no actor has to retry 16 times in a row, and no parcel goes again more than 16 times in a
+   row, mail gets through as soon as it would if retries never slowed down.
 10. No host's load ever exceeds its capacity, whatever is lost, repeated or restarted. An actor sets
     out only if room is held for it, and finds it there however long it's delayed.
 11. Room is never lost for good: within 40 usual waits of the faults being over, a host holds none
@@ -41,7 +42,8 @@
   usual waits, however long it had grown. At the usual pace, the next retry takes all those that
   were sent before its wait began. Otherwise a retry is one message. Either kind counts as one.
 - "Within two usual waits" holds only after a wait that has grown. At the usual pace, it can be 2.5.
-- A parcel goes again after each usual wait, and never slows down.
+- A parcel goes again on the same timetable, with a count of its own. Only the old host's restart
+  brings one forward: it goes at once, and the count starts again.
 - Savings and costs are counted in messages, and a move has to pay for itself within one `window`.
 - A message counts in the window in which it's sent or received, even if it's part of a backlog.
 - Each actor decides alone whether to move.

@@ -115,7 +115,8 @@ in the run does all that from the start, so that it knows who's on the way.
 
 The usual wait before a retry is four times the longest delay. After 16 unanswered retries in a row
 to one correspondent, each wait is twice the last, up to 32 usual waits. So after a long outage,
-mail can take that long to start flowing again (src/host/delivery.stet).
+mail can take that long to start flowing again (src/host/delivery.stet). The parcel that carries an
+actor keeps to the same timetable, unless its old host restarts, which sends it at once.
 
 ## What's proved, and what isn't
 
@@ -138,6 +139,8 @@ mail can take that long to start flowing again (src/host/delivery.stet).
 - When a retry is set, it's for at most 32 usual waits away, and for exactly one if fewer than 16
   have been counted as unanswered. Setting it and counting them are only tested
   (src/host/delivery.stet).
+- Each time that a host sends a parcel, it sets the next try for at most 32 usual waits away. That the
+  try is then made is only tested (src/host/moving.stet).
 - A host only gains an actor from a parcel that's newer than any address it knew, and never turns
   such a parcel away. It only gives one up by saving a parcel with its state, mail and timers, and
   sends no other parcel. A crash leaves its disk as it was, the record of its room included
@@ -211,8 +214,8 @@ Nothing is proved about progress, or about panics.
   even if its actors keep moving. That under steady losses, each move on a trail only adds to a
   message's wait (src/progress.tests).
 - That a host takes up its mail, retries and parcels again after a restart.
-- The timetable of retries, and that an acknowledgement brings on the other lost messages
-  (src/host.tests).
+- The timetable of retries and parcels, and that an acknowledgement brings on the other lost messages
+  (src/host.tests). That nothing floods the network in a long outage (src/chaos.tests).
 - Shortening trails, that a seed repeats a run, what scripts do (and so an actor's variables), the
   parser and the report.
 

@@ -48,7 +48,7 @@ type Chore =
   | retry(peer: ActorId)
   | close_window
   | expire_proposal(made_at: Duration)
-  | send_parcel
+  | send_parcel(unanswered: Size)
   | inquire(hold: Hold, unanswered: Size)
 
 pub fn Host.new(id: HostId, scenario: Frozen<Scenario>) -> Host {
@@ -136,7 +136,7 @@ pub fn Host.parcel(self, id: ActorId) -> read Parcel? { (try @disk.get(id)).parc
 fn Host.resume(edit self, id: ActorId) {
   claim @has_same_actors(old self)
 
-  @send_parcel(id)
+  @send_parcel(id, 0)
   if @held_for(id) is some(hold) { @watch_hold(id, hold, 0) }
   actor = @active(id) else return
   peers = actor.outboxes.keys()
@@ -173,7 +173,7 @@ fn Host.attend(edit self, alarm: Alarm) {
     :retry(peer) => @retry(id, peer)
     :close_window => @close_window(id)
     :expire_proposal(made_at) => @withdraw(id, made_at)
-    :send_parcel => @send_parcel(id)
+    :send_parcel(unanswered) => @send_parcel(id, unanswered)
     :inquire(hold, unanswered) => @inquire(id, hold, unanswered)
   }
 }

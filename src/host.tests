@@ -527,6 +527,43 @@ test "an actor finds its room, however long it's delayed and whoever restarts" {
   expect rig.refusals() == [ann] and rig.hosts[0].active(cart) is not none
 }
 
+// The cart sets out at 50ms, and every parcel is lost. All else gets through, which includes the
+// new host's inquiries and the stragglers from bo. The usual wait is 20ms.
+test "a parcel keeps to the timetable, and only its old host's restart brings it on" (seed: Int) {
+  set_time_limit(120s)
+  var rng = random.new(seed)
+  var rig = Rig("""
+    hosts east west north
+    window 50ms
+    cost 0
+    capacity 5
+    actor cart at west
+      traffic db put at 0s
+    actor db at east pinned
+    actor bo at north pinned
+      traffic cart put every {rng.between(50, 500)}ms from 100ms
+    """)
+  rig.run_until(49ms)
+  rig.wait_until(50ms)
+  rig.negotiate(cart)
+  var since = 50ms, sent = 0
+  for tick in 5..400 {
+    rig.wait_until(tick * 10ms)
+    is_due = rig.now == since + 20ms * timetable(sent)
+    expect rig.wire.count(entry => entry.1 is :parcel(_)) == Int(is_due)
+    if is_due { sent += 1 }
+    rig.wire.retain(entry => entry.1 is not :parcel(_))
+    rig.deliver_all()
+    if rng.below(100) > 0 { continue }
+    host = HostId(rng.below(3))
+    rig.restart(host)
+    if host != HostId(1) { continue }
+    _ = rig.intercept(packet => packet is :parcel(_))
+    since = rig.now
+    sent = 1
+  }
+}
+
 // Lets time pass, on a network that loses nothing.
 fn Rig.run_until(edit self, time: Duration) {
   while @now < time {

@@ -104,7 +104,7 @@ fn pauses(report: Str) -> List<Text> {
   rows.map(row => "{row.words().last() else panic("the row isn't blank")}")
 }
 
-// The second parcel is lost until the cut is over, and is sent again every 1200us.
+// The second parcel is lost until the cut is over, and next goes after 1,006 usual waits of 1200us.
 const fast_moves = """
   hosts a b c
   delay 300us
@@ -119,7 +119,7 @@ const fast_moves = """
 
 test "a pause is given to the microsecond, unless the move is unfinished" with scenarios {
   with_tool(() => {
-    expect pauses(run_command("", input: fast_moves).stdout) == ["0.300ms", "1,200.300ms"]
+    expect pauses(run_command("", input: fast_moves).stdout) == ["0.300ms", "1,207.500ms"]
     expect pauses(run_command("", input: "{fast_moves}\nrun 1s").stdout)
       == ["0.300ms", "unfinished"]
   })

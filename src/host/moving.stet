@@ -163,7 +163,7 @@ fn Host.take_answer(edit self, answer: Answer) {
   _ = @stays.swap_remove(id)
   @announce(:departed(id, move, luggage))
   @resize()
-  @send_parcel(id)
+  @send_parcel(id, 0)
 }
 
 // Leaves out the correspondents on other hosts, whose messages cross the network either way. One
@@ -207,10 +207,18 @@ spec fn Host.gain(self, count: MapEntry<ActorId, Size>, answer: Answer) -> Int {
   if answer.staying.has(count.key) { count.value } else { 0 }
 }
 
-fn Host.send_parcel(edit self, id: ActorId) {
+// A parcel keeps to the timetable of retries. Its count is only in the alarm, so a restart begins
+// it again.
+fn Host.send_parcel(edit self, id: ActorId, unanswered: Size) {
+  // A parcel that's on disk is always set to go again, and at most 32 usual waits from now.
+  claim if (old self).parcel(id) is not none { Host.set_alarm called }
+  claim before Host.set_alarm(_, at, actor, chore) {
+    actor == id and chore is :send_parcel(_) and at <= old @now + old @scenario.delay.max * 4 * 32
+  }
+
   parcel = @disk[id].parcel else return
   @transmit(parcel.to.host, :parcel(Shipment { actor: id, from: @id, parcel }))
-  @set_alarm(@now + @timeout(), id, :send_parcel)
+  @set_alarm(@now + @timeout() * usual_waits(unanswered), id, :send_parcel(unanswered + 1))
 }
 
 // A repeat gets a receipt too, since the first one may have been lost.
