@@ -8,11 +8,11 @@ import ./protocol { Purpose }
 import ./scenario { ActorId, Change, Crash, Cut, HostId, Scenario, Span }
 import ./simulation
 
-type World { text: Text, expected: List<List<i128>> }
+pub type World { text: Text, expected: List<List<i128>> }
 
 // Each worker counts a job, replies, and reminds itself to pass the job to a later worker. There's
 // one more actor for each host, which is pinned there and sends jobs.
-fn World.new(seed: Int) -> World {
+pub fn World.new(seed: Int) -> World {
   var rng = random.new(seed)
   hosts = rng.between(2, 9)
   workers = rng.between(1, 6)
@@ -94,9 +94,9 @@ fn resized(take scenario: Scenario, seed: Int) -> Scenario {
   scenario
 }
 
-type Capacities = unlimited | cramped | changing
+pub type Capacities = unlimited | cramped | changing
 
-fn World.scenario(self, seed: Int, capacities: Capacities) -> Scenario {
+pub fn World.scenario(self, seed: Int, capacities: Capacities) -> Scenario {
   scenario = parser.parse(@text)
   match capacities {
     :unlimited => scenario
@@ -236,7 +236,7 @@ test "in a trace, no load exceeds its capacity, and no change is early or repeat
   }
 }
 
-type Milliseconds = Int where 1 <= it <= 1000
+pub type Milliseconds = Int where 1 <= it <= 1000
 
 // The audit's closing check finds nothing to look at in a world that has gone quiet.
 test "a world that's stopped at any moment has lost nothing" (seed: Int, length: Milliseconds) {

@@ -1,0 +1,58 @@
+// These tests stop the made-up worlds at any moment, and hold the report against what happened.
+import ./chaos { Milliseconds, World }
+import ./simulation { Entry }
+
+type Stopped { outcome: Simulation, entries: List<Entry>, lines: List<Text> }
+
+fn Stopped.new(seed: Int, length: Milliseconds) -> Stopped {
+  scenario = Scenario { ..World(seed).scenario(seed, :changing), length: length * 1ms }
+  var entries = List<Entry>(), history = History()
+  outcome = simulation.run(scenario, seed, entry => {
+    entries.push(entry)
+    history.record(entry)
+  })
+
+  baseline = simulation.run(scenario.without_moves(), seed, _ => {})
+  lines = report(outcome, history, baseline).lines().map(line => copy line)
+  Stopped { outcome, entries, lines }
+}
+
+// Returns the lines after the last that fits, as far as the end of its section.
+fn Stopped.lines_after(self, fits: fn(Str) -> Bool) -> List<Text> {
+  rest = @lines[(@lines.find_last_where(line => fits(line)) else panic("no line fits")) + 1..]
+  rest[..rest.find_where(line => line.is_empty()) else rest.size]
+}
+
+// This goes by the trace for what was made, and by the disks for who takes up the room.
+test "each host's latest due change was made, or else is reported" (
+  seed: Int,
+  length: Milliseconds,
+) {
+  set_time_limit(120s)
+  run = Stopped(seed, length)
+  scenario = run.outcome.scenario
+  var expected = List<Text>()
+  for index, name in scenario.hosts {
+    host = HostId(index)
+    changes = scenario.changes.get(host) else continue
+    due = changes.last_where(change => change.at < scenario.length) else continue
+    is_made = run.entries.any(entry => {
+      entry.host == host and entry.at >= due.at and entry.event == :resized(due.capacity)
+    })
+
+    if is_made { continue }
+    var load = 0, held = 0
+    for actor, script in scenario.actors {
+      if run.outcome.find(ActorId(actor)).host == host {
+        load += script.size
+      } else if run.outcome.hosts[index].room?.held_for(ActorId(actor)) is not none {
+        held += script.size
+      }
+    }
+
+    reason = "load {load}, room held {held}"
+    expected.push("  {name} is still waiting for a capacity of {due.capacity} ({reason}).")
+  }
+
+  expect run.lines_after(line => line == "Hosts")[1 + scenario.hosts.size..] == expected
+}
