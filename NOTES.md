@@ -1,11 +1,7 @@
 # Notes
 
 ## Open questions about the spec
-- What should a host do when its new capacity is less than its load and the room that it holds? To
-  change on time would break rule 10, and nobody is pushed out. So "as soon afterwards as it can" is
-  taken to cover this: the change waits until they fit, and meanwhile the host refuses new offers.
-  If too few actors ever leave, it's never made, and the Hosts table shows the old capacity, with no
-  word of the change. Is that what's wanted, and should the report mention a change that's waiting?
+None.
 
 ## Rules that must always hold
 1. An actor handles each sender's messages once, and in the order sent, however often either moves.

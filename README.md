@@ -76,6 +76,9 @@ itself), `add VARIABLE N` and `set VARIABLE N`. Variables start at 0.
 - **Hosts.** `start`, `peak` and `end` are loads: the total size of the host's actors, without room
   that's only held. An actor counts at its new host from the moment that it sets out. `refused` is
   how many different actors the host turned away. `capacity` is the one that it has at the end.
+  Under the table, each host whose latest due change isn't made has a line, even if it's down:
+  `b is still waiting for a capacity of 2 (load 1, room held 3).` That load is `end`, and the room is
+  held for actors that haven't set out for it.
 - **Traffic between hosts.** Every packet that was sent is in one row, the runtime's own included.
 
 ## Limits
@@ -90,7 +93,7 @@ itself), `add VARIABLE N` and `set VARIABLE N`. Variables start at 0.
 - Nobody is pushed out to make room, and two full hosts don't trade actors. Room goes to the first
   offer that fits, and not to the one that would save most.
 - A smaller capacity pushes nobody out either. If too few actors leave of their own accord, the change
-  is never made, and the report shows the capacity from before it.
+  is never made, and the report says that it's still waiting.
 - With no `capacity`, actors that talk only to each other end up on one host, unless they're `pinned`.
 - Room that's held for an actor stays held while its old host is down or cut off.
 - A host always comes back from a crash, with its disk.

@@ -61,7 +61,25 @@ fn hosts(run: Simulation, history: History) -> Text {
     ])
   }
 
-  section("Hosts", rows, [:left, :right, :right, :right, :right, :right])
+  section("Hosts", rows, [:left, :right, :right, :right, :right, :right]) + waiting_changes(run)
+}
+
+// A host that's down may not have heard of its change, so this goes by the scenario.
+fn waiting_changes(run: Simulation) -> Text {
+  var text = ""
+  for index, name in run.scenario.hosts {
+    host = HostId(index)
+    change = run.scenario.final_change(host) else continue
+    if run.hosts[index].room is some(room) and room.has_made(change) { continue }
+    capacity = change.capacity.with_commas()
+    load = run.audit.loads[index].now.with_commas()
+    held = run.audit.room_held(host).with_commas()
+    text.add(
+      "  {name} is still waiting for a capacity of {capacity} (load {load}, room held {held}).\n"
+    )
+  }
+
+  text
 }
 
 fn moves(scenario: Scenario, history: History) -> Text {

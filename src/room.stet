@@ -123,6 +123,9 @@ pub fn Room.resize(edit self) -> Capacity? {
   capacity
 }
 
+// Says whether the capacity in force is from that change.
+pub fn Room.has_made(self, change: Change) -> Bool { @last_due == change.at and @pending is none }
+
 // Nobody else has gained or lost a place since `before`.
 spec fn Room.keeps_others(self, before: Room, id: ActorId) -> Bool {
   every other: ActorId {

@@ -78,8 +78,11 @@ pub fn Scenario.capacity_of(self, host: HostId) -> Capacity? {
 
 // Says whether the host has a capacity, or is due to be given one before the run ends.
 pub fn Scenario.is_ever_limited(self, host: HostId) -> Bool {
-  @capacity_of(host) is not none or @latest_change(host, @length - 1us) is not none
+  @capacity_of(host) is not none or @final_change(host) is not none
 }
+
+// The last of the host's changes that falls due before the run ends.
+pub fn Scenario.final_change(self, host: HostId) -> Change? { @latest_change(host, @length - 1us) }
 
 // The last of the host's changes that has fallen due by `now`.
 pub fn Scenario.latest_change(self, host: HostId, now: Duration) -> Change? {

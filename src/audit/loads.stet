@@ -49,6 +49,9 @@ fn Audit.resize(edit self, host: HostId, capacity: Capacity) {
   limit.pending = none
 }
 
+// The room that a host holds for actors that haven't set out for it.
+pub fn Audit.room_held(self, host: HostId) -> Int { @promised[Int(host)].size }
+
 fn Audit.taken(self, host: HostId) -> Int { @loads[Int(host)].now + @promised[Int(host)].size }
 
 // An offer is judged by the latest change that's due, even if that has to wait.
