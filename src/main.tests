@@ -1195,3 +1195,180 @@ test "each host whose latest due change isn't made gets a line" with scenarios {
     expect run_command("", input: input) == CommandResult { stdout }
   })
 }
+
+test "the summary says which hosts are still down, and what's overdue" with scenarios {
+  input = """
+    hosts a b c
+    delay 5ms
+    run 24h
+    crash c at 0s for 24h
+    crash a at 1s for 25h
+    crash b at 24h for 1s
+    actor db at b pinned
+      traffic ann start at 0s
+    actor ann at a pinned
+      traffic db put every 10ms until 10s
+      traffic db put at 24h
+      on start: after 2s bill; after 24h bill
+    actor cy at c pinned
+      traffic db put every 1us
+    """
+  stdout = """
+    Ran 3 actors on 3 hosts for 86400s.
+    Messages: 101 sent, 101 handled once and in order, 0 still waiting.
+    Faults: 0 packets lost, 0 duplicated, 2 crashes.
+    Still down: a, c.
+    Overdue: 86,400,000,900 messages of traffic and 1 timer.
+
+    Moves
+      none
+
+    Forwarding
+      no stragglers delivered
+
+    Actors
+      actor  host  state
+      db     b
+      ann    a
+      cy     c
+
+    Hosts
+      host  capacity  start  peak  end  refused
+      a         none      1     1    1        0
+      b         none      1     1    1        0
+      c         none      1     1    1        0
+
+    Traffic between hosts
+                         without moves  with moves  saved
+      messages                     101         101      0
+      acknowledgements             101         101      0
+      retries                        0           0      0
+      forwarding hops                0           0      0
+      shortening trails              0           0      0
+      arranging moves                0           0      0
+      all packets                  202         202      0
+
+    0 moves saved 0 of the 101 messages between hosts, for a stated cost of 0.
+
+    """
+  with_tool(() => {
+    expect run_command("", input: input) == CommandResult { stdout }
+  })
+}
+
+test "a host that's down waits for its capacity too, and so does one that holds room"
+    with scenarios {
+  input = """
+    hosts a b
+    delay 5ms
+    capacity b 5
+    capacity b 2 at 1s
+    capacity a 9 at 2s
+    crash a at 508ms for 1h
+    actor ann at b pinned
+      traffic cart put every 10ms until 500ms
+    actor cart at a size 3
+    """
+  stdout = """
+    Ran 2 actors on 2 hosts for 10s.
+    Messages: 50 sent, 50 handled once and in order, 0 still waiting.
+    Faults: 0 packets lost, 0 duplicated, 1 crash.
+    Still down: a.
+
+    Moves
+      none
+
+    Forwarding
+      no stragglers delivered
+
+    Actors
+      actor  host  state
+      ann    b
+      cart   a
+
+    Hosts
+      host  capacity  start  peak  end  refused
+      a         none      3     3    3        0
+      b            5      1     1    1        0
+      a is still waiting for a capacity of 9 (load 3, room held 0).
+      b is still waiting for a capacity of 2 (load 1, room held 3).
+
+    Traffic between hosts
+                         without moves  with moves  saved
+      messages                      50          50      0
+      acknowledgements              50          50      0
+      retries                        0           0      0
+      forwarding hops                0           0      0
+      shortening trails              0           0      0
+      arranging moves                0          35    -35
+      all packets                  100         135    -35
+
+    0 moves saved 0 of the 50 messages between hosts, for a stated cost of 0.
+
+    """
+  with_tool(() => {
+    expect run_command("", input: input) == CommandResult { stdout }
+  })
+}
+
+test "nothing is overdue if a host that's down has no traffic or timers" with scenarios {
+  input = """
+    hosts a b
+    delay 5ms
+    run 4s
+    crash b at 1ms for 1h
+    crash a at 2s for 100ms
+    actor ann at a pinned
+      traffic db put at 10ms
+    actor db at b pinned
+      on put: add rows 1
+    """
+  stdout = """
+    Ran 2 actors on 2 hosts for 4s.
+    Messages: 1 sent, 0 handled once and in order, 1 still waiting.
+    Faults: 0 packets lost, 0 duplicated, 2 crashes.
+    Still down: b.
+
+    Moves
+      none
+
+    Forwarding
+      no stragglers delivered
+
+    Actors
+      actor  host  state
+      ann    a
+      db     b     rows=0
+
+    Hosts
+      host  capacity  start  peak  end  refused
+      a         none      1     1    1        0
+      b         none      1     1    1        0
+
+    Traffic between hosts
+                         without moves  with moves  saved
+      messages                       1           1      0
+      acknowledgements               0           0      0
+      retries                       42          42      0
+      forwarding hops                0           0      0
+      shortening trails              0           0      0
+      arranging moves                0           0      0
+      all packets                   43          43      0
+
+    0 moves saved 0 of the 1 message between hosts, for a stated cost of 0.
+
+    """
+  with_tool(() => {
+    expect run_command("", input: input) == CommandResult { stdout }
+  })
+}
+
+test "overdue traffic is counted exactly, even past 64 bits" with scenarios {
+  length = "1000000000000000000us"
+  traffic = "traffic ann hi every 1us\n".repeat(20)
+  input = "hosts a\nrun {length}\ncrash a at 0s for {length}\nactor ann at a\n{traffic}"
+  with_tool(() => {
+    expect run_command("", input: input).stdout
+      .contains("\nOverdue: 20,000,000,000,000,000,000 messages of traffic and 0 timers.\n")
+  })
+}
