@@ -1,11 +1,24 @@
 // These tests stop the made-up worlds at any moment, and hold the report against what happened.
+import random
+import ./channel { Word }
 import ./chaos { Milliseconds, World }
+import ./scenario { Traffic }
 import ./simulation { Entry }
 
 type Stopped { outcome: Simulation, entries: List<Entry>, lines: List<Text> }
 
 fn Stopped.new(seed: Int, length: Milliseconds) -> Stopped {
-  scenario = Scenario { ..World(seed).scenario(seed, :changing), length: length * 1ms }
+  var scenario = Scenario { ..World(seed).scenario(seed, :changing), length: length * 1ms }
+
+  // The worlds have no traffic that's endless, or whose sender moves.
+  var rng = random.new(seed)
+  for edit script in scenario.actors {
+    interval = rng.between(20, 400) * 1ms
+    start = rng.below(1000) * 1ms
+    end: Duration? = if rng.below(2) == 0 { start + rng.between(1, 500) * 1ms } else { none }
+    script.traffic.push(Traffic { to: ActorId(0), word: Word(0), interval, start, end })
+  }
+
   var entries = List<Entry>(), history = History()
   outcome = simulation.run(scenario, seed, entry => {
     entries.push(entry)
@@ -55,4 +68,49 @@ test "each host's latest due change was made, or else is reported" (
   }
 
   expect run.lines_after(line => line == "Hosts")[1 + scenario.hosts.size..] == expected
+}
+
+// Counts what falls due one message or timer at a time, and takes off what was seen to happen.
+test "whatever fell due has happened or is overdue, and each host is up or is named" (
+  seed: Int,
+  length: Milliseconds,
+) {
+  set_time_limit(120s)
+  run = Stopped(seed, length)
+  scenario = run.outcome.scenario
+  var messages = 0, timers = 0, is_down = List.filled(scenario.hosts.size, false)
+  for script in scenario.actors {
+    for traffic in script.traffic {
+      var at = traffic.start
+      while at < scenario.length and at < (traffic.end else 1h) {
+        messages += 1
+        at += traffic.interval
+      }
+    }
+  }
+
+  for Entry { host, event, .. } in run.entries {
+    match event {
+      :crashed | :started => is_down[Int(host)] = event is :crashed
+      :rang(_, timer) => if timer.purpose is :traffic(_) { messages -= 1 } else { timers -= 1 }
+      :set_timer(_, timer) => if timer.purpose is :reminder(_) and timer.due < scenario.length {
+        timers += 1
+      }
+      else => {}
+    }
+  }
+
+  var down = List<Text>(), expected = List<Text>()
+  for index, name in scenario.hosts {
+    if is_down[index] { down.push(name) }
+  }
+
+  if not down.is_empty() { expected.push("Still down: {down.join(", ")}.") }
+  if messages + timers > 0 {
+    expected.push(
+      "Overdue: {messages.with_noun("message")} of traffic and {timers.with_noun("timer")}."
+    )
+  }
+
+  expect run.lines_after(line => line.starts_with("Faults: ")) == expected
 }
