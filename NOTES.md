@@ -100,5 +100,7 @@ None.
   begins just as another ends is a second crash.
 - A run stops just before its `run` time, and traffic just before its `until`. Messages that are
   left are reported as still waiting, and an actor that's in transit is listed at its new host.
+- A host that would restart just at the `run` time is still down. A timer that has rung isn't overdue,
+  even if its message isn't yet handled.
 - Scripts that answer each other run faster on one host. So the run without moves may send a
   different number of messages, and then the report says so.

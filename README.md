@@ -67,6 +67,10 @@ itself), `add VARIABLE N` and `set VARIABLE N`. Variables start at 0.
 
 ## The report
 
+- **The summary.** `still waiting` counts messages that were sent. `Still down` names the hosts that
+  are down at the end. `Overdue` counts the `traffic` messages not sent, and the `after` timers not
+  rung, that fell due before the end, because their actors were down or in transit. Each of those two
+  lines is left out if it has nothing to tell. It's all about the run with moves.
 - **Moves.** `savings` is the number of messages that the actor exchanged with the new host in one
   window, less those with its old one. A correspondent that's moving the other way counts as on the
   old one. `mail` and `timers` are what it took along, and `pause` is how long it was active

@@ -8,7 +8,7 @@ import ./simulation { Simulation }
 // `baseline` is a run of the same scenario in which no actor moved.
 pub fn report(run: Simulation, history: History, baseline: Simulation) -> Text {
   [
-    summary(run),
+    summary(run) + still_down(run) + overdue(run),
     moves(run.scenario, history),
     forwarding(history),
     actors(run),
@@ -33,6 +33,34 @@ fn summary(run: Simulation) -> Text {
     Faults: {lost} lost, {duplicated} duplicated, {crashes}.
 
     """
+}
+
+fn still_down(run: Simulation) -> Text {
+  var names = List<Text>()
+  for index, name in run.scenario.hosts {
+    if not run.is_up(HostId(index)) { names.push(name) }
+  }
+
+  if names.is_empty() { "" } else { "Still down: {names.join(", ")}.\n" }
+}
+
+// A line of traffic has a timer for just its next message. In the longest run, a few such lines
+// would overflow an Int.
+fn overdue(run: Simulation) -> Text {
+  end = run.scenario.length
+  var messages: i128 = 0, timers = 0
+  for index, script in run.scenario.actors {
+    for timer in run.find(ActorId(index)).actor.timers.unordered() {
+      match timer.purpose {
+        :traffic(line) => messages += script.traffic[line].count_due(timer.due, end)
+        :reminder(_) => if timer.due < end { timers += 1 }
+      }
+    }
+  }
+
+  if messages == 0 and timers == 0 { return "" }
+  unsent = "{messages.text().with_commas()} {if messages == 1 { "message" } else { "messages" }}"
+  "Overdue: {unsent} of traffic and {timers.with_noun("timer", "timers")}.\n"
 }
 
 fn actors(run: Simulation) -> Text {

@@ -142,3 +142,9 @@ pub type Action =
 
 // The actor sends `word` at `start`, and then once in each `interval` until just before `end`.
 pub data Traffic { to: ActorId, word: Word, interval: Period, start: Duration, end: Duration? }
+
+// How many of its messages fall due from the one at `next` until just before `until`.
+pub fn Traffic.count_due(self, next: Duration, until: Duration) -> Int {
+  end = min(@end else until, until)
+  if next < end { (end - next).micros().ceil_div(@interval.micros()) } else { 0 }
+}

@@ -66,6 +66,8 @@ fn Simulation.outcome(self, id: ActorId) -> Outcome {
   Outcome { actor: @find(id).actor, active_on }
 }
 
+pub fn Simulation.is_up(self, host: HostId) -> Bool { @power[Int(host)].is_on }
+
 pub data Found { host: HostId, actor: read Actor }
 
 // Returns an actor and the host that it's on, or on its way to.
