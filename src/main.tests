@@ -1372,3 +1372,110 @@ test "overdue traffic is counted exactly, even past 64 bits" with scenarios {
       .contains("\nOverdue: 20,000,000,000,000,000,000 messages of traffic and 0 timers.\n")
   })
 }
+
+test "a saving is followed by a warning if all packets grew" with scenarios {
+  input = """
+    hosts a b
+    delay 5ms
+    actor ann at b pinned
+    actor cart at a
+      traffic ann put every 1ms until 500ms
+      traffic ann put at 2s
+    """
+  stdout = """
+    Ran 2 actors on 2 hosts for 10s.
+    Messages: 501 sent, 501 handled once and in order, 0 still waiting.
+    Faults: 0 packets lost, 0 duplicated, 0 crashes.
+
+    Moves
+          at  actor  from  to  savings  cost  mail  timers    pause
+      0.510s  cart   a     b       500    20     0       1  5.000ms
+
+    Forwarding
+      no stragglers delivered
+
+    Actors
+      actor  host  state
+      ann    b
+      cart   b
+
+    Hosts
+      host  capacity  start  peak  end  refused
+      a         none      1     1    0        0
+      b         none      1     2    2        0
+
+    Traffic between hosts
+                         without moves  with moves  saved
+      messages                     501         500      1
+      acknowledgements             501         500      1
+      retries                        0           0      0
+      forwarding hops                0           0      0
+      shortening trails              0           0      0
+      arranging moves                0           4     -4
+      all packets                1,002       1,004     -2
+
+    1 move saved 1 of the 501 messages between hosts, for a stated cost of 20.
+    But all packets between hosts grew from 1,002 to 1,004.
+
+    """
+  with_tool(() => {
+    expect run_command("", input: input) == CommandResult { stdout }
+  })
+}
+
+test "an actor in transit is overdue and loads its new host, and the warning comes first"
+    with scenarios {
+  input = """
+    hosts a b
+    delay 5ms
+    run 2s
+    capacity b 1 at 1s
+    cut a b at 512ms for 1h
+    actor ann at b pinned
+      traffic cart put every 10ms until 500ms
+    actor cart at a
+      traffic ann bye at 1500ms
+    """
+  stdout = """
+    Ran 2 actors on 2 hosts for 2s.
+    Messages: 50 sent, 50 handled once and in order, 0 still waiting.
+    Faults: 41 packets lost, 0 duplicated, 0 crashes.
+    Overdue: 1 message of traffic and 0 timers.
+
+    Moves
+          at  actor  from  to  savings  cost  mail  timers       pause
+      0.515s  cart   a     b        50    20     0       1  unfinished
+
+    Forwarding
+      no stragglers delivered
+
+    Actors
+      actor  host  state
+      ann    b
+      cart   b
+
+    Hosts
+      host  capacity  start  peak  end  refused
+      a         none      1     1    0        0
+      b         none      1     2    2        0
+      b is still waiting for a capacity of 1 (load 2, room held 0).
+
+    Traffic between hosts
+                         without moves  with moves  saved
+      messages                      51          50      1
+      acknowledgements              50          50      0
+      retries                       18           0     18
+      forwarding hops                0           0      0
+      shortening trails              0           0      0
+      arranging moves                0          43    -43
+      all packets                  119         143    -24
+
+    1 move saved 1 of the 51 messages between hosts, for a stated cost of 20.
+    But all packets between hosts grew from 119 to 143.
+    The runs did different amounts of work: without moves, the actors sent 51 messages.
+
+    """
+  with_tool(() => {
+    expect run_command("", input: input) == CommandResult { stdout }
+  })
+}
