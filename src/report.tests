@@ -1,13 +1,26 @@
-// These tests stop the made-up worlds at any moment, and hold the report against what happened.
+// These tests stop made-up worlds at any moment, and hold the report against what happened.
 import random
 import ./channel { Word }
 import ./chaos { Milliseconds, World }
+import ./parser
 import ./scenario { Traffic }
 import ./simulation { Entry }
 
 type Stopped { outcome: Simulation, entries: List<Entry>, lines: List<Text> }
 
-fn Stopped.new(seed: Int, length: Milliseconds) -> Stopped {
+fn Stopped.new(scenario: Scenario, seed: Int) -> Stopped {
+  var entries = List<Entry>(), history = History()
+  outcome = simulation.run(scenario, seed, entry => {
+    entries.push(entry)
+    history.record(entry)
+  })
+
+  baseline = simulation.run(scenario.without_moves(), seed, _ => {})
+  lines = report(outcome, history, baseline).lines().map(line => copy line)
+  Stopped { outcome, entries, lines }
+}
+
+fn stopped_world(seed: Int, length: Milliseconds) -> Stopped {
   var scenario = Scenario { ..World(seed).scenario(seed, :changing), length: length * 1ms }
 
   // The worlds have no traffic that's endless, or whose sender moves.
@@ -19,15 +32,7 @@ fn Stopped.new(seed: Int, length: Milliseconds) -> Stopped {
     script.traffic.push(Traffic { to: ActorId(0), word: Word(0), interval, start, end })
   }
 
-  var entries = List<Entry>(), history = History()
-  outcome = simulation.run(scenario, seed, entry => {
-    entries.push(entry)
-    history.record(entry)
-  })
-
-  baseline = simulation.run(scenario.without_moves(), seed, _ => {})
-  lines = report(outcome, history, baseline).lines().map(line => copy line)
-  Stopped { outcome, entries, lines }
+  Stopped(scenario, seed)
 }
 
 // Returns the lines after the last that fits, as far as the end of its section.
@@ -42,7 +47,7 @@ test "each host's latest due change was made, or else is reported" (
   length: Milliseconds,
 ) {
   set_time_limit(120s)
-  run = Stopped(seed, length)
+  run = stopped_world(seed, length)
   scenario = run.outcome.scenario
   var expected = List<Text>()
   for index, name in scenario.hosts {
@@ -76,7 +81,7 @@ test "whatever fell due has happened or is overdue, and each host is up or is na
   length: Milliseconds,
 ) {
   set_time_limit(120s)
-  run = Stopped(seed, length)
+  run = stopped_world(seed, length)
   scenario = run.outcome.scenario
   var messages = 0, timers = 0, is_down = List.filled(scenario.hosts.size, false)
   for script in scenario.actors {
@@ -113,4 +118,28 @@ test "whatever fell due has happened or is overdue, and each host is up or is na
   }
 
   expect run.lines_after(line => line.starts_with("Faults: ")) == expected
+}
+
+// After its move, the cart has a few messages that it saves and a few that it adds, so the messages
+// and all packets may each go either way. This reads the report as a user would.
+test "no saving is claimed without a warning if all packets grew" (seed: Int) {
+  var rng = random.new(seed)
+  text = """
+    hosts a b
+    cost 0
+    loss {rng.below(2) * rng.below(40)}%
+    actor far at b pinned
+    actor near at a pinned
+    actor cart at a
+      traffic far put every 1ms until 20ms
+      traffic far put every 1ms from 9900ms until {9900 + rng.between(1, 7)}ms
+      traffic near put every 1ms from 9900ms until {9900 + rng.between(1, 3)}ms
+    """
+  lines = Stopped(parser.parse(text), seed).lines
+  row = lines.find_where(line => line.starts_with("  all packets")) else panic("there's a table")
+  [_, _, without, with_moves, saved] = lines[row].words().list() else panic("it has three numbers")
+  is_saving = lines[row + 2].contains(" saved ") and not lines[row + 2].contains(" saved 0 ")
+  warning = "But all packets between hosts grew from {without} to {with_moves}."
+  expected: List<Text> = if is_saving and saved.starts_with("-") { [warning] } else { [] }
+  expect lines[row + 3..] == expected
 }
