@@ -84,6 +84,8 @@ itself), `add VARIABLE N` and `set VARIABLE N`. Variables start at 0.
   `b is still waiting for a capacity of 2 (load 1, room held 3).` That load is `end`, and the room is
   held for actors that haven't set out for it.
 - **Traffic between hosts.** Every packet that was sent is in one row, the runtime's own included.
+- **The verdict** compares only the `messages` row. If it gives a saving, and yet there were more
+  packets in all with moves than without, the next line says so.
 
 ## Limits
 
@@ -228,3 +230,4 @@ Nothing is proved about progress, or about panics.
 
 The tests include made-up worlds with every kind of fault, and with capacities that are fixed,
 changing or absent. They're compared with a model, or stopped at any moment (src/chaos.tests).
+What the report says is waiting, down or overdue is held against their traces (src/report.tests).

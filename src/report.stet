@@ -179,6 +179,12 @@ fn verdict(run: Simulation, baseline: Simulation, history: History) -> Text {
 
   total = before.with_noun("message", "messages")
   var text = "{count} {outcome} the {total} between hosts, for a stated cost of {cost}.\n"
+  (without, with_moves) = (baseline.network.all_packets(), run.network.all_packets())
+  if saved > 0 and with_moves > without {
+    growth = "from {without.with_commas()} to {with_moves.with_commas()}"
+    text.add("But all packets between hosts grew {growth}.\n")
+  }
+
   if baseline.audit.sent != run.audit.sent {
     sent = baseline.audit.sent.with_noun("message", "messages")
     text.add("The runs did different amounts of work: without moves, the actors sent {sent}.\n")
