@@ -75,8 +75,9 @@ itself), `add VARIABLE N` and `set VARIABLE N`. Variables start at 0.
   window, less those with its old one. A correspondent that's moving the other way counts as on the
   old one. `mail` and `timers` are what it took along, and `pause` is how long it was active
   nowhere, exactly, in milliseconds with three decimals. It's `unfinished` if the run ended first.
-- **Forwarding.** A straggler is a message or an acknowledgement that was sent to an old address. A
-  shortcut is taken when a host on the trail is pointed further along it, or straight at the actor.
+- **Forwarding.** A straggler is a message or an acknowledgement that was sent to an old address.
+  `stragglers delivered` counts each copy of a packet that arrives twice. A shortcut is taken when a
+  host on the trail is pointed further along it, or straight at the actor.
 - **Hosts.** `start`, `peak` and `end` are loads: the total size of the host's actors, without room
   that's only held. An actor counts at its new host from the moment that it sets out. `refused` is
   how many different actors the host turned away. `capacity` is the one that it has at the end.
@@ -93,13 +94,18 @@ itself), `add VARIABLE N` and `set VARIABLE N`. Variables start at 0.
   that would repay a move only over many windows doesn't cause one.
 - A backlog counts in the window in which it's sent or received. So a trickle that piles up in an
   outage can cause a move that's soon undone.
+- One window decides a move, so uneven delays can cause one that doesn't pay.
 - Each actor decides alone. A group that talks mostly among itself stays where it is, even if it
   would gain by moving as one.
+- An actor whose best host is down doesn't try the next best, and its offers can keep a correspondent
+  from joining it.
 - A straggler waits for an old host that's down, even if its sender and its actor are both running.
 - Nobody is pushed out to make room, and two full hosts don't trade actors. Room goes to the first
   offer that fits, and not to the one that would save most.
 - A smaller capacity pushes nobody out either. If too few actors leave of their own accord, the change
   is never made, and the report says that it's still waiting.
+- A host's first limit can alter the run before its time, because the host holds room and asks about
+  it from the start. So two runs that differ only in a late change can differ from early on.
 - With no `capacity`, actors that talk only to each other end up on one host, unless they're `pinned`.
 - Room that's held for an actor stays held while its old host is down or cut off.
 - A host always comes back from a crash, with its disk.
