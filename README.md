@@ -227,13 +227,13 @@ Nothing is proved about progress, or about panics.
   used is freed, and within 40 usual waits.
 - That everything arrives in the end, even after a long outage, and soon after the faults are over,
   even if its actors keep moving. That under steady losses, each move on a trail only adds to a
-  message's wait (src/progress.tests).
+  message's wait (src/tests/progress.tests).
 - That a host takes up its mail, retries and parcels again after a restart.
 - The timetable of retries and parcels, and that an acknowledgement brings on the other lost messages
-  (src/host.tests). That nothing floods the network in a long outage (src/chaos.tests).
+  (src/host.tests). That nothing floods the network in a long outage (src/tests/chaos.tests).
 - Shortening trails, that a seed repeats a run, what scripts do (and so an actor's variables), the
   parser and the report.
 
 The tests include made-up worlds with every kind of fault, and with capacities that are fixed,
-changing or absent. They're compared with a model, or stopped at any moment (src/chaos.tests).
+changing or absent. They're compared with a model, or stopped at any moment (src/tests/chaos.tests).
 What the report says is waiting, down or overdue is held against their traces (src/report.tests).

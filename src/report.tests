@@ -1,26 +1,19 @@
 // These tests stop made-up worlds at any moment, and hold the report against what happened.
 import random
 import ./channel { Word }
-import ./chaos { Milliseconds, World }
-import ./parser
+import ./tests/chaos { Milliseconds, World }
 import ./scenario { Traffic }
 import ./simulation { Entry }
+import ./tests/runs { Run }
 
-type Stopped { outcome: Simulation, entries: List<Entry>, lines: List<Text> }
-
-fn Stopped.new(scenario: Scenario, seed: Int) -> Stopped {
-  var entries = List<Entry>(), history = History()
-  outcome = simulation.run(scenario, seed, entry => {
-    entries.push(entry)
-    history.record(entry)
-  })
-
-  baseline = simulation.run(scenario.without_moves(), seed, _ => {})
-  lines = report(outcome, history, baseline).lines().map(line => copy line)
-  Stopped { outcome, entries, lines }
+fn report_on(run: Run, seed: Int) -> List<Text> {
+  var history = History()
+  for entry in run.entries { history.record(entry) }
+  baseline = simulation.run(run.simulation.scenario.without_moves(), seed, _ => {})
+  report(run.simulation, history, baseline).lines().map(line => copy line)
 }
 
-fn stopped_world(seed: Int, length: Milliseconds) -> Stopped {
+fn stopped_world(seed: Int, length: Milliseconds) -> Run {
   var scenario = Scenario { ..World(seed).scenario(seed, :changing), length: length * 1ms }
 
   // The worlds have no traffic that's endless, or whose sender moves.
@@ -32,12 +25,12 @@ fn stopped_world(seed: Int, length: Milliseconds) -> Stopped {
     script.traffic.push(Traffic { to: ActorId(0), word: Word(0), interval, start, end })
   }
 
-  Stopped(scenario, seed)
+  Run.of(scenario, seed)
 }
 
 // Returns the lines after the last that fits, as far as the end of its section.
-fn Stopped.lines_after(self, fits: fn(Str) -> Bool) -> List<Text> {
-  rest = @lines[(@lines.find_last_where(line => fits(line)) else panic("no line fits")) + 1..]
+fn lines_after(lines: [Text], fits: fn(Str) -> Bool) -> List<Text> {
+  rest = lines[(lines.find_last_where(line => fits(line)) else panic("no line fits")) + 1..]
   rest[..rest.find_where(line => line.is_empty()) else rest.size]
 }
 
@@ -48,7 +41,7 @@ test "each host's latest due change was made, or else is reported" (
 ) {
   set_time_limit(120s)
   run = stopped_world(seed, length)
-  scenario = run.outcome.scenario
+  scenario = run.simulation.scenario
   var expected = List<Text>()
   for index, name in scenario.hosts {
     host = HostId(index)
@@ -61,9 +54,9 @@ test "each host's latest due change was made, or else is reported" (
     if is_made { continue }
     var load = 0, held = 0
     for actor, script in scenario.actors {
-      if run.outcome.find(ActorId(actor)).host == host {
+      if run.simulation.find(ActorId(actor)).host == host {
         load += script.size
-      } else if run.outcome.hosts[index].room?.held_for(ActorId(actor)) is not none {
+      } else if run.simulation.hosts[index].room?.held_for(ActorId(actor)) is not none {
         held += script.size
       }
     }
@@ -72,7 +65,8 @@ test "each host's latest due change was made, or else is reported" (
     expected.push("  {name} is still waiting for a capacity of {due.capacity} ({reason}).")
   }
 
-  expect run.lines_after(line => line == "Hosts")[1 + scenario.hosts.size..] == expected
+  section = lines_after(report_on(run, seed), line => line == "Hosts")
+  expect section[1 + scenario.hosts.size..] == expected
 }
 
 // Counts what falls due one message or timer at a time, and takes off what was seen to happen.
@@ -82,7 +76,7 @@ test "whatever fell due has happened or is overdue, and each host is up or is na
 ) {
   set_time_limit(120s)
   run = stopped_world(seed, length)
-  scenario = run.outcome.scenario
+  scenario = run.simulation.scenario
   var messages = 0, timers = 0, is_down = List.filled(scenario.hosts.size, false)
   for script in scenario.actors {
     for traffic in script.traffic {
@@ -117,7 +111,7 @@ test "whatever fell due has happened or is overdue, and each host is up or is na
     )
   }
 
-  expect run.lines_after(line => line.starts_with("Faults: ")) == expected
+  expect lines_after(report_on(run, seed), line => line.starts_with("Faults: ")) == expected
 }
 
 // After its move, the cart has a few messages that it saves and a few that it adds, so the messages
@@ -135,7 +129,7 @@ test "no saving is claimed without a warning if all packets grew" (seed: Int) {
       traffic far put every 1ms from 9900ms until {9900 + rng.between(1, 7)}ms
       traffic near put every 1ms from 9900ms until {9900 + rng.between(1, 3)}ms
     """
-  lines = Stopped(parser.parse(text), seed).lines
+  lines = report_on(Run(text, seed), seed)
   row = lines.find_where(line => line.starts_with("  all packets")) else panic("there's a table")
   [_, _, without, with_moves, saved] = lines[row].words().list() else panic("it has three numbers")
   is_saving = lines[row + 2].contains(" saved ") and not lines[row + 2].contains(" saved 0 ")

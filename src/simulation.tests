@@ -3,16 +3,7 @@ import ./actor { Timer }
 import ./audit { Broken, Violation }
 import ./channel { Letter, Word }
 import ./parser
-
-type Run { simulation: Simulation, entries: List<Entry> }
-
-fn Run.new(text: Str, seed: Int = 1) -> Run {
-  var entries = List<Entry>()
-  simulation = run(parser.parse(text), seed, entry => entries.push(entry))
-  Run { simulation, entries }
-}
-
-fn Run.variables(self, id: ActorId) -> List<i128> { @simulation.find(id).actor.variables }
+import ./tests/runs { Moved, Run }
 
 // The cart counts a message only if it's the one that has to come next.
 const alternating = """
@@ -61,10 +52,6 @@ test "a crash or a cut at any moment changes nothing that's handled" {
   fault = each("crash east", "crash west", "cut east west")
   result = Run("{alternating}\n{fault} at {each(0..110)}ms for 30ms")
   expect result.variables(cart) == [0, 100]
-}
-
-fn Run.times_handled(self) -> List<Duration> {
-  @entries.filter(entry => entry.event is :handled(_, _)).map(entry => entry.at)
 }
 
 const alarm_clock = "hosts h\nactor a at h\ntraffic a wind every 1h\non wind: after 100ms ring"
@@ -204,15 +191,6 @@ test "a move starts the count of retries again" {
     window 500ms
     """)
   expect result.retries() == 20 + 5 and result.times_handled() == [706ms, 1321ms]
-}
-
-data Moved { actor: ActorId, to: HostId, saved: Int }
-
-fn Run.moves(self) -> List<Moved> {
-  @entries.filter_map(entry => {
-    :departed(actor, move, _) = entry.event else return none
-    Moved { actor, to: move.to, saved: move.saved }
-  })
 }
 
 const east = HostId(0)

@@ -1,8 +1,8 @@
 // The audit is content with mail that waits forever, so these tests say how long it may wait.
 import random
-import ./parser
-import ./scenario { ActorId, HostId }
-import ./simulation
+import ../parser
+import ../scenario { ActorId, HostId }
+import ../simulation
 
 // Actors that write to each other in bursts, and outages that are over by `calm`. No packet is lost
 // otherwise, and each takes 5ms.

@@ -3,10 +3,10 @@
 // run. Every world goes quiet in the end, so a model that knows nothing of hosts can say exactly
 // what each actor must have counted.
 import random
-import ./parser
-import ./protocol { Purpose }
-import ./scenario { ActorId, Change, Crash, Cut, HostId, Scenario, Span }
-import ./simulation
+import ../parser
+import ../protocol { Purpose }
+import ../scenario { ActorId, Change, Crash, Cut, HostId, Scenario, Span }
+import ../simulation
 
 pub type World { text: Text, expected: List<List<i128>> }
 
