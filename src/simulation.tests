@@ -5,192 +5,11 @@ import ./channel { Letter, Word }
 import ./parser
 import ./tests/runs { Moved, Run }
 
-// The cart counts a message only if it's the one that has to come next.
-const alternating = """
-  hosts east west
-  cost 100
-  actor cart at west
-    on open if is_open = 0: set is_open 1; add in_order 1
-    on close if is_open = 1: set is_open 0; add in_order 1
-  actor ann at east
-    traffic cart open every 2ms until 100ms
-    traffic cart close every 2ms from 1ms until 100ms
-  """
-
 const cart = ActorId(0)
-
-test "a perfect network carries each message once, with its acknowledgement" {
-  result = Run(alternating)
-  network = result.simulation.network
-  expect result.variables(cart) == [0, 100]
-  expect network.packets(:message) == 100 and network.packets(:ack) == 100
-  expect network.all_packets() == 200
-}
-
-test "losses, repeats and reordering don't change what's handled" (seed: Int) {
-  result = Run("{alternating}\nloss 30%\nduplicate 30%\ndelay 1ms to 20ms\nrun 1m", seed)
-  expect result.variables(cart) == [0, 100]
-  expect result.simulation.network.lost > 0 and result.simulation.network.duplicated > 0
-}
-
-test "a seed repeats a run, and another seed changes it" {
-  expect Run(alternating, 5).entries == Run(alternating, 5).entries
-  expect Run(alternating, 5).entries != Run(alternating, 6).entries
-}
 
 test "a run that would never go quiet stops when its time is up" {
   result = Run("hosts h\nrun 50ms\nactor a at h\ntraffic a go every 1h\non go: add n 1; send a go")
   expect result.variables(ActorId(0)) == [49]
-}
-
-test "a run that's cut short has lost nothing" {
-  result = Run("{alternating}\nloss 30%\nrun {each(1..100)}ms")
-  expect result.simulation.audit.sent > result.simulation.audit.handled
-}
-
-test "a crash or a cut at any moment changes nothing that's handled" {
-  fault = each("crash east", "crash west", "cut east west")
-  result = Run("{alternating}\n{fault} at {each(0..110)}ms for 30ms")
-  expect result.variables(cart) == [0, 100]
-}
-
-const alarm_clock = "hosts h\nactor a at h\ntraffic a wind every 1h\non wind: after 100ms ring"
-
-test "a timer outlives a restart, and waits for the last of two crashes that overlap" {
-  expect Run("{alarm_clock}\ncrash h at 20ms for 30ms").times_handled() == [1ms, 102ms]
-  overlapping = Run("{alarm_clock}\ncrash h at 20ms for 100ms\ncrash h at 50ms for 150ms")
-  expect overlapping.times_handled() == [1ms, 201ms] and overlapping.simulation.crashes == 1
-}
-
-test "a crash that begins as another ends is a second crash, whichever is written first" {
-  (one, other) = each(("1s", "2s"), ("2s", "1s"))
-  expect Run("hosts h\ncrash h at {one} for 1s\ncrash h at {other} for 1s").simulation.crashes == 2
-}
-
-// The faults are on a coarse grid, so that many of them touch or coincide.
-test "the order of a scenario's crashes and cuts makes no difference" (seed: Int) {
-  var rng = random.new(seed)
-  kinds = ["crash east", "crash west", "cut east west", "cut west east"]
-  var faults = List.filled_by(8, _ => {
-    "{kinds[rng.below(4)]} at {10 * rng.below(10)}ms for {10 * rng.between(1, 3)}ms"
-  })
-
-  first = Run("{alternating}\n{faults.join("\n")}")
-  rng.shuffle(edit faults)
-  expect Run("{alternating}\n{faults.join("\n")}").entries == first.entries
-}
-
-test "timers that are due a microsecond apart each ring at their own time" {
-  result =
-    Run("hosts h\nactor a at h\ntraffic a wind at 0s\non wind: after 5000us one; after 5001us two")
-  rings = result.entries.filter(entry => entry.event is :rang(_, _))
-  expect rings.map(entry => entry.at) == [0us, 6000us, 6001us]
-}
-
-test "nothing crosses a cut, in either direction" {
-  result = Run("{alternating}\ncut {each("east west", "west east")} at 0s for 1s")
-  expect result.times_handled().size == 100 and result.times_handled()[0] > 1s
-}
-
-fn Run.retries(self) -> Int { @simulation.network.packets(:retry) }
-
-// With these lines, the usual wait is 20ms. The lines that follow them belong to ann.
-const ann_and_db = """
-  hosts a b c
-  delay 5ms
-  actor db at b pinned
-  actor log at c pinned
-  actor ann at a pinned
-  """
-
-test "retries slow down in a long outage" {
-  result = Run("""
-    {ann_and_db}
-      traffic db put at 2100ms
-    run 2h
-    crash b at 1s for 1h
-    """)
-  expect result.retries() == 5642 and result.times_handled() == [3601106ms]
-}
-
-test "a new message goes at once, and its acknowledgement brings on the lost ones" {
-  result = Run("""
-    {ann_and_db}
-      traffic db put every 100ms from 15ms until 1s
-      traffic db put at 5010ms
-    run 5100ms
-    cut a b at 0s for 5s
-    """)
-  expect result.retries() == 36 and result.simulation.network.lost == 36
-  expect result.times_handled().size == 11
-}
-
-test "a restart starts the count of retries again" {
-  result = Run("""
-    {ann_and_db}
-      traffic db put at 10ms
-    run 4s
-    crash b at 1ms for 1h
-    crash a at 2s for 100ms
-    """)
-  expect result.retries() == 42 and result.times_handled() == []
-}
-
-test "each correspondent has its own count of retries, which its acknowledgement starts again" {
-  result = Run("""
-    {ann_and_db}
-      traffic db put at 10ms
-      traffic log note at 1010ms
-      traffic db put at 1710ms
-    cut a b at 0s for 1s
-    cut a c at 1s for 100ms
-    cut a b at 1700ms for 100ms
-    """)
-  expect result.retries() == 31 and result.times_handled() == [1116ms, 1576ms, 1816ms]
-}
-
-// The 21st retry is lost at 1560ms, and the next is due at 2200ms. Three more messages are lost
-// early in that wait, and the last one gets through at any moment in the rest of it.
-test "an acknowledgement at any point in a long wait brings on every lost message, once" {
-  sent = each(1600..2190)
-  result = Run("""
-    {ann_and_db}
-      traffic db put at 0s
-      traffic db put every 1ms from 1570ms until 1573ms
-      traffic db put at {sent}ms
-    cut a b at 0s for 1600ms
-    """)
-  arrivals = result.entries.filter(entry => entry.event is :received(_, _, _))
-  expect arrivals.size == 5 and result.retries() == 21 + 4
-  expect arrivals[1].at <= 2205ms and arrivals[4].at <= (sent + 10 + 40 + 5) * 1ms
-}
-
-// The same, but two acknowledgements come at 2190ms, and then the retry at 2200ms is lost too.
-test "after acknowledgements late in a long wait, every lost message goes again, answered or not" {
-  result = Run("""
-    {ann_and_db}
-      traffic db put at 0s
-      traffic db put every 1ms from 1570ms until 1573ms
-      traffic db put every 1ms from 2179ms until 2181ms
-    cut a b at 0s for 1600ms
-    cut a b at 2200ms for 1ms
-    """)
-  arrivals = result.entries.filter(entry => entry.event is :received(_, _, _))
-  expect arrivals.size == 6 and arrivals[5].at <= 2189ms + 40ms + 5ms
-}
-
-// The cart's 20th retry is lost at 920ms, and it joins ann at 1215ms, long before its next.
-test "a move starts the count of retries again" {
-  result = Run("""
-    {ann_and_db}
-    actor cart at c cost 0
-      traffic db put at 0s
-      traffic ann hello at 700ms
-    cut c b at 0s for 1h
-    cut a b at 0s for 1300ms
-    window 500ms
-    """)
-  expect result.retries() == 20 + 5 and result.times_handled() == [706ms, 1321ms]
 }
 
 const east = HostId(0)

@@ -1,0 +1,32 @@
+// What a scenario's seed, crashes and cuts mean.
+import random
+import ./delivery { alternating }
+import ./runs { Run }
+
+test "a seed repeats a run, and another seed changes it" {
+  expect Run(alternating, 5).entries == Run(alternating, 5).entries
+  expect Run(alternating, 5).entries != Run(alternating, 6).entries
+}
+
+test "nothing crosses a cut, in either direction" {
+  result = Run("{alternating}\ncut {each("east west", "west east")} at 0s for 1s")
+  expect result.times_handled().size == 100 and result.times_handled()[0] > 1s
+}
+
+test "a crash that begins as another ends is a second crash, whichever is written first" {
+  (one, other) = each(("1s", "2s"), ("2s", "1s"))
+  expect Run("hosts h\ncrash h at {one} for 1s\ncrash h at {other} for 1s").simulation.crashes == 2
+}
+
+// The faults are on a coarse grid, so that many of them touch or coincide.
+test "the order of a scenario's crashes and cuts makes no difference" (seed: Int) {
+  var rng = random.new(seed)
+  kinds = ["crash east", "crash west", "cut east west", "cut west east"]
+  var faults = List.filled_by(8, _ => {
+    "{kinds[rng.below(4)]} at {10 * rng.below(10)}ms for {10 * rng.between(1, 3)}ms"
+  })
+
+  first = Run("{alternating}\n{faults.join("\n")}")
+  rng.shuffle(edit faults)
+  expect Run("{alternating}\n{faults.join("\n")}").entries == first.entries
+}
