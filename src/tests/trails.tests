@@ -1,0 +1,75 @@
+// How stragglers are forwarded, and how their trails are shortened.
+import ../scenario { ActorId, HostId }
+import ../simulation { Entry }
+import ./runs { Run }
+
+const cart = ActorId(0)
+
+// The cart follows its traffic from a to b, c and d. Hosts e and f hear nothing of that, until
+// their actors write to it, at 1s and at 2s.
+const tour = """
+  hosts a b c d e f
+  window 50ms
+  actor cart at a
+    on put: add items 1
+  actor at_b at b pinned
+    traffic cart put every 1ms until 50ms
+  actor at_c at c pinned
+    traffic cart put every 1ms from 200ms until 250ms
+  actor at_d at d pinned
+    traffic cart put every 1ms from 400ms until 450ms
+  actor at_e at e pinned
+    traffic cart put every 100ms from 1s until 1300ms
+  actor at_f at f pinned
+    traffic cart put every 100ms from 2s until 2300ms
+  """
+
+// Returns the trail of each envelope that caught up with its actor after `time`.
+fn Run.trails_after(self, time: Duration) -> List<Text> {
+  @entries.filter_map(entry => {
+    :caught_up(_, trail) = entry.event else return none
+    if entry.at < time { return none }
+    trail.map(host => @simulation.scenario.host_name(host)).join(" ")
+  })
+}
+
+test "a trail is walked once, and is then one hop long" {
+  result = Run(tour)
+  expect result.moves().map(move => Int(move.to)) == [1, 2, 3]
+
+  // Host a has pointed to c since d first wrote. Each writer is forwarded only once.
+  expect result.trails_after(1s) == ["a c", "a"]
+  expect result.variables(cart) == [156]
+}
+
+test "a bunch of stragglers causes one shortcut" {
+  result = Run("{tour}\ndelay 5ms")
+  expect result.trails_after(400ms).count(trail => trail == "a b") > 10
+
+  // Host a is told once when d writes, and once when e does.
+  expect result.simulation.network.packets(:shortcut) == 2
+}
+
+test "an old host still forwards after a restart, and despite losses" (seed: Int) {
+  crash = "crash {each("a", "c")} at {each(600, 990, 1002)}ms for 50ms"
+  result = Run("{tour}\nloss 20%\n{crash}", seed)
+  expect result.variables(cart) == [156]
+}
+
+// Host a points to c, and c to d, but that link is cut. The first retry sets out at 1020ms.
+test "a retry that doesn't get all the way still shortens the trail, by one packet" {
+  result = Run("{tour}\ndelay 5ms\ncut c d at 1s for 1h")
+  expect result.entries.any(entry => {
+    entry == Entry { at: 1035ms, host: HostId(0), event: :shortened(cart, HostId(3)) }
+  })
+
+  expect result.trails_after(1s) == ["a", "a"] and result.variables(cart) == [156]
+  expect result.simulation.network.packets(:shortcut) == 2
+}
+
+// The cart's parcel for d is lost until 1500ms, so only c may know that address.
+test "a trail isn't shortened to a host that its actor hasn't reached" {
+  result = Run("{tour}\ndelay 5ms\ncut c d at 472ms for 1028ms")
+  expect result.entries.any(entry => entry.event is :arrived(_) and entry.at > 1500ms)
+  expect result.variables(cart) == [156]
+}
