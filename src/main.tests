@@ -18,6 +18,13 @@ fn with_tool(scene: fn()) {
   scenarios.run(main, autostart: false, files: [("shop", shop)], scene)
 }
 
+// Runs the command once, with `input` as its standard input.
+pub fn command(arguments: Str, input: Str = "") -> CommandResult {
+  var result = CommandResult {}
+  with_tool(() => { result = run_command(arguments, input: input) })
+  result
+}
+
 // The window closes at 197ms with 20 messages counted, and the offer and its answer take 4ms. The
 // next message is sent at 200ms, so it's a straggler. The nine after it are local.
 const shop_report = """
@@ -202,395 +209,6 @@ test "the examples do what their comments say" with scenarios {
     editing = report_on(sun_example, "--trace")
     expect editing.contains("tokyo: the trail of document now leads straight to boston\n")
     expect editing.contains("boston: a straggler reaches document by way of tokyo\n")
-  })
-}
-
-test "a refusal takes two packets, and is in the trace and the report" with scenarios {
-  input = """
-    hosts a b
-    delay 5ms
-    window 100ms
-    cost 1
-    capacity b 1
-    actor cart at a
-      traffic db put at 0s
-      traffic db put at 10ms
-    actor db at b pinned
-    """
-  stdout = """
-    0.000000s a: starts
-    0.000000s b: starts
-    0.000000s a: cart sends put #1 to db
-    0.006000s b: db handles put #1 from cart
-    0.010000s a: cart sends put #2 to db
-    0.016000s b: db handles put #2 from cart
-    0.105000s b: has no room for cart
-
-    Ran 2 actors on 2 hosts for 10s.
-    Messages: 2 sent, 2 handled once and in order, 0 still waiting.
-    Faults: 0 packets lost, 0 duplicated, 0 crashes.
-
-    Moves
-      none
-
-    Forwarding
-      no stragglers delivered
-
-    Actors
-      actor  host  state
-      cart   a
-      db     b
-
-    Hosts
-      host  capacity  start  peak  end  refused
-      a         none      1     1    1        0
-      b            1      1     1    1        1
-
-    Traffic between hosts
-                         without moves  with moves  saved
-      messages                       2           2      0
-      acknowledgements               2           2      0
-      retries                        0           0      0
-      forwarding hops                0           0      0
-      shortening trails              0           0      0
-      arranging moves                0           2     -2
-      all packets                    4           6     -2
-
-    0 moves saved 0 of the 2 messages between hosts, for a stated cost of 0.
-
-    """
-  with_tool(() => {
-    expect run_command("--trace", input: input) == CommandResult { stdout }
-  })
-}
-
-test "the first offer gets the last room, and an actor that's refused twice counts once"
-    with scenarios {
-  input = """
-    hosts a b
-    delay 5ms
-    capacity b 2
-    actor doc at a
-      traffic db put every 5ms from 2ms until 1s
-    actor cart at a
-      traffic db put every 10ms until 500ms
-      traffic db put every 10ms from 600ms until 1s
-    actor db at b pinned
-    """
-  stdout = """
-    Ran 3 actors on 2 hosts for 10s.
-    Messages: 290 sent, 290 handled once and in order, 0 still waiting.
-    Faults: 0 packets lost, 0 duplicated, 0 crashes.
-
-    Moves
-          at  actor  from  to  savings  cost  mail  timers    pause
-      0.510s  cart   a     b        50    20     0       1  5.000ms
-
-    Forwarding
-      no stragglers delivered
-
-    Actors
-      actor  host  state
-      doc    a
-      cart   b
-      db     b
-
-    Hosts
-      host  capacity  start  peak  end  refused
-      a         none      2     2    1        0
-      b            2      1     2    2        1
-
-    Traffic between hosts
-                         without moves  with moves  saved
-      messages                     290         250     40
-      acknowledgements             290         250     40
-      retries                        0           0      0
-      forwarding hops                0           0      0
-      shortening trails              0           0      0
-      arranging moves                0           8     -8
-      all packets                  580         508     72
-
-    1 move saved 40 of the 290 messages between hosts, for a stated cost of 20.
-
-    """
-  with_tool(() => {
-    expect run_command("", input: input) == CommandResult { stdout }
-  })
-}
-
-test "loads go by size, and an actor in transit counts at its new host" with scenarios {
-  input = """
-    capacity 5000
-    hosts a b spare
-    capacity spare 0
-    delay 5ms
-    run 612ms
-    actor big at a size 2001
-      traffic db put every 10ms until 500ms
-    actor small at a cost 30 size 2000 takes 2ms
-      traffic db put every 10ms from 100ms until 600ms
-    actor db at b pinned size 3000
-    """
-  stdout = """
-    Ran 3 actors on 3 hosts for 612ms.
-    Messages: 100 sent, 100 handled once and in order, 0 still waiting.
-    Faults: 0 packets lost, 0 duplicated, 0 crashes.
-
-    Moves
-          at  actor  from  to  savings  cost  mail  timers       pause
-      0.610s  small  a     b        50    30     0       0  unfinished
-
-    Forwarding
-      no stragglers delivered
-
-    Actors
-      actor  host  state
-      big    a
-      small  b
-      db     b
-
-    Hosts
-      host   capacity  start   peak    end  refused
-      a         5,000  4,001  4,001  2,001        0
-      b         5,000  3,000  5,000  5,000        1
-      spare         0      0      0      0        0
-
-    Traffic between hosts
-                         without moves  with moves  saved
-      messages                     100         100      0
-      acknowledgements             100         100      0
-      retries                        0           0      0
-      forwarding hops                0           0      0
-      shortening trails              0           0      0
-      arranging moves                0           5     -5
-      all packets                  200         205     -5
-
-    1 move saved 0 of the 100 messages between hosts, for a stated cost of 30.
-
-    """
-  with_tool(() => {
-    expect run_command("", input: input) == CommandResult { stdout }
-  })
-}
-
-test "an actor goes to the best host that has room" with scenarios {
-  input = """
-    hosts a b c d
-    delay 5ms
-    capacity d 2
-    capacity 1
-    actor cart at a
-      traffic ann ping every 10ms until 500ms
-      traffic cy ping every 20ms until 500ms
-      traffic bo ping every 20ms until 500ms
-      traffic cy ping every 20ms from 600ms until 1s
-    actor ann at b pinned
-    actor bo at c pinned
-    actor cy at d pinned
-    """
-  stdout = """
-    Ran 4 actors on 4 hosts for 10s.
-    Messages: 120 sent, 120 handled once and in order, 0 still waiting.
-    Faults: 0 packets lost, 0 duplicated, 0 crashes.
-
-    Moves
-          at  actor  from  to  savings  cost  mail  timers    pause
-      0.530s  cart   a     d        25    20     0       1  5.000ms
-
-    Forwarding
-      no stragglers delivered
-
-    Actors
-      actor  host  state
-      cart   d
-      ann    b
-      bo     c
-      cy     d
-
-    Hosts
-      host  capacity  start  peak  end  refused
-      a            1      1     1    0        0
-      b            1      1     1    1        1
-      c            1      1     1    1        1
-      d            2      1     2    2        0
-
-    Traffic between hosts
-                         without moves  with moves  saved
-      messages                     120         100     20
-      acknowledgements             120         100     20
-      retries                        0           0      0
-      forwarding hops                0           0      0
-      shortening trails              0           0      0
-      arranging moves                0           8     -8
-      all packets                  240         208     32
-
-    1 move saved 20 of the 120 messages between hosts, for a stated cost of 20.
-
-    """
-  with_tool(() => {
-    expect run_command("", input: input) == CommandResult { stdout }
-  })
-}
-
-test "an actor's room is free as soon as it sets out" with scenarios {
-  input = """
-    hosts a b c
-    delay 5ms
-    capacity b 2
-    actor cart at a
-      traffic db put every 10ms until 1s
-    actor db at b pinned
-    actor guest at b
-      traffic cy ping every 10ms from 493ms until 990ms
-    actor cy at c pinned
-    """
-  stdout = """
-    Ran 4 actors on 3 hosts for 10s.
-    Messages: 150 sent, 150 handled once and in order, 0 still waiting.
-    Faults: 0 packets lost, 0 duplicated, 0 crashes.
-
-    Moves
-          at  actor  from  to  savings  cost  mail  timers    pause
-      1.003s  guest  b     c        50    20     0       0  5.000ms
-      1.010s  cart   a     b        50    20     0       0  5.000ms
-
-    Forwarding
-      no stragglers delivered
-
-    Actors
-      actor  host  state
-      cart   b
-      db     b
-      guest  c
-      cy     c
-
-    Hosts
-      host  capacity  start  peak  end  refused
-      a         none      1     1    0        0
-      b            2      2     2    2        1
-      c         none      1     2    2        0
-
-    Traffic between hosts
-                         without moves  with moves  saved
-      messages                     150         150      0
-      acknowledgements             150         150      0
-      retries                        0           0      0
-      forwarding hops                0           0      0
-      shortening trails              0           0      0
-      arranging moves                0          10    -10
-      all packets                  300         310    -10
-
-    2 moves saved 0 of the 150 messages between hosts, for a stated cost of 40.
-
-    """
-  with_tool(() => {
-    expect run_command("", input: input) == CommandResult { stdout }
-  })
-}
-
-test "two full hosts don't trade actors" with scenarios {
-  input = """
-    hosts a b
-    delay 5ms
-    capacity 2
-    actor ann at a pinned
-    actor bo at b pinned
-    actor cart at a
-      traffic bo ping every 10ms until 500ms
-    actor doc at b
-      traffic ann ping every 10ms until 500ms
-    """
-  stdout = """
-    Ran 4 actors on 2 hosts for 10s.
-    Messages: 100 sent, 100 handled once and in order, 0 still waiting.
-    Faults: 0 packets lost, 0 duplicated, 0 crashes.
-
-    Moves
-      none
-
-    Forwarding
-      no stragglers delivered
-
-    Actors
-      actor  host  state
-      ann    a
-      bo     b
-      cart   a
-      doc    b
-
-    Hosts
-      host  capacity  start  peak  end  refused
-      a            2      2     2    2        1
-      b            2      2     2    2        1
-
-    Traffic between hosts
-                         without moves  with moves  saved
-      messages                     100         100      0
-      acknowledgements             100         100      0
-      retries                        0           0      0
-      forwarding hops                0           0      0
-      shortening trails              0           0      0
-      arranging moves                0           4     -4
-      all packets                  200         204     -4
-
-    0 moves saved 0 of the 100 messages between hosts, for a stated cost of 0.
-
-    """
-  with_tool(() => {
-    expect run_command("", input: input) == CommandResult { stdout }
-  })
-}
-
-test "if one of two actors is refused, the other joins it" with scenarios {
-  input = """
-    hosts a b
-    delay 5ms
-    capacity a 3
-    capacity b 1
-    actor ann at a
-      traffic log note at 0s
-      traffic bo ping every 10ms from 100ms until 600ms
-    actor log at a pinned
-    actor bo at b
-    """
-  stdout = """
-    Ran 3 actors on 2 hosts for 10s.
-    Messages: 51 sent, 51 handled once and in order, 0 still waiting.
-    Faults: 0 packets lost, 0 duplicated, 0 crashes.
-
-    Moves
-          at  actor  from  to  savings  cost  mail  timers    pause
-      0.615s  bo     b     a        50    20     0       0  5.000ms
-
-    Forwarding
-      no stragglers delivered
-
-    Actors
-      actor  host  state
-      ann    a
-      log    a
-      bo     a
-
-    Hosts
-      host  capacity  start  peak  end  refused
-      a            3      2     3    3        0
-      b            1      1     1    0        1
-
-    Traffic between hosts
-                         without moves  with moves  saved
-      messages                      50          50      0
-      acknowledgements              50          50      0
-      retries                        0           0      0
-      forwarding hops                0           0      0
-      shortening trails              0           0      0
-      arranging moves                0           6     -6
-      all packets                  100         106     -6
-
-    1 move saved 0 of the 50 messages between hosts, for a stated cost of 20.
-
-    """
-  with_tool(() => {
-    expect run_command("", input: input) == CommandResult { stdout }
   })
 }
 

@@ -1,5 +1,7 @@
 // Who gets the room on a host with a capacity, and what an actor does when it's refused.
+import server/scenarios
 import ../scenario { ActorId, HostId }
+import ./cases { run_case }
 import ./runs { Moved, Run }
 
 const cart = ActorId(0)
@@ -136,4 +138,125 @@ test "an actor that keeps being refused doesn't keep a correspondent from joinin
       traffic cart ping every 50ms from {each(0..30)}ms until 1s
     """)
   expect result.moves() == [Moved { actor: ActorId(5), to: HostId(0), saved: 10 }]
+}
+
+test "a refusal takes two packets, and is in the trace and the report" with scenarios {
+  scenario = """
+    hosts a b
+    delay 5ms
+    window 100ms
+    cost 1
+    capacity b 1
+    actor cart at a
+      traffic db put at 0s
+      traffic db put at 10ms
+    actor db at b pinned
+    """
+  output = run_case("room/refusal", scenario, "--trace")
+  expect output.has("0.105000s b: has no room for cart")
+  expect output.column("Hosts", "refused") == ["0", "1"]
+    and output.packets("arranging moves") == "2"
+}
+
+test "the first offer gets the last room, and an actor that's refused twice counts once"
+    with scenarios {
+  scenario = """
+    hosts a b
+    delay 5ms
+    capacity b 2
+    actor doc at a
+      traffic db put every 5ms from 2ms until 1s
+    actor cart at a
+      traffic db put every 10ms until 500ms
+      traffic db put every 10ms from 600ms until 1s
+    actor db at b pinned
+    """
+  output = run_case("room/first-offer", scenario)
+  expect output.moves() == ["cart to b at 0.510s"]
+  expect output.column("Hosts", "refused") == ["0", "1"]
+}
+
+test "loads go by size, and an actor in transit counts at its new host" with scenarios {
+  scenario = """
+    capacity 5000
+    hosts a b spare
+    capacity spare 0
+    delay 5ms
+    run 612ms
+    actor big at a size 2001
+      traffic db put every 10ms until 500ms
+    actor small at a cost 30 size 2000 takes 2ms
+      traffic db put every 10ms from 100ms until 600ms
+    actor db at b pinned size 3000
+    """
+  output = run_case("room/sizes", scenario)
+  expect output.column("Moves", "pause") == ["unfinished"]
+  expect output.column("Hosts", "end") == ["2,001", "5,000", "0"]
+}
+
+test "an actor goes to the best host that has room" with scenarios {
+  scenario = """
+    hosts a b c d
+    delay 5ms
+    capacity d 2
+    capacity 1
+    actor cart at a
+      traffic ann ping every 10ms until 500ms
+      traffic cy ping every 20ms until 500ms
+      traffic bo ping every 20ms until 500ms
+      traffic cy ping every 20ms from 600ms until 1s
+    actor ann at b pinned
+    actor bo at c pinned
+    actor cy at d pinned
+    """
+  output = run_case("room/next-best", scenario)
+  expect output.moves() == ["cart to d at 0.530s"]
+}
+
+test "an actor's room is free as soon as it sets out" with scenarios {
+  scenario = """
+    hosts a b c
+    delay 5ms
+    capacity b 2
+    actor cart at a
+      traffic db put every 10ms until 1s
+    actor db at b pinned
+    actor guest at b
+      traffic cy ping every 10ms from 493ms until 990ms
+    actor cy at c pinned
+    """
+  output = run_case("room/freed-on-departure", scenario)
+  expect output.moves() == ["guest to c at 1.003s", "cart to b at 1.010s"]
+}
+
+test "two full hosts don't trade actors" with scenarios {
+  scenario = """
+    hosts a b
+    delay 5ms
+    capacity 2
+    actor ann at a pinned
+    actor bo at b pinned
+    actor cart at a
+      traffic bo ping every 10ms until 500ms
+    actor doc at b
+      traffic ann ping every 10ms until 500ms
+    """
+  output = run_case("room/no-trade", scenario)
+  expect output.moves() == [] and output.column("Hosts", "refused") == ["1", "1"]
+}
+
+test "if one of two actors is refused, the other joins it" with scenarios {
+  scenario = """
+    hosts a b
+    delay 5ms
+    capacity a 3
+    capacity b 1
+    actor ann at a
+      traffic log note at 0s
+      traffic bo ping every 10ms from 100ms until 600ms
+    actor log at a pinned
+    actor bo at b
+    """
+  output = run_case("room/other-joins", scenario)
+  expect output.moves() == ["bo to a at 0.615s"]
 }
