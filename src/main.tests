@@ -241,360 +241,6 @@ test "two changes for one host at one time are bad input, and so is one for no h
   })
 }
 
-test "a change is in the trace and the report" with scenarios {
-  input = """
-    hosts a b
-    delay 5ms
-    window 100ms
-    cost 0
-    run 1s
-    capacity b 1
-    capacity b 2000 at 105ms
-    actor ann at b pinned
-    actor cart at a
-      traffic ann hi at 0s
-    """
-  stdout = """
-    0.000000s a: starts
-    0.000000s b: starts
-    0.000000s a: cart sends hi #1 to ann
-    0.006000s b: ann handles hi #1 from cart
-    0.105000s b: now has a capacity of 2000
-    0.110000s a: cart leaves for b, to save 1 at a cost of 0
-    0.115000s b: cart arrives
-
-    Ran 2 actors on 2 hosts for 1s.
-    Messages: 1 sent, 1 handled once and in order, 0 still waiting.
-    Faults: 0 packets lost, 0 duplicated, 0 crashes.
-
-    Moves
-          at  actor  from  to  savings  cost  mail  timers    pause
-      0.110s  cart   a     b         1     0     0       0  5.000ms
-
-    Forwarding
-      no stragglers delivered
-
-    Actors
-      actor  host  state
-      ann    b
-      cart   b
-
-    Hosts
-      host  capacity  start  peak  end  refused
-      a         none      1     1    0        0
-      b        2,000      1     2    2        0
-
-    Traffic between hosts
-                         without moves  with moves  saved
-      messages                       1           1      0
-      acknowledgements               1           1      0
-      retries                        0           0      0
-      forwarding hops                0           0      0
-      shortening trails              0           0      0
-      arranging moves                0           4     -4
-      all packets                    2           6     -4
-
-    1 move saved 0 of the 1 message between hosts, for a stated cost of 0.
-
-    """
-  with_tool(() => {
-    expect run_command("--trace", input: input) == CommandResult { stdout }
-  })
-}
-
-test "a refused actor moves in after its host is given more room" with scenarios {
-  input = """
-    hosts a b
-    delay 5ms
-    window 100ms
-    cost 2
-    run 1s
-    capacity b 1
-    capacity b 2 at 300ms
-    actor ann at b pinned
-      traffic cart put every 10ms until 50ms
-      traffic cart put every 10ms from 400ms until 450ms
-      traffic cart put every 10ms from 700ms until 750ms
-    actor cart at a
-      on put: add items 1
-    """
-  stdout = """
-    Ran 2 actors on 2 hosts for 1s.
-    Messages: 15 sent, 15 handled once and in order, 0 still waiting.
-    Faults: 0 packets lost, 0 duplicated, 0 crashes.
-
-    Moves
-          at  actor  from  to  savings  cost  mail  timers    pause
-      0.515s  cart   a     b         5     2     0       0  5.000ms
-
-    Forwarding
-      no stragglers delivered
-
-    Actors
-      actor  host  state
-      ann    b
-      cart   b     items=15
-
-    Hosts
-      host  capacity  start  peak  end  refused
-      a         none      1     1    0        0
-      b            2      1     2    2        1
-
-    Traffic between hosts
-                         without moves  with moves  saved
-      messages                      15          10      5
-      acknowledgements              15          10      5
-      retries                        0           0      0
-      forwarding hops                0           0      0
-      shortening trails              0           0      0
-      arranging moves                0           6     -6
-      all packets                   30          26      4
-
-    1 move saved 5 of the 15 messages between hosts, for a stated cost of 2.
-
-    """
-  with_tool(() => {
-    expect run_command("", input: input) == CommandResult { stdout }
-  })
-}
-
-test "a host that's given less room refuses an actor" with scenarios {
-  input = """
-    hosts a b
-    delay 5ms
-    window 100ms
-    cost 2
-    run 1s
-    capacity b 3
-    capacity b 1 at 50ms
-    actor ann at b pinned
-      traffic cart put every 10ms until 50ms
-      traffic cart put every 10ms from 400ms until 450ms
-      traffic cart put every 10ms from 700ms until 750ms
-    actor cart at a
-      on put: add items 1
-    """
-  stdout = """
-    Ran 2 actors on 2 hosts for 1s.
-    Messages: 15 sent, 15 handled once and in order, 0 still waiting.
-    Faults: 0 packets lost, 0 duplicated, 0 crashes.
-
-    Moves
-      none
-
-    Forwarding
-      no stragglers delivered
-
-    Actors
-      actor  host  state
-      ann    b
-      cart   a     items=15
-
-    Hosts
-      host  capacity  start  peak  end  refused
-      a         none      1     1    1        0
-      b            1      1     1    1        1
-
-    Traffic between hosts
-                         without moves  with moves  saved
-      messages                      15          15      0
-      acknowledgements              15          15      0
-      retries                        0           0      0
-      forwarding hops                0           0      0
-      shortening trails              0           0      0
-      arranging moves                0           6     -6
-      all packets                   30          36     -6
-
-    0 moves saved 0 of the 15 messages between hosts, for a stated cost of 0.
-
-    """
-  with_tool(() => {
-    expect run_command("", input: input) == CommandResult { stdout }
-  })
-}
-
-test "a host that had no limit can be given one" with scenarios {
-  input = """
-    hosts a b c
-    delay 5ms
-    window 100ms
-    cost 2
-    run 1s
-    capacity b 3 at 600ms
-    actor ann at b pinned
-    actor bo at c pinned
-    actor cart at a size 4
-      traffic ann hi every 10ms until 50ms
-      traffic bo hi every 10ms from 300ms until 350ms
-      traffic ann hi every 10ms from 700ms until 750ms
-    """
-  stdout = """
-    Ran 3 actors on 3 hosts for 1s.
-    Messages: 15 sent, 15 handled once and in order, 0 still waiting.
-    Faults: 0 packets lost, 0 duplicated, 0 crashes.
-
-    Moves
-          at  actor  from  to  savings  cost  mail  timers    pause
-      0.110s  cart   a     b         5     2     0       2  5.000ms
-      0.410s  cart   b     c         5     2     0       1  5.000ms
-
-    Forwarding
-      no stragglers delivered
-
-    Actors
-      actor  host  state
-      ann    b
-      bo     c
-      cart   c
-
-    Hosts
-      host  capacity  start  peak  end  refused
-      a         none      4     4    0        0
-      b            3      1     5    1        1
-      c         none      1     5    5        0
-
-    Traffic between hosts
-                         without moves  with moves  saved
-      messages                      15          15      0
-      acknowledgements              15          15      0
-      retries                        0           0      0
-      forwarding hops                0           0      0
-      shortening trails              0           0      0
-      arranging moves                0          10    -10
-      all packets                   30          40    -10
-
-    2 moves saved 0 of the 15 messages between hosts, for a stated cost of 4.
-
-    """
-  with_tool(() => {
-    expect run_command("", input: input) == CommandResult { stdout }
-  })
-}
-
-test "a host that was down makes only the latest change, and keeps it" with scenarios {
-  input = """
-    hosts a b
-    delay 5ms
-    window 100ms
-    cost 0
-    run 1s
-    capacity b 2 at 300ms
-    capacity b 5 at 250ms
-    capacity b 1
-    crash b at 200ms for 200ms
-    crash b at 450ms for 20ms
-    actor ann at b pinned
-    actor cart at a
-      traffic ann hi at 500ms
-    """
-  stdout = """
-    0.000000s a: starts
-    0.000000s b: starts
-    0.200000s b: crashes
-    0.400000s b: starts
-    0.400000s b: now has a capacity of 2
-    0.450000s b: crashes
-    0.470000s b: starts
-    0.500000s a: cart sends hi #1 to ann
-    0.506000s b: ann handles hi #1 from cart
-    0.610000s a: cart leaves for b, to save 1 at a cost of 0
-    0.615000s b: cart arrives
-
-    Ran 2 actors on 2 hosts for 1s.
-    Messages: 1 sent, 1 handled once and in order, 0 still waiting.
-    Faults: 0 packets lost, 0 duplicated, 2 crashes.
-
-    Moves
-          at  actor  from  to  savings  cost  mail  timers    pause
-      0.610s  cart   a     b         1     0     0       0  5.000ms
-
-    Forwarding
-      no stragglers delivered
-
-    Actors
-      actor  host  state
-      ann    b
-      cart   b
-
-    Hosts
-      host  capacity  start  peak  end  refused
-      a         none      1     1    0        0
-      b            2      1     2    2        0
-
-    Traffic between hosts
-                         without moves  with moves  saved
-      messages                       1           1      0
-      acknowledgements               1           1      0
-      retries                        0           0      0
-      forwarding hops                0           0      0
-      shortening trails              0           0      0
-      arranging moves                0           4     -4
-      all packets                    2           6     -4
-
-    1 move saved 0 of the 1 message between hosts, for a stated cost of 0.
-
-    """
-  with_tool(() => {
-    expect run_command("--trace", input: input) == CommandResult { stdout }
-  })
-}
-
-test "a change at the end of the run never happens" with scenarios {
-  input = """
-    hosts a b
-    delay 5ms
-    window 100ms
-    cost 2
-    run 1s
-    capacity b 9 at 1s
-    capacity a 7 at 999ms
-    capacity 1
-    actor ann at b pinned
-      traffic cart put every 10ms until 50ms
-      traffic cart put every 10ms from 400ms until 450ms
-      traffic cart put every 10ms from 700ms until 750ms
-    actor cart at a
-      on put: add items 1
-    """
-  stdout = """
-    Ran 2 actors on 2 hosts for 1s.
-    Messages: 15 sent, 15 handled once and in order, 0 still waiting.
-    Faults: 0 packets lost, 0 duplicated, 0 crashes.
-
-    Moves
-      none
-
-    Forwarding
-      no stragglers delivered
-
-    Actors
-      actor  host  state
-      ann    b
-      cart   a     items=15
-
-    Hosts
-      host  capacity  start  peak  end  refused
-      a            7      1     1    1        0
-      b            1      1     1    1        1
-
-    Traffic between hosts
-                         without moves  with moves  saved
-      messages                      15          15      0
-      acknowledgements              15          15      0
-      retries                        0           0      0
-      forwarding hops                0           0      0
-      shortening trails              0           0      0
-      arranging moves                0           6     -6
-      all packets                   30          36     -6
-
-    0 moves saved 0 of the 15 messages between hosts, for a stated cost of 0.
-
-    """
-  with_tool(() => {
-    expect run_command("", input: input) == CommandResult { stdout }
-  })
-}
-
 test "a straggler that's retried over one hop causes no other packet" with scenarios {
   input = """
     hosts a b c

@@ -1,5 +1,7 @@
 // When a change of capacity is made, and what happens while it waits.
+import server/scenarios
 import ../scenario { ActorId }
+import ./cases { run_case }
 import ./runs { Run }
 
 // Each change of capacity, as when it was made, the host and what it changed to.
@@ -81,4 +83,125 @@ test "a change that's too late for the run makes no difference to it" {
   changed = Run("{lost_answer}\ncapacity b 1 at {each("1s", "1h")}")
   expect changed.entries == plain.entries
   expect changed.simulation.network.all_packets() == plain.simulation.network.all_packets()
+}
+
+test "a change is in the trace and the report" with scenarios {
+  scenario = """
+    hosts a b
+    delay 5ms
+    window 100ms
+    cost 0
+    run 1s
+    capacity b 1
+    capacity b 2000 at 105ms
+    actor ann at b pinned
+    actor cart at a
+      traffic ann hi at 0s
+    """
+  output = run_case("changes/traced", scenario, "--trace")
+  expect output.has("0.105000s b: now has a capacity of 2000")
+  expect output.column("Hosts", "capacity") == ["none", "2,000"]
+}
+
+test "a refused actor moves in after its host is given more room" with scenarios {
+  scenario = """
+    hosts a b
+    delay 5ms
+    window 100ms
+    cost 2
+    run 1s
+    capacity b 1
+    capacity b 2 at 300ms
+    actor ann at b pinned
+      traffic cart put every 10ms until 50ms
+      traffic cart put every 10ms from 400ms until 450ms
+      traffic cart put every 10ms from 700ms until 750ms
+    actor cart at a
+      on put: add items 1
+    """
+  output = run_case("changes/more-room", scenario)
+  expect output.column("Hosts", "refused") == ["0", "1"]
+  expect output.moves() == ["cart to b at 0.515s"]
+}
+
+test "a host that's given less room refuses an actor" with scenarios {
+  scenario = """
+    hosts a b
+    delay 5ms
+    window 100ms
+    cost 2
+    run 1s
+    capacity b 3
+    capacity b 1 at 50ms
+    actor ann at b pinned
+      traffic cart put every 10ms until 50ms
+      traffic cart put every 10ms from 400ms until 450ms
+      traffic cart put every 10ms from 700ms until 750ms
+    actor cart at a
+      on put: add items 1
+    """
+  output = run_case("changes/less-room", scenario)
+  expect output.moves() == [] and output.column("Hosts", "refused") == ["0", "1"]
+}
+
+test "a host that had no limit can be given one" with scenarios {
+  scenario = """
+    hosts a b c
+    delay 5ms
+    window 100ms
+    cost 2
+    run 1s
+    capacity b 3 at 600ms
+    actor ann at b pinned
+    actor bo at c pinned
+    actor cart at a size 4
+      traffic ann hi every 10ms until 50ms
+      traffic bo hi every 10ms from 300ms until 350ms
+      traffic ann hi every 10ms from 700ms until 750ms
+    """
+  output = run_case("changes/first-limit", scenario)
+  expect output.moves() == ["cart to b at 0.110s", "cart to c at 0.410s"]
+  expect output.column("Hosts", "refused") == ["0", "1", "0"]
+}
+
+test "a host that was down makes only the latest change, and keeps it" with scenarios {
+  scenario = """
+    hosts a b
+    delay 5ms
+    window 100ms
+    cost 0
+    run 1s
+    capacity b 2 at 300ms
+    capacity b 5 at 250ms
+    capacity b 1
+    crash b at 200ms for 200ms
+    crash b at 450ms for 20ms
+    actor ann at b pinned
+    actor cart at a
+      traffic ann hi at 500ms
+    """
+  output = run_case("changes/after-an-outage", scenario, "--trace")
+  expect output.has("0.400000s b: now has a capacity of 2")
+  expect output.column("Hosts", "capacity") == ["none", "2"]
+}
+
+test "a change at the end of the run never happens" with scenarios {
+  scenario = """
+    hosts a b
+    delay 5ms
+    window 100ms
+    cost 2
+    run 1s
+    capacity b 9 at 1s
+    capacity a 7 at 999ms
+    capacity 1
+    actor ann at b pinned
+      traffic cart put every 10ms until 50ms
+      traffic cart put every 10ms from 400ms until 450ms
+      traffic cart put every 10ms from 700ms until 750ms
+    actor cart at a
+      on put: add items 1
+    """
+  output = run_case("changes/at-the-end", scenario)
+  expect output.column("Hosts", "capacity") == ["7", "1"]
 }

@@ -1,0 +1,31 @@
+Ran 2 actors on 2 hosts for 1s.
+Messages: 15 sent, 15 handled once and in order, 0 still waiting.
+Faults: 0 packets lost, 0 duplicated, 0 crashes.
+
+Moves
+  none
+
+Forwarding
+  no stragglers delivered
+
+Actors
+  actor  host  state
+  ann    b
+  cart   a     items=15
+
+Hosts
+  host  capacity  start  peak  end  refused
+  a         none      1     1    1        0
+  b            1      1     1    1        1
+
+Traffic between hosts
+                     without moves  with moves  saved
+  messages                      15          15      0
+  acknowledgements              15          15      0
+  retries                        0           0      0
+  forwarding hops                0           0      0
+  shortening trails              0           0      0
+  arranging moves                0           6     -6
+  all packets                   30          36     -6
+
+0 moves saved 0 of the 15 messages between hosts, for a stated cost of 0.
