@@ -241,164 +241,6 @@ test "two changes for one host at one time are bad input, and so is one for no h
   })
 }
 
-test "a straggler that's retried over one hop causes no other packet" with scenarios {
-  input = """
-    hosts a b c
-    delay 5ms
-    run 3s
-    cut a b at 2s for 30ms
-    actor ann at b pinned
-      traffic cart put every 10ms until 500ms
-    actor bo at c pinned
-      traffic cart put at 2s
-    actor cart at a
-      on put: add items 1
-    """
-  stdout = """
-    Ran 3 actors on 3 hosts for 3s.
-    Messages: 51 sent, 51 handled once and in order, 0 still waiting.
-    Faults: 2 packets lost, 0 duplicated, 0 crashes.
-
-    Moves
-          at  actor  from  to  savings  cost  mail  timers    pause
-      0.515s  cart   a     b        50    20     0       0  5.000ms
-
-    Forwarding
-      stragglers delivered after 1 hop  1
-      shortcuts taken                   0
-
-    Actors
-      actor  host  state
-      ann    b
-      bo     c
-      cart   b     items=51
-
-    Hosts
-      host  capacity  start  peak  end  refused
-      a         none      1     1    0        0
-      b         none      1     2    2        0
-      c         none      1     1    1        0
-
-    Traffic between hosts
-                         without moves  with moves  saved
-      messages                      51          51      0
-      acknowledgements              51          51      0
-      retries                        0           2     -2
-      forwarding hops                0           3     -3
-      shortening trails              0           0      0
-      arranging moves                0           4     -4
-      all packets                  102         111     -9
-
-    1 move saved 0 of the 51 messages between hosts, for a stated cost of 20.
-
-    """
-  with_tool(() => {
-    expect run_command("", input: input) == CommandResult { stdout }
-  })
-}
-
-test "a parcel for a host that's down goes again on the timetable of retries" with scenarios {
-  input = """
-    hosts a b
-    delay 5ms
-    run 2h
-    crash b at 512ms for 1h
-    actor ann at b pinned
-      traffic cart put every 10ms until 500ms
-    actor cart at a
-      on put: add items 1
-    """
-  stdout = """
-    Ran 2 actors on 2 hosts for 7200s.
-    Messages: 50 sent, 50 handled once and in order, 0 still waiting.
-    Faults: 0 packets lost, 0 duplicated, 1 crash.
-
-    Moves
-          at  actor  from  to  savings  cost  mail  timers            pause
-      0.515s  cart   a     b        50    20     0       0  3,600,285.000ms
-
-    Forwarding
-      no stragglers delivered
-
-    Actors
-      actor  host  state
-      ann    b
-      cart   b     items=50
-
-    Hosts
-      host  capacity  start  peak  end  refused
-      a         none      1     1    0        0
-      b         none      1     2    2        0
-
-    Traffic between hosts
-                         without moves  with moves   saved
-      messages                      50          50       0
-      acknowledgements              50          50       0
-      retries                        0           0       0
-      forwarding hops                0           0       0
-      shortening trails              0           0       0
-      arranging moves                0       5,648  -5,648
-      all packets                  100       5,748  -5,648
-
-    1 move saved 0 of the 50 messages between hosts, for a stated cost of 20.
-
-    """
-  with_tool(() => {
-    expect run_command("", input: input) == CommandResult { stdout }
-  })
-}
-
-test "the old host's restart sends a parcel at once, and starts its count again" with scenarios {
-  input = """
-    hosts a b
-    delay 5ms
-    cut a b at 512ms for 4s
-    crash a at 2s for 100ms
-    actor ann at b pinned
-      traffic cart put every 10ms until 500ms
-    actor cart at a
-      on put: add items 1
-    """
-  stdout = """
-    Ran 2 actors on 2 hosts for 10s.
-    Messages: 50 sent, 50 handled once and in order, 0 still waiting.
-    Faults: 44 packets lost, 0 duplicated, 1 crash.
-
-    Moves
-          at  actor  from  to  savings  cost  mail  timers        pause
-      0.515s  cart   a     b        50    20     0       0  4,430.000ms
-
-    Forwarding
-      no stragglers delivered
-
-    Actors
-      actor  host  state
-      ann    b
-      cart   b     items=50
-
-    Hosts
-      host  capacity  start  peak  end  refused
-      a         none      1     1    0        0
-      b         none      1     2    2        0
-
-    Traffic between hosts
-                         without moves  with moves  saved
-      messages                      50          50      0
-      acknowledgements              50          50      0
-      retries                        0           0      0
-      forwarding hops                0           0      0
-      shortening trails              0           0      0
-      arranging moves                0          48    -48
-      all packets                  100         148    -48
-
-    1 move saved 0 of the 50 messages between hosts, for a stated cost of 20.
-
-    """
-  with_tool(() => {
-    expect run_command("", input: input) == CommandResult { stdout }
-  })
-}
-
 test "each host whose latest due change isn't made gets a line" with scenarios {
   input = """
     hosts a b c

@@ -1,4 +1,6 @@
 // When a message or a parcel that's unanswered is sent again.
+import server/scenarios
+import ./cases { run_case }
 import ./runs { Run }
 
 fn Run.retries(self) -> Int { @simulation.network.packets(:retry) }
@@ -100,4 +102,35 @@ test "a move starts the count of retries again" {
     window 500ms
     """)
   expect result.retries() == 20 + 5 and result.times_handled() == [706ms, 1321ms]
+}
+
+test "a parcel for a host that's down goes again on the timetable of retries" with scenarios {
+  scenario = """
+    hosts a b
+    delay 5ms
+    run 2h
+    crash b at 512ms for 1h
+    actor ann at b pinned
+      traffic cart put every 10ms until 500ms
+    actor cart at a
+      on put: add items 1
+    """
+  output = run_case("retries/parcel", scenario)
+  expect output.packets("arranging moves") == "5,648"
+}
+
+test "the old host's restart sends a parcel at once, and starts its count again" with scenarios {
+  scenario = """
+    hosts a b
+    delay 5ms
+    cut a b at 512ms for 4s
+    crash a at 2s for 100ms
+    actor ann at b pinned
+      traffic cart put every 10ms until 500ms
+    actor cart at a
+      on put: add items 1
+    """
+  output = run_case("retries/parcel-after-restart", scenario)
+  expect output.packets("arranging moves") == "48"
+  expect output.column("Moves", "pause") == ["4,430.000ms"]
 }

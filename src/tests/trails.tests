@@ -1,6 +1,8 @@
 // How stragglers are forwarded, and how their trails are shortened.
+import server/scenarios
 import ../scenario { ActorId, HostId }
 import ../simulation { Entry }
+import ./cases { run_case }
 import ./runs { Run }
 
 const cart = ActorId(0)
@@ -72,4 +74,21 @@ test "a trail isn't shortened to a host that its actor hasn't reached" {
   result = Run("{tour}\ndelay 5ms\ncut c d at 472ms for 1028ms")
   expect result.entries.any(entry => entry.event is :arrived(_) and entry.at > 1500ms)
   expect result.variables(cart) == [156]
+}
+
+test "a straggler that's retried over one hop causes no other packet" with scenarios {
+  scenario = """
+    hosts a b c
+    delay 5ms
+    run 3s
+    cut a b at 2s for 30ms
+    actor ann at b pinned
+      traffic cart put every 10ms until 500ms
+    actor bo at c pinned
+      traffic cart put at 2s
+    actor cart at a
+      on put: add items 1
+    """
+  output = run_case("trails/one-hop", scenario)
+  expect output.packets("retries") == "2" and output.packets("shortening trails") == "0"
 }
