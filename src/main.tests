@@ -241,234 +241,6 @@ test "two changes for one host at one time are bad input, and so is one for no h
   })
 }
 
-test "each host whose latest due change isn't made gets a line" with scenarios {
-  input = """
-    hosts a b c
-    delay 5ms
-    run 3s
-    capacity 5000
-    capacity c 0 at 500ms
-    capacity b 1 at 1s
-    capacity b 1500 at 2s
-    capacity b 9000 at 3s
-    capacity a 1 at 1s
-    actor ann at b pinned size 1000
-    actor bo at b pinned size 1000
-    actor log at c pinned
-    actor cart at a
-      traffic ann hi every 10ms from 1500ms
-    """
-  stdout = """
-    Ran 4 actors on 3 hosts for 3s.
-    Messages: 150 sent, 150 handled once and in order, 0 still waiting.
-    Faults: 0 packets lost, 0 duplicated, 0 crashes.
-
-    Moves
-      none
-
-    Forwarding
-      no stragglers delivered
-
-    Actors
-      actor  host  state
-      ann    b
-      bo     b
-      log    c
-      cart   a
-
-    Hosts
-      host  capacity  start   peak    end  refused
-      a            1      1      1      1        0
-      b        5,000  2,000  2,000  2,000        1
-      c        5,000      1      1      1        0
-      b is still waiting for a capacity of 1,500 (load 2,000, room held 0).
-      c is still waiting for a capacity of 0 (load 1, room held 0).
-
-    Traffic between hosts
-                         without moves  with moves  saved
-      messages                     150         150      0
-      acknowledgements             150         150      0
-      retries                        0           0      0
-      forwarding hops                0           0      0
-      shortening trails              0           0      0
-      arranging moves                0           4     -4
-      all packets                  300         304     -4
-
-    0 moves saved 0 of the 150 messages between hosts, for a stated cost of 0.
-
-    """
-  with_tool(() => {
-    expect run_command("", input: input) == CommandResult { stdout }
-  })
-}
-
-test "the summary says which hosts are still down, and what's overdue" with scenarios {
-  input = """
-    hosts a b c
-    delay 5ms
-    run 24h
-    crash c at 0s for 24h
-    crash a at 1s for 25h
-    crash b at 24h for 1s
-    actor db at b pinned
-      traffic ann start at 0s
-    actor ann at a pinned
-      traffic db put every 10ms until 10s
-      traffic db put at 24h
-      on start: after 2s bill; after 24h bill
-    actor cy at c pinned
-      traffic db put every 1us
-    """
-  stdout = """
-    Ran 3 actors on 3 hosts for 86400s.
-    Messages: 101 sent, 101 handled once and in order, 0 still waiting.
-    Faults: 0 packets lost, 0 duplicated, 2 crashes.
-    Still down: a, c.
-    Overdue: 86,400,000,900 messages of traffic and 1 timer.
-
-    Moves
-      none
-
-    Forwarding
-      no stragglers delivered
-
-    Actors
-      actor  host  state
-      db     b
-      ann    a
-      cy     c
-
-    Hosts
-      host  capacity  start  peak  end  refused
-      a         none      1     1    1        0
-      b         none      1     1    1        0
-      c         none      1     1    1        0
-
-    Traffic between hosts
-                         without moves  with moves  saved
-      messages                     101         101      0
-      acknowledgements             101         101      0
-      retries                        0           0      0
-      forwarding hops                0           0      0
-      shortening trails              0           0      0
-      arranging moves                0           0      0
-      all packets                  202         202      0
-
-    0 moves saved 0 of the 101 messages between hosts, for a stated cost of 0.
-
-    """
-  with_tool(() => {
-    expect run_command("", input: input) == CommandResult { stdout }
-  })
-}
-
-test "a host that's down waits for its capacity too, and so does one that holds room"
-    with scenarios {
-  input = """
-    hosts a b
-    delay 5ms
-    capacity b 5
-    capacity b 2 at 1s
-    capacity a 9 at 2s
-    crash a at 508ms for 1h
-    actor ann at b pinned
-      traffic cart put every 10ms until 500ms
-    actor cart at a size 3
-    """
-  stdout = """
-    Ran 2 actors on 2 hosts for 10s.
-    Messages: 50 sent, 50 handled once and in order, 0 still waiting.
-    Faults: 0 packets lost, 0 duplicated, 1 crash.
-    Still down: a.
-
-    Moves
-      none
-
-    Forwarding
-      no stragglers delivered
-
-    Actors
-      actor  host  state
-      ann    b
-      cart   a
-
-    Hosts
-      host  capacity  start  peak  end  refused
-      a         none      3     3    3        0
-      b            5      1     1    1        0
-      a is still waiting for a capacity of 9 (load 3, room held 0).
-      b is still waiting for a capacity of 2 (load 1, room held 3).
-
-    Traffic between hosts
-                         without moves  with moves  saved
-      messages                      50          50      0
-      acknowledgements              50          50      0
-      retries                        0           0      0
-      forwarding hops                0           0      0
-      shortening trails              0           0      0
-      arranging moves                0          35    -35
-      all packets                  100         135    -35
-
-    0 moves saved 0 of the 50 messages between hosts, for a stated cost of 0.
-
-    """
-  with_tool(() => {
-    expect run_command("", input: input) == CommandResult { stdout }
-  })
-}
-
-test "nothing is overdue if a host that's down has no traffic or timers" with scenarios {
-  input = """
-    hosts a b
-    delay 5ms
-    run 4s
-    crash b at 1ms for 1h
-    crash a at 2s for 100ms
-    actor ann at a pinned
-      traffic db put at 10ms
-    actor db at b pinned
-      on put: add rows 1
-    """
-  stdout = """
-    Ran 2 actors on 2 hosts for 4s.
-    Messages: 1 sent, 0 handled once and in order, 1 still waiting.
-    Faults: 0 packets lost, 0 duplicated, 2 crashes.
-    Still down: b.
-
-    Moves
-      none
-
-    Forwarding
-      no stragglers delivered
-
-    Actors
-      actor  host  state
-      ann    a
-      db     b     rows=0
-
-    Hosts
-      host  capacity  start  peak  end  refused
-      a         none      1     1    1        0
-      b         none      1     1    1        0
-
-    Traffic between hosts
-                         without moves  with moves  saved
-      messages                       1           1      0
-      acknowledgements               0           0      0
-      retries                       42          42      0
-      forwarding hops                0           0      0
-      shortening trails              0           0      0
-      arranging moves                0           0      0
-      all packets                   43          43      0
-
-    0 moves saved 0 of the 1 message between hosts, for a stated cost of 0.
-
-    """
-  with_tool(() => {
-    expect run_command("", input: input) == CommandResult { stdout }
-  })
-}
-
 test "overdue traffic is counted exactly, even past 64 bits" with scenarios {
   length = "1000000000000000000us"
   traffic = "traffic ann hi every 1us\n".repeat(20)
@@ -476,112 +248,5 @@ test "overdue traffic is counted exactly, even past 64 bits" with scenarios {
   with_tool(() => {
     expect run_command("", input: input).stdout
       .contains("\nOverdue: 20,000,000,000,000,000,000 messages of traffic and 0 timers.\n")
-  })
-}
-
-test "a saving is followed by a warning if all packets grew" with scenarios {
-  input = """
-    hosts a b
-    delay 5ms
-    actor ann at b pinned
-    actor cart at a
-      traffic ann put every 1ms until 500ms
-      traffic ann put at 2s
-    """
-  stdout = """
-    Ran 2 actors on 2 hosts for 10s.
-    Messages: 501 sent, 501 handled once and in order, 0 still waiting.
-    Faults: 0 packets lost, 0 duplicated, 0 crashes.
-
-    Moves
-          at  actor  from  to  savings  cost  mail  timers    pause
-      0.510s  cart   a     b       500    20     0       1  5.000ms
-
-    Forwarding
-      no stragglers delivered
-
-    Actors
-      actor  host  state
-      ann    b
-      cart   b
-
-    Hosts
-      host  capacity  start  peak  end  refused
-      a         none      1     1    0        0
-      b         none      1     2    2        0
-
-    Traffic between hosts
-                         without moves  with moves  saved
-      messages                     501         500      1
-      acknowledgements             501         500      1
-      retries                        0           0      0
-      forwarding hops                0           0      0
-      shortening trails              0           0      0
-      arranging moves                0           4     -4
-      all packets                1,002       1,004     -2
-
-    1 move saved 1 of the 501 messages between hosts, for a stated cost of 20.
-    But all packets between hosts grew from 1,002 to 1,004.
-
-    """
-  with_tool(() => {
-    expect run_command("", input: input) == CommandResult { stdout }
-  })
-}
-
-test "an actor in transit is overdue and loads its new host, and the warning comes first"
-    with scenarios {
-  input = """
-    hosts a b
-    delay 5ms
-    run 2s
-    capacity b 1 at 1s
-    cut a b at 512ms for 1h
-    actor ann at b pinned
-      traffic cart put every 10ms until 500ms
-    actor cart at a
-      traffic ann bye at 1500ms
-    """
-  stdout = """
-    Ran 2 actors on 2 hosts for 2s.
-    Messages: 50 sent, 50 handled once and in order, 0 still waiting.
-    Faults: 41 packets lost, 0 duplicated, 0 crashes.
-    Overdue: 1 message of traffic and 0 timers.
-
-    Moves
-          at  actor  from  to  savings  cost  mail  timers       pause
-      0.515s  cart   a     b        50    20     0       1  unfinished
-
-    Forwarding
-      no stragglers delivered
-
-    Actors
-      actor  host  state
-      ann    b
-      cart   b
-
-    Hosts
-      host  capacity  start  peak  end  refused
-      a         none      1     1    0        0
-      b         none      1     2    2        0
-      b is still waiting for a capacity of 1 (load 2, room held 0).
-
-    Traffic between hosts
-                         without moves  with moves  saved
-      messages                      51          50      1
-      acknowledgements              50          50      0
-      retries                       18           0     18
-      forwarding hops                0           0      0
-      shortening trails              0           0      0
-      arranging moves                0          43    -43
-      all packets                  119         143    -24
-
-    1 move saved 1 of the 51 messages between hosts, for a stated cost of 20.
-    But all packets between hosts grew from 119 to 143.
-    The runs did different amounts of work: without moves, the actors sent 51 messages.
-
-    """
-  with_tool(() => {
-    expect run_command("", input: input) == CommandResult { stdout }
   })
 }

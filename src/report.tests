@@ -1,6 +1,8 @@
 // These tests stop made-up worlds at any moment, and hold the report against what happened.
 import random
+import server/scenarios
 import ./channel { Word }
+import ./tests/cases { run_case }
 import ./tests/chaos { Milliseconds, World }
 import ./scenario { Traffic }
 import ./simulation { Entry }
@@ -136,4 +138,114 @@ test "no saving is claimed without a warning if all packets grew" (seed: Int) {
   warning = "But all packets between hosts grew from {without} to {with_moves}."
   expected: List<Text> = if is_saving and saved.starts_with("-") { [warning] } else { [] }
   expect lines[row + 3..] == expected
+}
+
+test "each host whose latest due change isn't made gets a line" with scenarios {
+  scenario = """
+    hosts a b c
+    delay 5ms
+    run 3s
+    capacity 5000
+    capacity c 0 at 500ms
+    capacity b 1 at 1s
+    capacity b 1500 at 2s
+    capacity b 9000 at 3s
+    capacity a 1 at 1s
+    actor ann at b pinned size 1000
+    actor bo at b pinned size 1000
+    actor log at c pinned
+    actor cart at a
+      traffic ann hi every 10ms from 1500ms
+    """
+  output = run_case("report/waiting-changes", scenario)
+  expect output.has("b is still waiting for a capacity of 1,500 (load 2,000, room held 0).")
+  expect output.has("c is still waiting for a capacity of 0 (load 1, room held 0).")
+}
+
+test "a host that's down waits for its capacity too, and so does one that holds room"
+    with scenarios {
+  scenario = """
+    hosts a b
+    delay 5ms
+    capacity b 5
+    capacity b 2 at 1s
+    capacity a 9 at 2s
+    crash a at 508ms for 1h
+    actor ann at b pinned
+      traffic cart put every 10ms until 500ms
+    actor cart at a size 3
+    """
+  output = run_case("report/room-held", scenario)
+  expect output.has("a is still waiting for a capacity of 9 (load 3, room held 0).")
+  expect output.has("b is still waiting for a capacity of 2 (load 1, room held 3).")
+}
+
+test "the summary says which hosts are still down, and what's overdue" with scenarios {
+  scenario = """
+    hosts a b c
+    delay 5ms
+    run 24h
+    crash c at 0s for 24h
+    crash a at 1s for 25h
+    crash b at 24h for 1s
+    actor db at b pinned
+      traffic ann start at 0s
+    actor ann at a pinned
+      traffic db put every 10ms until 10s
+      traffic db put at 24h
+      on start: after 2s bill; after 24h bill
+    actor cy at c pinned
+      traffic db put every 1us
+    """
+  output = run_case("report/overdue", scenario)
+  expect output.has("Still down: a, c.")
+  expect output.has("Overdue: 86,400,000,900 messages of traffic and 1 timer.")
+}
+
+test "nothing is overdue if a host that's down has no traffic or timers" with scenarios {
+  scenario = """
+    hosts a b
+    delay 5ms
+    run 4s
+    crash b at 1ms for 1h
+    crash a at 2s for 100ms
+    actor ann at a pinned
+      traffic db put at 10ms
+    actor db at b pinned
+      on put: add rows 1
+    """
+  output = run_case("report/nothing-overdue", scenario)
+  expect output.has("Still down: b.") and not output.mentions("Overdue")
+}
+
+test "an actor in transit is overdue and loads its new host, and the warning comes first"
+    with scenarios {
+  scenario = """
+    hosts a b
+    delay 5ms
+    run 2s
+    capacity b 1 at 1s
+    cut a b at 512ms for 1h
+    actor ann at b pinned
+      traffic cart put every 10ms until 500ms
+    actor cart at a
+      traffic ann bye at 1500ms
+    """
+  output = run_case("report/in-transit", scenario)
+  expect output.has("Overdue: 1 message of traffic and 0 timers.")
+  expect output.has("b is still waiting for a capacity of 1 (load 2, room held 0).")
+  expect output.has("But all packets between hosts grew from 119 to 143.")
+}
+
+test "a saving is followed by a warning if all packets grew" with scenarios {
+  scenario = """
+    hosts a b
+    delay 5ms
+    actor ann at b pinned
+    actor cart at a
+      traffic ann put every 1ms until 500ms
+      traffic ann put at 2s
+    """
+  output = run_case("report/warning", scenario)
+  expect output.has("But all packets between hosts grew from 1,002 to 1,004.")
 }

@@ -22,6 +22,10 @@ fn cells(line: Str) -> List<Text> {
 // Says whether there's such a sentence, or such a line of the trace.
 pub fn Output.has(self, line: Str) -> Bool { @lines.has([line]) }
 
+pub fn Output.mentions(self, words: Str) -> Bool {
+  @lines.any(line => line.any(cell => cell.contains(words)))
+}
+
 // Returns the lines under a title, as far as the next blank one.
 fn Output.section(self, title: Str) -> [List<Text>] {
   rest = @lines[(@lines.find([title]) else panic("no such section")) + 1..]
