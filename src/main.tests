@@ -3,9 +3,9 @@
 import server/scenarios { CommandResult, run_command }
 
 // Runs the command once, with `input` as its standard input.
-pub fn command(arguments: Str, input: Str = "", files: [(Str, Str)] = []) -> CommandResult {
+pub fn command(arguments: Str, input: Str = "", files: [(Str, [u8])] = []) -> CommandResult {
   var result = CommandResult {}
-  scenarios.run(main, autostart: false, files: files.map(x => (x.0, x.1.bytes)), () => {
+  scenarios.run(main, autostart: false, files: files, () => {
     result = run_command(arguments, input: input)
   })
 

@@ -339,3 +339,22 @@ test "the report says so if the two runs did different work" with scenarios {
   expect command("", rally).stdout
     .ends_with("different amounts of work: without moves, the actors sent 200 messages.\n")
 }
+
+test "actors that answer each other get more done after a move, and the report says so"
+    with scenarios {
+  scenario = """
+    hosts a b
+    delay 4ms
+    window 97ms
+    cost 2
+    run 200ms
+    actor ann at a pinned takes 6ms
+      traffic bo ball at 0s
+      on ball: reply ball
+    actor bo at b takes 6ms
+      on ball: reply ball
+    """
+  output = run_case("report/different-work", scenario)
+  expect output.has("Messages: 25 sent, 24 handled once and in order, 1 still waiting.")
+  expect output.mentions("without moves, the actors sent 20 messages.")
+}

@@ -1,5 +1,7 @@
 // Each sender's messages are handled once and in order, whatever the network and the hosts do.
+import server/scenarios
 import ../scenario { ActorId }
+import ./cases { run_case }
 import ./runs { Run }
 
 // The cart counts a message only if it's the one that has to come next.
@@ -39,4 +41,25 @@ test "a crash or a cut at any moment changes nothing that's handled" {
   fault = each("crash east", "crash west", "cut east west")
   result = Run("{alternating}\n{fault} at {each(0..110)}ms for 30ms")
   expect result.variables(cart) == [0, 100]
+}
+
+test "when every packet arrives twice, each message is still counted and handled once"
+    with scenarios {
+  scenario = """
+    hosts a b
+    delay 5ms
+    duplicate 100%
+    window 100ms
+    cost 2
+    run 1s
+    actor ann at b pinned
+      traffic cart put every 10ms until 30ms
+    actor bo at a pinned
+      traffic cart put every 10ms from 500ms until 520ms
+    actor cart at a
+      on put: add items 1
+    """
+  output = run_case("delivery/repeats", scenario)
+  expect output.column("Moves", "savings") == ["3"]
+  expect output.column("Actors", "state") == ["items=5"]
 }

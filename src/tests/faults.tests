@@ -1,6 +1,8 @@
 // What a scenario's seed, crashes and cuts mean.
 import random
+import server/scenarios
 import ./delivery { alternating }
+import ./cases { run_case }
 import ./runs { Run }
 
 test "a seed repeats a run, and another seed changes it" {
@@ -29,4 +31,24 @@ test "the order of a scenario's crashes and cuts makes no difference" (seed: Int
   first = Run("{alternating}\n{faults.join("\n")}")
   rng.shuffle(edit faults)
   expect Run("{alternating}\n{faults.join("\n")}").entries == first.entries
+}
+
+// This fails if a change draws the network's numbers in another order, or sends packets in one.
+test "a seed gives the same luck from one version to the next" with scenarios {
+  scenario = """
+    # The network's luck comes from the seed.
+    hosts east west
+    loss 20%
+    duplicate 10%
+    crash west at 600ms for 200ms
+    actor ann at east pinned
+      traffic cart put every 10ms until 3s
+      on invoice: add invoices 1
+    actor cart at west cost 30
+      on put if items >= 9: set items 0; add orders 1; after 1s bill
+      on put: add items 1; reply ok
+      on bill: send ann invoice
+    """
+  output = run_case("faults/seed", scenario, "--seed 7")
+  expect output.has("Faults: 55 packets lost, 27 duplicated, 1 crash.")
 }

@@ -1,6 +1,8 @@
 // When an actor moves, and where to.
 import random
+import server/scenarios
 import ../scenario { ActorId, HostId }
+import ./cases { run_case }
 import ./runs { Moved, Run }
 
 const cart = ActorId(0)
@@ -106,4 +108,23 @@ test "a correspondent that's leaving for a third host doesn't count against a mo
     Moved { actor: cart, to: HostId(1), saved: 50 },
     Moved { actor: ActorId(2), to: HostId(2), saved: 100 },
   ]
+}
+
+test "if two offers cross and would save the same, the actor that was declared first moves"
+    with scenarios {
+  scenario = """
+    hosts a b
+    delay 5ms
+    window 100ms
+    cost 2
+    run 1s
+    actor ann at b
+      traffic bo hi every 10ms until 50ms
+      traffic bo hi every 10ms from 200ms until 300ms
+    actor bo at a
+      traffic ann hi every 10ms until 50ms
+      traffic ann hi every 10ms from 200ms until 300ms
+    """
+  output = run_case("moves/tie", scenario)
+  expect output.moves() == ["ann to a at 0.110s"]
 }

@@ -155,7 +155,7 @@ test "a refusal takes two packets, and is in the trace and the report" with scen
   output = run_case("room/refusal", scenario, "--trace")
   expect output.has("0.105000s b: has no room for cart")
   expect output.column("Hosts", "refused") == ["0", "1"]
-    and output.packets("arranging moves") == "2"
+  expect output.packets("arranging moves") == "2"
 }
 
 test "the first offer gets the last room, and an actor that's refused twice counts once"

@@ -92,3 +92,56 @@ test "a straggler that's retried over one hop causes no other packet" with scena
   output = run_case("trails/one-hop", scenario)
   expect output.packets("retries") == "2" and output.packets("shortening trails") == "0"
 }
+
+test "a straggler that arrives has the hosts on its trail pointed straight at its actor"
+    with scenarios {
+  scenario = """
+    hosts a b c d e f
+    delay 5ms
+    window 50ms
+    cost 1
+    run 3s
+    actor cart at a
+      traffic bo hi every 1ms until 2ms
+      traffic cy hi every 1ms from 200ms until 202ms
+      traffic di hi every 1ms from 400ms until 402ms
+      on put: add items 1
+    actor bo at b pinned
+    actor cy at c pinned
+    actor di at d pinned
+    actor ed at e pinned
+      traffic cart put at 1s
+    actor flo at f pinned
+      traffic cart put at 2s
+    """
+  output = run_case("trails/shortened", scenario, "--trace")
+  expect output.has("1.020000s d: a straggler reaches cart by way of a, b, c")
+  expect output.has("1.025000s a: the trail of cart now leads straight to d")
+  expect output.has("2.010000s d: a straggler reaches cart by way of a")
+}
+
+test "retries shorten a trail until it goes around a link that's cut" with scenarios {
+  scenario = """
+    hosts a b c d e f
+    delay 5ms
+    window 50ms
+    cost 1
+    run 3s
+    cut c d at 1s for 1h
+    actor cart at a
+      traffic bo hi every 1ms until 2ms
+      traffic cy hi every 1ms from 200ms until 202ms
+      traffic di hi every 1ms from 400ms until 402ms
+      on put: add items 1
+    actor bo at b pinned
+    actor cy at c pinned
+    actor di at d pinned
+    actor ed at e pinned
+      traffic cart put at 1s
+    actor flo at f pinned
+      traffic cart put at 2s
+    """
+  output = run_case("trails/around-a-cut", scenario)
+  expect output.column("Actors", "state") == ["items=2"]
+  expect output.packets("retries") == "2" and output.packets("shortening trails") == "2"
+}

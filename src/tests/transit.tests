@@ -1,5 +1,7 @@
 // What an actor takes along when it moves, and how it catches up afterwards.
+import server/scenarios
 import ../scenario { ActorId, HostId }
+import ./cases { run_case }
 import ./runs { Run }
 
 const cart = ActorId(0)
@@ -132,4 +134,26 @@ test "an actor whose acknowledgement was lost in a crash lets a window pass befo
 
 test "an actor with nothing to catch up on moves after the first window of a restart" {
   expect departures_after_restart(10ms, 130ms) == [(141ms, 5)]
+}
+
+test "a message that a move interrupts starts again, and the timers ring at the new host"
+    with scenarios {
+  scenario = """
+    hosts a b
+    delay 5ms
+    window 100ms
+    cost 2
+    run 1s
+    actor ann at b pinned
+      traffic cart put every 10ms until 30ms
+      on ok: add oks 1
+    actor cart at a takes 40ms
+      on put if items = 2: set items 0; add orders 1; reply ok
+      on put: add items 1; after 200ms check
+      on check: add checks 1; reply ok
+    """
+  output = run_case("transit/mail-and-timers", scenario, "--trace")
+  expect output.column("Moves", "mail") == ["1"] and output.column("Moves", "timers") == ["2"]
+  expect output.has("0.160000s b: cart handles put #3 from ann")
+  expect output.has("0.285000s b: cart handles check from its timer")
 }
