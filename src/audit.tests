@@ -34,7 +34,9 @@ const world = """
   actor cy at north pinned
   """
 
-fn new_audit() -> Audit { Audit(Frozen.of(parser.parse(world))) }
+fn new_audit(more_lines: Str = "") -> Audit {
+  Audit(Frozen.of(parser.parse("{world}\n{more_lines}")))
+}
 
 // Every event happens at 1s on the actors' home, and they end with nothing.
 fn verdict(events: List<Event>) -> Broken? {
@@ -84,9 +86,8 @@ type Step =
   | event(at: Duration, HostId, Event)
   | talk(at: Duration, peer: ActorId, messages: Size)  // The cart writes to the peer.
   | offer(at: Duration)                                // It's for the cart, from east to west.
-  | answer(made_at: Duration, staying: List<ActorId>)
+  | answer(made_at: Duration, staying: List<ActorId>, coming: List<ActorId>)
   | refusal(made_at: Duration)
-  | warning(staying: ActorId, coming: ActorId)  // An answer to the offer that was made at 1s.
 
 fn Audit.take_step(edit self, step: Step) {
   match step {
@@ -104,28 +105,19 @@ fn Audit.take_step(edit self, step: Step) {
 
       @inspect(Trip { from: east, to: west, sent_at: at }, :offer(offer))
     }
-    :answer(made_at, staying) => {
-      answer = Answer { actor: cart, made_at, staying: Set.of(staying), coming: Set() }
-      @inspect(Trip { from: west, to: east, sent_at: made_at }, :answer(answer))
+    :answer(made_at, staying, coming) => {
+      reply = Answer { actor: cart, made_at, staying: Set.of(staying), coming: Set.of(coming) }
+      @inspect(Trip { from: west, to: east, sent_at: made_at }, :answer(reply))
     }
     :refusal(made_at) => {
       @inspect(Trip { from: west, to: east, sent_at: made_at }, :refusal(cart, made_at))
     }
-    :warning(staying, coming) => {
-      answer = Answer {
-        actor: cart,
-        made_at: 1s,
-        staying: Set.of([staying]),
-        coming: Set.of([coming]),
-      }
-
-      @inspect(Trip { from: west, to: east, sent_at: 1s }, :answer(answer))
-    }
   }
 }
 
-fn verdict_on_steps(steps: List<Step>) -> Broken? {
-  var audit = new_audit()
+// `more_lines` are added to the world.
+fn verdict_on_steps(steps: List<Step>, more_lines: Str = "") -> Broken? {
+  var audit = new_audit(more_lines)
   for step in steps {
     audit.take_step(step) catch violation { return violation.broken }
   }
@@ -137,6 +129,18 @@ fn close_at(time: Duration) -> Step { :event(time, east, :closed_window(cart)) }
 fn rebuff_at(time: Duration) -> Step { :event(time, east, :heard_refusal(cart)) }
 fn leave(saved: Size) -> Step { :event(2s, east, departed(cart, saved)) }
 
+fn in_west(time: Duration, event: Event) -> Step { :event(time, west, event) }
+fn refuse(actor: ActorId) -> Step { in_west(1s, :refused(actor)) }
+fn free_room() -> Step { in_west(1s, :freed_room(cart)) }
+fn resize(time: Duration, capacity: Capacity) -> Step { in_west(time, :resized(capacity)) }
+
+fn answer(made_at: Duration, staying: List<ActorId>, coming: List<ActorId> = []) -> Step {
+  :answer(made_at, staying, coming)
+}
+
+// The cart has offered to go west, after a window in which it was measured to save 6.
+fn offered() -> List<Step> { [:talk(0s, bo, 6), close_at(1s), :offer(1s)] }
+
 // The cart writes 9 times to bo in the west, twice to ann beside it, and 4 times to cy in the
 // north.
 fn verdict_after_talk(steps: List<Step>) -> Broken? {
@@ -145,33 +149,33 @@ fn verdict_after_talk(steps: List<Step>) -> Broken? {
 }
 
 test verdict_after_talk {
-  [close_at(1s), :offer(1s), :answer(1s, [bo]), leave(7)] => none
-  [close_at(1s), :offer(1s), :answer(1s, []), :answer(1s, [bo]), leave(7)] => none
-  [close_at(1s), :offer(1s), :answer(1s, [bo]), leave(9)] => :savings
-  [close_at(1s), :offer(1s), :answer(1s, [bo]), leave(11)] => :savings
-  [close_at(1s), :offer(1s), :answer(1s, []), leave(7)] => :savings
-  [close_at(1s), :offer(1s), :answer(0s, [bo]), leave(7)] => :savings
-  [close_at(1s), :offer(1s), :answer(1s, [bo, cy])] => :savings
-  [:talk(1s, bo, 4), close_at(1s), :offer(1s), :warning(bo, cy), leave(7)] => none
-  [:talk(1s, bo, 4), close_at(1s), :offer(1s), :warning(bo, cy), leave(11)] => :savings
-  [close_at(1s), :offer(1s), leave(7)]              => :savings
-  [close_at(1s), :offer(1s), :answer(1s, [bo]), :event(1s, east, :crashed), leave(7)] => :savings
-  [leave(7)]                                        => :savings
-  [close_at(1s), :talk(1s, bo, 6), close_at(2s), :offer(2s), :answer(2s, [bo]), leave(6)] => none
-  [close_at(1s), :talk(1s, bo, 6), close_at(2s), :offer(2s), :answer(2s, [bo]), leave(13)] => :savings
-  [close_at(2s)]                                    => :window
-  [:talk(2s, bo, 1)]                                => :window
-  [:offer(1s)]                                      => :window
-  [close_at(1s), :offer(2s)]                        => :window
-  [close_at(1s), :offer(1s), :refusal(1s), rebuff_at(2s), :offer(2s), :answer(2s, [bo]), leave(7)] => none
+  [close_at(1s), :offer(1s), answer(1s, [bo]), leave(7)] => none
+  [close_at(1s), :offer(1s), answer(1s, []), answer(1s, [bo]), leave(7)] => none
+  [close_at(1s), :offer(1s), answer(1s, [bo]), leave(9)] => :savings
+  [close_at(1s), :offer(1s), answer(1s, [bo]), leave(11)] => :savings
+  [close_at(1s), :offer(1s), answer(1s, []), leave(7)] => :savings
+  [close_at(1s), :offer(1s), answer(0s, [bo]), leave(7)] => :savings
+  [close_at(1s), :offer(1s), answer(1s, [bo, cy])] => :savings
+  [:talk(1s, bo, 4), close_at(1s), :offer(1s), answer(1s, [bo], [cy]), leave(7)] => none
+  [:talk(1s, bo, 4), close_at(1s), :offer(1s), answer(1s, [bo], [cy]), leave(11)] => :savings
+  [close_at(1s), :offer(1s), leave(7)]             => :savings
+  [close_at(1s), :offer(1s), answer(1s, [bo]), :event(1s, east, :crashed), leave(7)] => :savings
+  [leave(7)]                                       => :savings
+  [close_at(1s), :talk(1s, bo, 6), close_at(2s), :offer(2s), answer(2s, [bo]), leave(6)] => none
+  [close_at(1s), :talk(1s, bo, 6), close_at(2s), :offer(2s), answer(2s, [bo]), leave(13)] => :savings
+  [close_at(2s)]                                   => :window
+  [:talk(2s, bo, 1)]                               => :window
+  [:offer(1s)]                                     => :window
+  [close_at(1s), :offer(2s)]                       => :window
+  [close_at(1s), :offer(1s), :refusal(1s), rebuff_at(2s), :offer(2s), answer(2s, [bo]), leave(7)] => none
   [close_at(1s), :offer(1s), :refusal(1s), rebuff_at(2s), :offer(3s)] => :window
   [close_at(1s), :offer(1s), :refusal(0s), rebuff_at(2s)] => :window
 }
 
-// The events follow a window in which the cart was measured to save 6.
+// The events follow the answer to the cart's offer.
 fn verdict_on_moves(events: List<(HostId, Event)>) -> Broken? {
-  measured: List<Step> = [:talk(0s, bo, 6), close_at(1s), :offer(1s), :answer(1s, [bo])]
-  verdict_on_steps(measured + events.map(((host, event)) => Step.event(1s, host, event)))
+  steps = events.map(((host, event)) => Step.event(1s, host, event))
+  verdict_on_steps(offered() + [answer(1s, [bo])] + steps)
 }
 
 test verdict_on_moves {
@@ -291,60 +295,41 @@ test verdict_on_packet {
 
 // West has bo, and `spare` more room. The steps follow the cart's offer to go there.
 fn verdict_on_room(spare: Int, steps: List<Step>) -> Broken? {
-  var audit = Audit(Frozen.of(parser.parse("{world}\ncapacity west {1 + spare}")))
-  offered: List<Step> = [:talk(0s, bo, 6), close_at(1s), :offer(1s)]
-  for step in offered + steps {
-    audit.take_step(step) catch violation { return violation.broken }
-  }
-
-  none
+  verdict_on_steps(offered() + steps, "capacity west {1 + spare}")
 }
 
-fn refuse(actor: ActorId) -> Step { :event(1s, west, :refused(actor)) }
-fn free_room() -> Step { :event(1s, west, :freed_room(cart)) }
-
 test verdict_on_room {
-  0, [refuse(cart)]                                      => none
-  0, [:answer(1s, [bo])]                                 => :capacity
-  1, [refuse(cart)]                                      => :refusal
-  1, [:answer(1s, [bo]), refuse(ann), leave(6), :answer(1s, [bo]), refuse(ann)] => none
-  1, [:answer(1s, [bo]), refuse(cart)]                   => :refusal
-  2, [:answer(1s, [bo]), :answer(1s, [bo]), refuse(ann)] => :refusal
-  1, [:answer(1s, [bo]), free_room(), refuse(ann)]       => :refusal
-  1, [:answer(1s, [bo]), free_room(), leave(6)]          => :unheld_room
-  1, [:answer(1s, [bo]), leave(6), free_room()]          => :unheld_room
+  0, [refuse(cart)]                                    => none
+  0, [answer(1s, [bo])]                                => :capacity
+  1, [refuse(cart)]                                    => :refusal
+  1, [answer(1s, [bo]), refuse(ann), leave(6), answer(1s, [bo]), refuse(ann)] => none
+  1, [answer(1s, [bo]), refuse(cart)]                  => :refusal
+  2, [answer(1s, [bo]), answer(1s, [bo]), refuse(ann)] => :refusal
+  1, [answer(1s, [bo]), free_room(), refuse(ann)]      => :refusal
+  1, [answer(1s, [bo]), free_room(), leave(6)]         => :unheld_room
+  1, [answer(1s, [bo]), leave(6), free_room()]         => :unheld_room
 }
 
 // West has bo and no limit, and is to change to 1 at 2s, and to 5 at 4s. The cart has offered.
 fn verdict_on_changes(steps: List<Step>) -> Broken? {
-  var audit =
-    Audit(Frozen.of(parser.parse("{world}\ncapacity west 1 at 2s\ncapacity west 5 at 4s")))
-  offered: List<Step> = [:talk(0s, bo, 6), close_at(1s), :offer(1s)]
-  for step in offered + steps {
-    audit.take_step(step) catch violation { return violation.broken }
-  }
-
-  none
+  verdict_on_steps(offered() + steps, "capacity west 1 at 2s\ncapacity west 5 at 4s")
 }
 
-fn in_west(time: Duration, event: Event) -> Step { :event(time, west, event) }
-fn resize(time: Duration, capacity: Capacity) -> Step { in_west(time, :resized(capacity)) }
-
 test verdict_on_changes {
-  [resize(2s, 1), resize(4s, 5)]                  => none
-  [resize(1s, 1)]                                 => :change
-  [resize(2s, 5)]                                 => :change
-  [resize(2s, 1), resize(2s, 1)]                  => :change
-  [resize(3s, 1)]                                 => :late_change
-  [resize(4s, 5)]                                 => :late_change
+  [resize(2s, 1), resize(4s, 5)]                 => none
+  [resize(1s, 1)]                                => :change
+  [resize(2s, 5)]                                => :change
+  [resize(2s, 1), resize(2s, 1)]                 => :change
+  [resize(3s, 1)]                                => :late_change
+  [resize(4s, 5)]                                => :late_change
   [in_west(2s, :crashed), in_west(5s, :started), resize(5s, 5)] => none
   [in_west(2s, :crashed), in_west(5s, :started), resize(5s, 1)] => :change
   [in_west(2s, :crashed), in_west(5s, :started), resize(6s, 5)] => :late_change
-  [:answer(1s, [bo]), resize(2s, 1)]              => :overload
-  [:answer(1s, [bo]), leave(6), resize(2s, 1)]    => :overload
-  [:answer(1s, [bo]), leave(6), resize(4s, 5)]    => none
-  [:answer(1s, [bo]), in_west(3s, :freed_room(cart)), resize(3s, 1)] => none
-  [:answer(1s, [bo]), in_west(3s, :freed_room(cart)), resize(4s, 5)] => :late_change
-  [:answer(1s, [bo]), in_west(3s, :refused(ann))] => none
-  [:answer(2s, [bo])]                             => :capacity
+  [answer(1s, [bo]), resize(2s, 1)]              => :overload
+  [answer(1s, [bo]), leave(6), resize(2s, 1)]    => :overload
+  [answer(1s, [bo]), leave(6), resize(4s, 5)]    => none
+  [answer(1s, [bo]), in_west(3s, :freed_room(cart)), resize(3s, 1)] => none
+  [answer(1s, [bo]), in_west(3s, :freed_room(cart)), resize(4s, 5)] => :late_change
+  [answer(1s, [bo]), in_west(3s, :refused(ann))] => none
+  [answer(2s, [bo])]                             => :capacity
 }
