@@ -27,6 +27,12 @@ fn Rig.step(edit self, host: HostId, take input: Input) {
   }
 }
 
+fn Rig.restart(edit self, host: HostId) {
+  _ = @hosts[Int(host)].crash()
+  @alarms.retain(alarm => alarm.1 != host)
+  @step(host, :start)
+}
+
 // Lets alarms go off, while the packets stay on the wire.
 fn Rig.wait_until(edit self, time: Duration) {
   while @alarms.find_min_by(entry => entry.0) is some(next) and @alarms[next].0 <= time {
@@ -38,6 +44,14 @@ fn Rig.wait_until(edit self, time: Duration) {
   @now = time
 }
 
+// Lets time pass, on a network that loses nothing.
+fn Rig.run_until(edit self, time: Duration) {
+  while @now < time {
+    @wait_until(@now + 1ms)
+    @deliver_all()
+  }
+}
+
 fn Rig.deliver(edit self, position: Size) {
   (to, packet) = @wire.remove(position)
   @step(to, :packet(packet))
@@ -47,6 +61,29 @@ fn Rig.deliver_all(edit self) {
   while not @wire.is_empty() { @deliver(0) }
 }
 
+// Takes the first packet that fits off the wire, so that it can be lost or delivered later.
+fn Rig.intercept(edit self, fits: fn(Packet) -> Bool) -> (HostId, Packet) {
+  @wire.remove(@wire.find_where(entry => fits(entry.1)) else panic("no such packet was sent"))
+}
+
+fn Rig.offer_of(edit self, id: ActorId) -> (HostId, Packet) {
+  @intercept(packet => packet is :offer(offer) and offer.bid.actor == id)
+}
+
+fn Rig.release(edit self, take held: (HostId, Packet)) { @step(held.0, :packet(held.1)) }
+
+// Carries an actor's offer and its answer, but not its parcel.
+fn Rig.negotiate(edit self, id: ActorId) {
+  @release(@offer_of(id))
+  @release(@intercept(packet => packet is :answer(_)))
+}
+
+fn Rig.envelopes_to(self, id: ActorId) -> List<Content> {
+  @wire.filter_map(entry => {
+    if entry.1 is :envelope(envelope) and envelope.to == id { envelope.content } else { none }
+  })
+}
+
 // Returns the numbers of the messages that an actor has handled, in order.
 fn Rig.handled_by(self, id: ActorId) -> List<Size> {
   @events.filter_map(event => {
@@ -54,7 +91,20 @@ fn Rig.handled_by(self, id: ActorId) -> List<Size> {
   })
 }
 
+fn Rig.departures(self) -> List<ActorId> {
+  @events.filter_map(event => if event is :departed(actor, _, _) { actor } else { none })
+}
+
+fn Rig.refusals(self) -> List<ActorId> {
+  @events.filter_map(event => if event is :refused(actor) { actor } else { none })
+}
+
 const cart = ActorId(0)
+const ann = ActorId(1)
+
+const east = HostId(0)
+
+// Delivery
 
 fn three_letters(cart_home: Str) -> Rig {
   Rig("""
@@ -95,18 +145,165 @@ test "a silent peer gets one letter for each timeout, and the rest once it answe
   expect rig.wire.size == 2
 }
 
-// Takes the first packet that fits off the wire, so that it can be lost or delivered later.
-fn Rig.intercept(edit self, fits: fn(Packet) -> Bool) -> (HostId, Packet) {
-  @wire.remove(@wire.find_where(entry => fits(entry.1)) else panic("no such packet was sent"))
+// The timetable of retries
+
+// How many usual waits after a lone lost message its nth retry goes.
+fn timetable(n: Size) -> Int {
+  match n {
+    0..=16 => n
+    17 => 18
+    18 => 22
+    19 => 30
+    else => 46 + 32 * (n - 20)
+  }
 }
 
-fn Rig.release(edit self, take held: (HostId, Packet)) { @step(held.0, :packet(held.1)) }
-
-fn Rig.departures(self) -> List<ActorId> {
-  @events.filter_map(event => if event is :departed(actor, _, _) { actor } else { none })
+// What has passed between ann and one correspondent, as seen on the wire.
+type Line {
+  usual_wait: Duration,
+  unacked: Map<Size, Duration> = Map(),  // When each letter last went.
+  promised: Map<Size, Duration> = Map(),  // When a letter has to go again, after a long wait.
+  retries: Size = 0,  // How many in a row are unanswered.
+  first_retry: Duration = 0s,  // When the first of those was.
+  since: Duration = 0s,  // When the count started.
+  caught_up_by: Duration = 0s,  // Two usual waits after the acknowledgement that ended a long wait.
 }
 
-const ann = ActorId(1)
+// Takes the numbers of the letters that went again at this moment, which may be none.
+fn Line.check_retries(edit self, now: Duration, numbers: [Size]) {
+  if @retries > 0 {
+    is_due = now == @first_retry + @usual_wait * (timetable(@retries + 1) - 1)
+    expect is_due == not numbers.is_empty()
+  } else if numbers.is_empty() {
+    expect @unacked.is_empty() or now < @since + @usual_wait * 2
+  } else {
+    @first_retry = now
+  }
+
+  // Letters only go together in the first retry after an acknowledgement, or just after a long
+  // wait.
+  expect numbers.size <= 1 or @retries == 0 or now <= @caught_up_by
+  if not numbers.is_empty() { @retries += 1 }
+  for number in numbers {
+    expect now >= @unacked[number] + @usual_wait
+    @unacked[number] = now
+    _ = @promised.swap_remove(number)
+  }
+
+  expect @promised.all((_, deadline) => now < deadline)
+}
+
+fn Line.see_letter(edit self, now: Duration, number: Size) {
+  if @unacked.is_empty() { @since = now }
+  @unacked[number] = now
+}
+
+fn Line.see_ack(edit self, now: Duration, number: Size) {
+  _ = @unacked.swap_remove(number)
+  _ = @promised.swap_remove(number)
+  if @retries >= 16 {
+    @caught_up_by = now + @usual_wait * 2
+    for lost in @unacked.keys() { @promised[lost] = @caught_up_by }
+  }
+
+  @retries = 0
+  @since = now
+}
+
+// Ann writes to two actors, over links that each go down for long and short spells, and now and
+// then her host restarts. Each actor has the number of its host.
+test "retries keep to their timetable, through any outages, messages and restarts" (seed: Int) {
+  set_time_limit(120s)
+  var rng = random.new(seed)
+  intervals = List.filled_by(2, _ => rng.between(1, 4).pow(4))
+  var rig = Rig("""
+    hosts h0 h1 h2
+    delay 1ms
+    actor db at h0 pinned
+    actor log at h1 pinned
+    actor ann at h2 pinned
+      traffic db put every {intervals[0]}ms
+      traffic log put every {intervals[1]}ms
+    """)
+  fresh = Line { usual_wait: 4ms }
+  var lines = List.filled(2, fresh), is_down = [true, true], next_change = [0, 0]
+  for tick in 0..1000 {
+    now = tick * 1ms
+    arriving = replace(edit rig.wire, [])
+    rig.wait_until(now)
+    for peer, edit line in lines {
+      sent = rig.envelopes_to(ActorId(peer))
+      line.check_retries(now, sent.filter_map(content => if content is :retry(letter) {
+        letter.number
+      } else {
+        none
+      }))
+
+      // A new message goes at once.
+      expect sent.any(content => content is :letter(_)) == (tick % intervals[peer] == 0)
+      for content in sent {
+        if content is :letter(letter) { line.see_letter(now, letter.number) }
+      }
+
+      if tick == next_change[peer] {
+        is_down[peer] = not is_down[peer]
+        next_change[peer] += rng.between(1, if rng.below(2) == 0 { 8 } else { 400 })
+      }
+    }
+
+    for (host, packet) in arriving {
+      :envelope(envelope) = packet else panic("pinned actors send nothing else")
+      peer = min(Int(envelope.from), Int(envelope.to))
+      if is_down[peer] { continue }
+      if envelope.content is :ack(number) { lines[peer].see_ack(now, number) }
+      rig.step(host, :packet(packet))
+    }
+
+    if rng.below(1000) == 0 {
+      rig.restart(HostId(2))
+      for edit line in lines { line = Line { ..fresh, unacked: line.unacked, since: now } }
+    }
+  }
+}
+
+// The cart sets out at 50ms, and every parcel is lost. All else gets through, which includes the
+// new host's inquiries and the stragglers from bo. The usual wait is 20ms.
+test "a parcel keeps to the timetable, and only its old host's restart brings it on" (seed: Int) {
+  set_time_limit(120s)
+  var rng = random.new(seed)
+  var rig = Rig("""
+    hosts east west north
+    window 50ms
+    cost 0
+    capacity 5
+    actor cart at west
+      traffic db put at 0s
+    actor db at east pinned
+    actor bo at north pinned
+      traffic cart put every {rng.between(50, 500)}ms from 100ms
+    """)
+  rig.run_until(49ms)
+  rig.wait_until(50ms)
+  rig.negotiate(cart)
+  var since = 50ms, sent = 0
+  for tick in 5..400 {
+    rig.wait_until(tick * 10ms)
+    is_due = rig.now == since + 20ms * timetable(sent)
+    expect rig.wire.count(entry => entry.1 is :parcel(_)) == Int(is_due)
+    if is_due { sent += 1 }
+    rig.wire.retain(entry => entry.1 is not :parcel(_))
+    rig.deliver_all()
+    if rng.below(100) > 0 { continue }
+    host = HostId(rng.below(3))
+    rig.restart(host)
+    if host != HostId(1) { continue }
+    _ = rig.intercept(packet => packet is :parcel(_))
+    since = rig.now
+    sent = 1
+  }
+}
+
+// Moves
 
 // Each window is 50ms. The cart's first one opens at 0ms, and ann's when she hears from it, at 2ms.
 fn courting(ann_options: Str) -> Rig {
@@ -213,12 +410,6 @@ fn rivals(lag: Duration) -> Rig {
   rig
 }
 
-// Carries an actor's offer and its answer, but not its parcel.
-fn Rig.negotiate(edit self, id: ActorId) {
-  @release(@offer_of(id))
-  @release(@intercept(packet => packet is :answer(_)))
-}
-
 test "two actors don't swap places for the sake of each other's neighbors" {
   var rig = rivals(0s)
   for id in each([ann, cart], [cart, ann]) { rig.negotiate(id) }
@@ -294,143 +485,7 @@ test "a new stay makes no offer for eight delays, but only if a letter is unackn
   expect rig.wire.any(entry => entry.1 is :offer(_)) == (is_acknowledged or window >= 16ms)
 }
 
-// The test below has a delay of 1ms.
-const usual_wait = 4ms
-
-// What has passed between ann and one correspondent, as seen on the wire.
-type Line {
-  unacked: Map<Size, Duration> = Map(),  // When each letter last went.
-  promised: Map<Size, Duration> = Map(),  // When a letter has to go again, after a long wait.
-  retries: Size = 0,  // How many in a row are unanswered.
-  first_retry: Duration = 0s,  // When the first of those was.
-  since: Duration = 0s,  // When the count started.
-  caught_up_by: Duration = 0s,  // Two usual waits after the acknowledgement that ended a long wait.
-}
-
-// How many usual waits after a lone lost message its nth retry goes.
-fn timetable(n: Size) -> Int {
-  match n {
-    0..=16 => n
-    17 => 18
-    18 => 22
-    19 => 30
-    else => 46 + 32 * (n - 20)
-  }
-}
-
-// Takes the numbers of the letters that went again at this moment, which may be none.
-fn Line.check_retries(edit self, now: Duration, numbers: [Size]) {
-  if @retries > 0 {
-    is_due = now == @first_retry + usual_wait * (timetable(@retries + 1) - 1)
-    expect is_due == not numbers.is_empty()
-  } else if numbers.is_empty() {
-    expect @unacked.is_empty() or now < @since + usual_wait * 2
-  } else {
-    @first_retry = now
-  }
-
-  // Letters only go together in the first retry after an acknowledgement, or just after a long
-  // wait.
-  expect numbers.size <= 1 or @retries == 0 or now <= @caught_up_by
-  if not numbers.is_empty() { @retries += 1 }
-  for number in numbers {
-    expect now >= @unacked[number] + usual_wait
-    @unacked[number] = now
-    _ = @promised.swap_remove(number)
-  }
-
-  expect @promised.all((_, deadline) => now < deadline)
-}
-
-fn Line.see_letter(edit self, now: Duration, number: Size) {
-  if @unacked.is_empty() { @since = now }
-  @unacked[number] = now
-}
-
-fn Line.see_ack(edit self, now: Duration, number: Size) {
-  _ = @unacked.swap_remove(number)
-  _ = @promised.swap_remove(number)
-  if @retries >= 16 {
-    @caught_up_by = now + usual_wait * 2
-    for lost in @unacked.keys() { @promised[lost] = @caught_up_by }
-  }
-
-  @retries = 0
-  @since = now
-}
-
-fn Rig.restart(edit self, host: HostId) {
-  _ = @hosts[Int(host)].crash()
-  @alarms.retain(alarm => alarm.1 != host)
-  @step(host, :start)
-}
-
-fn Rig.envelopes_to(self, id: ActorId) -> List<Content> {
-  @wire.filter_map(entry => {
-    if entry.1 is :envelope(envelope) and envelope.to == id { envelope.content } else { none }
-  })
-}
-
-// Ann writes to two actors, over links that each go down for long and short spells, and now and
-// then her host restarts. Each actor has the number of its host.
-test "retries keep to their timetable, through any outages, messages and restarts" (seed: Int) {
-  set_time_limit(120s)
-  var rng = random.new(seed)
-  intervals = List.filled_by(2, _ => rng.between(1, 4).pow(4))
-  var rig = Rig("""
-    hosts h0 h1 h2
-    delay 1ms
-    actor db at h0 pinned
-    actor log at h1 pinned
-    actor ann at h2 pinned
-      traffic db put every {intervals[0]}ms
-      traffic log put every {intervals[1]}ms
-    """)
-  var lines = List.filled(2, Line {}), is_down = [true, true], next_change = [0, 0]
-  for tick in 0..1000 {
-    now = tick * 1ms
-    arriving = replace(edit rig.wire, [])
-    rig.wait_until(now)
-    for peer, edit line in lines {
-      sent = rig.envelopes_to(ActorId(peer))
-      line.check_retries(now, sent.filter_map(content => if content is :retry(letter) {
-        letter.number
-      } else {
-        none
-      }))
-
-      // A new message goes at once.
-      expect sent.any(content => content is :letter(_)) == (tick % intervals[peer] == 0)
-      for content in sent {
-        if content is :letter(letter) { line.see_letter(now, letter.number) }
-      }
-
-      if tick == next_change[peer] {
-        is_down[peer] = not is_down[peer]
-        next_change[peer] += rng.between(1, if rng.below(2) == 0 { 8 } else { 400 })
-      }
-    }
-
-    for (host, packet) in arriving {
-      :envelope(envelope) = packet else panic("pinned actors send nothing else")
-      peer = min(Int(envelope.from), Int(envelope.to))
-      if is_down[peer] { continue }
-      if envelope.content is :ack(number) { lines[peer].see_ack(now, number) }
-      rig.step(host, :packet(packet))
-    }
-
-    if rng.below(1000) == 0 {
-      rig.restart(HostId(2))
-      for edit line in lines { line = Line { unacked: line.unacked, since: now } }
-    }
-  }
-}
-
-fn Rig.refusals(self) -> List<ActorId> {
-  @events.filter_map(event => if event is :refused(actor) { actor } else { none })
-}
-
-const east = HostId(0)
+// Room
 
 // The cart and ann have both just offered to join db, which takes 1 of east's room.
 fn competing(capacity: Int) -> Rig {
@@ -449,10 +504,6 @@ fn competing(capacity: Int) -> Rig {
   rig.deliver_all()
   rig.wait_until(50ms)
   rig
-}
-
-fn Rig.offer_of(edit self, id: ActorId) -> (HostId, Packet) {
-  @intercept(packet => packet is :offer(offer) and offer.bid.actor == id)
 }
 
 // Returns who gets in, if the offers arrive in this order. Each arrives twice.
@@ -525,51 +576,6 @@ test "an actor finds its room, however long it's delayed and whoever restarts" {
   rig.wait_until(10s)
   rig.deliver_all()
   expect rig.refusals() == [ann] and rig.hosts[0].active(cart) is not none
-}
-
-// The cart sets out at 50ms, and every parcel is lost. All else gets through, which includes the
-// new host's inquiries and the stragglers from bo. The usual wait is 20ms.
-test "a parcel keeps to the timetable, and only its old host's restart brings it on" (seed: Int) {
-  set_time_limit(120s)
-  var rng = random.new(seed)
-  var rig = Rig("""
-    hosts east west north
-    window 50ms
-    cost 0
-    capacity 5
-    actor cart at west
-      traffic db put at 0s
-    actor db at east pinned
-    actor bo at north pinned
-      traffic cart put every {rng.between(50, 500)}ms from 100ms
-    """)
-  rig.run_until(49ms)
-  rig.wait_until(50ms)
-  rig.negotiate(cart)
-  var since = 50ms, sent = 0
-  for tick in 5..400 {
-    rig.wait_until(tick * 10ms)
-    is_due = rig.now == since + 20ms * timetable(sent)
-    expect rig.wire.count(entry => entry.1 is :parcel(_)) == Int(is_due)
-    if is_due { sent += 1 }
-    rig.wire.retain(entry => entry.1 is not :parcel(_))
-    rig.deliver_all()
-    if rng.below(100) > 0 { continue }
-    host = HostId(rng.below(3))
-    rig.restart(host)
-    if host != HostId(1) { continue }
-    _ = rig.intercept(packet => packet is :parcel(_))
-    since = rig.now
-    sent = 1
-  }
-}
-
-// Lets time pass, on a network that loses nothing.
-fn Rig.run_until(edit self, time: Duration) {
-  while @now < time {
-    @wait_until(@now + 1ms)
-    @deliver_all()
-  }
 }
 
 // The usual wait is 20ms.
