@@ -3,7 +3,7 @@
 //
 // A step's changes to `disk` and `room` are saved together, before any of its effects are carried
 // out.
-part host/admission, host/delivery, host/forwarding, host/moving
+part host/admission, host/delivery, host/forwarding, host/moving, host/timetable
 
 import ./actor { Actor, Deed }
 import ./channel { Letter }
@@ -155,7 +155,7 @@ fn Host.time_to_settle(self, id: ActorId, actor: Actor) -> Duration {
   claim if is_all_acked and actor.mailbox.size == 0 { result == 0s }
 
   has_unacked = actor.outboxes.any((_, outbox) => not outbox.unacked.is_empty())
-  for_retries = if has_unacked { @timeout() * 2 } else { 0s }
+  for_retries = if has_unacked { @usual_wait() * 2 } else { 0s }
   for_work = if actor.mailbox.is_empty() { 0s } else { @scenario.script(id).handling_time }
   max(for_retries, for_work)
 }
@@ -254,9 +254,6 @@ fn Host.transmit(edit self, to: HostId, take packet: Packet) {
 }
 
 fn Host.announce(edit self, take event: Event) { @effects.push(:event(event)) }
-
-// Long enough for a packet and its answer, even if each of them is forwarded once.
-fn Host.timeout(self) -> Duration { @scenario.delay.max * 4 }
 
 // Says whether the actor is active here, going by the disk as `custody` would.
 spec fn Host.has_actor(self, id: ActorId) -> Bool {

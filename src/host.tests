@@ -135,7 +135,7 @@ test "a lost letter is sent again, and those behind it wait" {
   expect rig.handled_by(cart) == [0, 1, 2] and rig.wire.is_empty() and rig.alarms.is_empty()
 }
 
-test "a silent peer gets one letter for each timeout, and the rest once it answers" {
+test "a silent peer gets one letter for each usual wait, and the rest once it answers" {
   var rig = three_letters("west")
   rig.wait_until(100ms)
   expect rig.wire.size == 3 + 5

@@ -16,16 +16,6 @@ type Pace {
   full_rounds: Size = 0,
 }
 
-// How many usual waits pass before the next retry.
-table usual_waits(unanswered: Size) -> Size {
-  0..=15 => 1
-  16     => 2
-  17     => 4
-  18     => 8
-  19     => 16
-  else   => 32
-}
-
 fn Host.send_letter(edit self, from: ActorId, to: ActorId, letter: Letter) {
   @announce(:sent(from, to, letter))
   @count_message(from, to)
@@ -69,7 +59,7 @@ fn Host.deliver(edit self, envelope: Envelope) {
 
 // An acknowledgement starts the count again, and has the other lost letters sent together.
 fn Host.hear_from(edit self, id: ActorId, peer: ActorId) {
-  usual_due = @now + @timeout()
+  usual_due = @now + @usual_wait()
   edit retry = @stays[id].retries.get(peer) else return
   if retry.due > usual_due {
     _ = @stays[id].retries.swap_remove(peer)
@@ -79,7 +69,7 @@ fn Host.hear_from(edit self, id: ActorId, peer: ActorId) {
 
   // The alarm is soon enough. But the letters that were sent during a long wait won't be overdue
   // until the one after it.
-  rounds = if usual_waits(retry.pace.unanswered) > 1 { 2 } else { 1 }
+  rounds = if slowdown(retry.pace.unanswered) > 1 { 2 } else { 1 }
   retry.pace = Pace { full_rounds: max(retry.pace.full_rounds, rounds) }
 }
 
@@ -92,7 +82,7 @@ fn Host.watch_outbox(edit self, id: ActorId, peer: ActorId, pace: Pace = Pace {}
 
   outbox = @resident(id).outboxes[peer]
   if outbox.unacked.is_empty() or @stays[id].retries.has(peer) { return }
-  due = @now + @timeout() * usual_waits(pace.unanswered)
+  due = @next_try(pace.unanswered)
   @stays[id].retries[peer] = Retry { due, overdue_below: outbox.sent, pace }
   @set_alarm(due, id, :retry(peer))
 }

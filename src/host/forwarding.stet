@@ -65,7 +65,10 @@ fn Host.shorten_trail(edit self, id: ActorId, trail: List<HostId>) {
     if host == last or host == @id { continue }
 
     // Stragglers come in bunches, and one shortcut serves them all.
-    if @stays[id].shortcut_times.get(host) is some(sent) and @now < sent + @timeout() { continue }
+    if @stays[id].shortcut_times.get(host) is some(sent) and @now < sent + @usual_wait() {
+      continue
+    }
+
     @stays[id].shortcut_times[host] = @now
     @transmit(host, :shortcut(id, address))
   }

@@ -74,7 +74,7 @@ fn Host.make_offer(
   // An offer is known by its time, so a window that closes at this moment mustn't make another.
   @stays[id].settled_at = @now + 1us
   @transmit(move.to, :offer(Offer { bid, from: @disk[id].address, made_at: @now, peers }))
-  @set_alarm(@now + @timeout(), id, :expire_proposal(@now))
+  @set_alarm(@now + @usual_wait(), id, :expire_proposal(@now))
 }
 
 fn Host.take_refusal(edit self, id: ActorId, made_at: Duration) {
@@ -218,7 +218,7 @@ fn Host.send_parcel(edit self, id: ActorId, unanswered: Size) {
 
   parcel = @disk[id].parcel else return
   @transmit(parcel.to.host, :parcel(Shipment { actor: id, from: @id, parcel }))
-  @set_alarm(@now + @timeout() * usual_waits(unanswered), id, :send_parcel(unanswered + 1))
+  @set_alarm(@next_try(unanswered), id, :send_parcel(unanswered + 1))
 }
 
 // A repeat gets a receipt too, since the first one may have been lost.

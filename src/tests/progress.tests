@@ -58,7 +58,7 @@ fn longest_wait(text: Str, calm: Duration = 200ms) -> Duration {
   longest
 }
 
-// That's ten timeouts. It doesn't depend on the size of a backlog, or on where the actors end up.
+// That's ten usual waits. It doesn't depend on the size of a backlog, or where the actors end up.
 test "once the faults are over, no message waits more than 200ms" (seed: Int) {
   expect longest_wait(stormy_world(seed, 200ms)) <= 200ms
 }
