@@ -152,7 +152,7 @@ pub fn Audit.observe(edit self, now: Duration, host: HostId, event: Event) {
       @up_since[Int(host)] = none
     }
     :started => @up_since[Int(host)] = now
-    :caught_up(_, _) | :shortened(_, _) => {}
+    :straggler_arrived(_, _) | :shortened(_, _) => {}
   }
 }
 

@@ -30,7 +30,7 @@ pub fn History.record(edit self, entry: Entry) {
       @relocations.push(Relocation { actor, move, luggage, departed: entry.at })
     }
     :arrived(actor) => @relocations[@latest_relocation[actor]].arrived = entry.at
-    :caught_up(_, trail) => @stragglers.increment(trail.size)
+    :straggler_arrived(_, trail) => @stragglers.increment(trail.size)
     :refused(actor) => _ = @refused.get_or_insert(entry.host, Set()).add(actor)
     :shortened(_, _) => @shortcuts += 1
     :sent(_, _, _) | :received(_, _, _) | :set_timer(_, _) | :handled(_, _) => {}

@@ -26,7 +26,8 @@ pub type Host {
 
 // What a host keeps in memory about an actor that's active on it.
 type Stay {
-  settled_at: Duration,  // It makes no offer before this.
+  catching_up_until: Duration,
+  last_offer_at: Duration? = none,
   is_working: Bool = false,
   wakeups: Set<Duration> = Set(),  // The times for which it has an alarm to ring its timers.
   retries: Map<ActorId, Retry> = Map(),
@@ -140,7 +141,7 @@ fn Host.resume(edit self, id: ActorId) {
   if @held_for(id) is some(hold) { @watch_hold(id, hold, 0) }
   actor = @active(id) else return
   peers = actor.outboxes.keys()
-  @stays[id] = Stay { settled_at: @now + @time_to_settle(id, actor) }
+  @stays[id] = Stay { catching_up_until: @now + @time_to_catch_up(id, actor) }
   @watch_timers(id)
   for peer in peers { @watch_outbox(id, peer) }
   @start_work(id)
@@ -148,7 +149,7 @@ fn Host.resume(edit self, id: ActorId) {
 
 // Work and retries begin afresh with each stay, so an actor that kept leaving would never finish
 // them. This is time for one message, and for a retry of one letter and then of the rest.
-fn Host.time_to_settle(self, id: ActorId, actor: Actor) -> Duration {
+fn Host.time_to_catch_up(self, id: ActorId, actor: Actor) -> Duration {
   // A letter that isn't acknowledged holds an actor back, and with no mail either, nothing does.
   spec is_all_acked = every _, outbox in actor.outboxes { outbox.unacked.size == 0 }
   claim if not is_all_acked { result >= @scenario.delay.max * 8 }

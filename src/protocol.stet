@@ -57,7 +57,7 @@ pub type Event =
   | resized(capacity: Capacity)
   | departed(actor: ActorId, move: Move, luggage: Luggage)
   | arrived(actor: ActorId)
-  | caught_up(actor: ActorId, trail: List<HostId>)  // A forwarded envelope reached its actor.
+  | straggler_arrived(actor: ActorId, trail: List<HostId>)
   | shortened(actor: ActorId, to: HostId)
   | crashed
   | started
@@ -67,7 +67,7 @@ pub fn Event.doer(self) -> ActorId? {
   match self {
     :sent(actor, _, _) | :received(actor, _, _) | :handled(actor, _) => actor
     :set_timer(actor, _) | :rang(actor, _) | :heard_refusal(actor) => actor
-    :closed_window(actor) | :departed(actor, _, _) | :caught_up(actor, _) => actor
+    :closed_window(actor) | :departed(actor, _, _) | :straggler_arrived(actor, _) => actor
     :refused(_) | :freed_room(_) | :resized(_) => none
     :arrived(_) | :shortened(_, _) | :crashed | :started => none
   }

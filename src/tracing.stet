@@ -24,7 +24,7 @@ pub fn describe(scenario: Scenario, entry: Entry) -> Text? {
       "{name(scenario, actor)} leaves for {scenario.host_name(move.to)}, {reason}"
     }
     :arrived(actor) => "{name(scenario, actor)} arrives"
-    :caught_up(actor, trail) => {
+    :straggler_arrived(actor, trail) => {
       hosts = trail.map(host => scenario.host_name(host)).join(", ")
       "a straggler reaches {name(scenario, actor)} by way of {hosts}"
     }

@@ -58,7 +58,7 @@ fn Host.shorten_behind(edit self, envelope: Envelope) {
 fn Host.shorten_trail(edit self, id: ActorId, trail: List<HostId>) {
   claim @has_same_actors(old self)
 
-  @announce(:caught_up(id, trail))
+  @announce(:straggler_arrived(id, trail))
   address = @address_of(id)
   last = trail[trail.size - 1]
   for host in Set.of(trail) {

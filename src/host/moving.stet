@@ -48,8 +48,13 @@ fn Host.close_window(edit self, id: ActorId) {
 
   counts = replace(edit @stays[id].counts, Map())
   @announce(:closed_window(id))
-  if @stays[id].proposal is not none or @now < @stays[id].settled_at { return }
-  @make_offer(id, counts, Set())
+  if @stays[id].may_offer(@now) { @make_offer(id, counts, Set()) }
+}
+
+// An offer is known by its time, so there mustn't be two at one moment, even if the first has
+// already been withdrawn.
+fn Stay.may_offer(self, now: Duration) -> Bool {
+  @proposal is none and now >= @catching_up_until and @last_offer_at != now
 }
 
 // Offers the actor to the best host that it hasn't tried, if a move there would pay.
@@ -70,9 +75,7 @@ fn Host.make_offer(
   peers = counts.keys()
   bid = Bid { actor: id, saved: move.saved, was_refused: @stays[id].refused_by.has(move.to) }
   @stays[id].proposal = Proposal { made_at: @now, move, bid, counts, tried }
-
-  // An offer is known by its time, so a window that closes at this moment mustn't make another.
-  @stays[id].settled_at = @now + 1us
+  @stays[id].last_offer_at = @now
   @transmit(move.to, :offer(Offer { bid, from: @disk[id].address, made_at: @now, peers }))
   @set_alarm(@now + @usual_wait(), id, :expire_proposal(@now))
 }

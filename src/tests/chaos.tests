@@ -146,7 +146,7 @@ fn check_world(seed: Int, capacities: Capacities = :unlimited) -> Workout {
     if entry.event is :resized(_) { workout.changes += 1 }
     if entry.event is :resized(_) and has_just_freed_room { workout.changes_that_waited += 1 }
     has_just_freed_room = entry.event is :freed_room(_) | :departed(_, _, _)
-    if entry.event is :caught_up(_, trail) {
+    if entry.event is :straggler_arrived(_, trail) {
       workout.longest_trail = max(workout.longest_trail, trail.size)
     }
   })

@@ -26,10 +26,10 @@ const tour = """
     traffic cart put every 100ms from 2s until 2300ms
   """
 
-// Returns the trail of each envelope that caught up with its actor after `time`.
+// Returns the trail of each straggler that reached its actor after `time`.
 fn Run.trails_after(self, time: Duration) -> List<Text> {
   @entries.filter_map(entry => {
-    :caught_up(_, trail) = entry.event else return none
+    :straggler_arrived(_, trail) = entry.event else return none
     if entry.at < time { return none }
     trail.map(host => @simulation.scenario.host_name(host)).join(" ")
   })
