@@ -40,9 +40,11 @@ type Stay {
 pub type Input = start | change_due | packet(Packet) | alarm(Alarm)
 pub type Effect = transmit(to: HostId, packet: Packet) | alarm(at: Duration, Alarm) | event(Event)
 
-// An alarm is ignored if its actor has moved since it was set, unless it's about room that's held.
-pub type Alarm { actor: ActorId, moves: Size, chore: Chore }
+pub type Alarm =
+  | chore(actor: ActorId, moves: Size, chore: Chore)
+  | inquire(actor: ActorId, hold: Hold, unanswered: Size)  // It lasts as long as the hold.
 
+// Work for an actor at one address. It's dropped if the actor has moved by the time that it's due.
 type Chore =
   | finish_work
   | ring_timers
@@ -50,7 +52,6 @@ type Chore =
   | close_window
   | expire_proposal(made_at: Duration)
   | send_parcel(unanswered: Size)
-  | inquire(hold: Hold, unanswered: Size)
 
 pub fn Host.new(id: HostId, scenario: Frozen<Scenario>) -> Host {
   var host = Host { id, scenario, room: none }
@@ -166,16 +167,20 @@ fn Host.attend(edit self, alarm: Alarm) {
   claim never uses Custody.learn
   claim @has_same_actors(old self)
 
-  id = alarm.actor
-  if @disk[id].address.moves != alarm.moves and alarm.chore is not :inquire(_, _) { return }
-  match alarm.chore {
+  match alarm {
+    :chore(id, moves, chore) => if @disk[id].address.moves == moves { @do_chore(id, chore) }
+    :inquire(id, hold, unanswered) => @inquire(id, hold, unanswered)
+  }
+}
+
+fn Host.do_chore(edit self, id: ActorId, chore: Chore) {
+  match chore {
     :finish_work => @finish_work(id)
     :ring_timers => @ring_timers(id)
     :retry(peer) => @retry(id, peer)
     :close_window => @close_window(id)
     :expire_proposal(made_at) => @withdraw(id, made_at)
     :send_parcel(unanswered) => @send_parcel(id, unanswered)
-    :inquire(hold, unanswered) => @inquire(id, hold, unanswered)
   }
 }
 
@@ -239,8 +244,7 @@ fn Host.resident(self, id: ActorId) -> edit Actor {
 }
 
 fn Host.set_alarm(edit self, at: Duration, actor: ActorId, chore: Chore) {
-  alarm = Alarm { actor, moves: @disk[actor].address.moves, chore }
-  @effects.push(:alarm(at, alarm))
+  @effects.push(:alarm(at, :chore(actor, @disk[actor].address.moves, chore)))
 }
 
 fn Host.transmit(edit self, to: HostId, take packet: Packet) {

@@ -47,7 +47,7 @@ fn Host.hold_room(edit self, id: ActorId, hold: Hold) -> Bool {
 
 // With no faults, a parcel comes well within the first wait.
 fn Host.watch_hold(edit self, id: ActorId, hold: Hold, unanswered: Size) {
-  @set_alarm(@next_try(unanswered), id, :inquire(hold, unanswered))
+  @effects.push(:alarm(@next_try(unanswered), :inquire(id, hold, unanswered)))
 }
 
 fn Host.inquire(edit self, id: ActorId, hold: Hold, unanswered: Size) {
