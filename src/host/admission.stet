@@ -17,32 +17,38 @@ fn Host.take_offer(edit self, offer: Offer) {
   // An offer that isn't answered changes no actor's plans.
   claim if Host.answer_offer never called { identical(@stays, old @stays) }
 
-  id = offer.bid.actor
-  if @room is not none {
-    // A repeat can be so late that its actor has moved since.
-    if @address_of(id).moves > offer.from.moves { return }
-
-    // A newer offer shows that the earlier one is off. If it inherited the room, an actor that kept
-    // offering could keep a change waiting for good.
-    if @room?.pending is not none and @held_for(id) is some(hold) and hold.made_at < offer.made_at {
-      @take_call_off(id, hold.made_at)
-    }
-
-    if not @hold_room(id, Hold { from: offer.from.host, made_at: offer.made_at }) {
-      @announce(:refused(id))
-      @transmit(offer.from.host, :refusal(id, offer.made_at))
-      return
-    }
-  }
-
-  @answer_offer(offer)
+  if @room is none { return @answer_offer(offer) }
+  if @is_late_repeat(offer) { return }
+  @call_off_superseded(offer)
+  if @hold_room(offer) { @answer_offer(offer) } else { @refuse(offer) }
 }
 
-fn Host.hold_room(edit self, id: ActorId, hold: Hold) -> Bool {
+// Says whether the actor has moved since it made the offer. Looking it up also puts the actor on
+// the disk, which is how a restart finds the room that's held for it.
+fn Host.is_late_repeat(edit self, offer: Offer) -> Bool {
+  @address_of(offer.bid.actor).moves > offer.from.moves
+}
+
+// A newer offer shows that the earlier one is off. If it inherited the room, an actor that kept
+// offering could keep a change waiting for good.
+fn Host.call_off_superseded(edit self, offer: Offer) {
+  if @room?.pending is none { return }
+  earlier = @held_for(offer.bid.actor) else return
+  if earlier.made_at < offer.made_at { @take_call_off(offer.bid.actor, earlier.made_at) }
+}
+
+fn Host.hold_room(edit self, offer: Offer) -> Bool {
+  id = offer.bid.actor
+  hold = Hold { from: offer.from.host, made_at: offer.made_at }
   earlier = @held_for(id)
   if not @limited_room().hold(id, @scenario.script(id).size, hold) { return false }
   if @held_for(id) != earlier { @watch_hold(id, hold, 0) }
   true
+}
+
+fn Host.refuse(edit self, offer: Offer) {
+  @announce(:refused(offer.bid.actor))
+  @transmit(offer.from.host, :refusal(offer.bid.actor, offer.made_at))
 }
 
 // With no faults, a parcel comes well within the first wait.
