@@ -34,8 +34,8 @@ pub type Actor {
 
 pub type Mail = message(from: ActorId, letter: Letter) | reminder(timer: Size, word: Word)
 
-pub data Timer { id: Size, due: Duration, purpose: Purpose }
-pub type Purpose = reminder(word: Word) | traffic(index: Size)
+pub data Timer { id: Size, due: Duration, purpose: TimerPurpose }
+pub type TimerPurpose = reminder(word: Word) | traffic(index: Size)
 
 // What an actor did that its host has to follow up.
 pub type Deed = sent(to: ActorId, letter: Letter) | set_timer(Timer) | rang(Timer)
@@ -201,7 +201,7 @@ fn Actor.send(edit self, to: ActorId, word: Word) -> Deed {
   :sent(to, @outboxes.get_or_insert(to, Outbox()).send(word))
 }
 
-fn Actor.set_timer(edit self, due: Duration, purpose: Purpose) -> Deed {
+fn Actor.set_timer(edit self, due: Duration, purpose: TimerPurpose) -> Deed {
   claim result is :set_timer(_) and @rung == old @rung
   claim identical(@inboxes, old @inboxes) and identical(@outboxes, old @outboxes)
 

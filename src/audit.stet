@@ -43,7 +43,7 @@ pub type Audit {
   promised: List<Promised>,        // For each host.
   limits: List<Limit>,             // For each host.
   scenario: Frozen<Scenario>,
-  places: List<Place>,
+  places: List<Whereabouts>,
   // The hosts that each actor has been sent to, starting with its home.
   routes: List<List<HostId>>,
   measurements: List<Map<ActorId, Measurements>>,  // For each host.
@@ -56,7 +56,7 @@ pub type Audit {
 data Pair { from: ActorId, to: ActorId }
 data Unhandled { letter: Letter, has_arrived: Bool }
 
-type Place = active(HostId) | heading(HostId)
+type Whereabouts = active(HostId) | heading(HostId)
 
 pub fn Audit.new(scenario: Frozen<Scenario>) -> Audit {
   Audit {
@@ -64,7 +64,7 @@ pub fn Audit.new(scenario: Frozen<Scenario>) -> Audit {
     promised: scenario.hosts.map(_ => Promised {}),
     limits: List.filled_by(scenario.hosts.size, index => Limit(scenario, HostId(index))),
     scenario,
-    places: scenario.actors.map(script => Place.active(script.home)),
+    places: scenario.actors.map(script => Whereabouts.active(script.home)),
     routes: scenario.actors.map(script => List.filled(1, script.home)),
     measurements: scenario.hosts.map(_ => Map<ActorId, Measurements>()),
     timers: scenario.actors.map(script => Timers(script)),
@@ -173,7 +173,7 @@ fn Audit.check_ack(self, pair: Pair, number: Size) {
   if number >= oldest and waiting.get(number - oldest)?.has_arrived != true { fail violation }
 }
 
-fn Audit.change_place(edit self, actor: ActorId, before: Place, after: Place) {
+fn Audit.change_place(edit self, actor: ActorId, before: Whereabouts, after: Whereabouts) {
   if @places[Int(actor)] != before { fail Violation { actor, broken: :place } }
   @places[Int(actor)] = after
 }

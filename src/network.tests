@@ -1,8 +1,8 @@
-type Place = Int where 0 <= it <= 2
+type HostIndex = Int where 0 <= it <= 2
 type Tick = Int where 0 <= it <= 12
 
 test "a trip is cut exactly when one of its link's cuts covers it" (
-  faults: List<(Place, Place, Tick, Tick)>,
+  faults: List<(HostIndex, HostIndex, Tick, Tick)>,
 ) {
   cuts = faults.map(((one, other, start, length)) => {
     span = Span { start: start * 1us, end: (start + length + 1) * 1us }

@@ -191,9 +191,8 @@ fn Parser.traffic(edit self, edit words: Tokens) {
   to = @actor_id(edit words)
   word = @word(edit words)
   if words.accept("at") {
-    once = words.time()
-    @current_script().traffic
-      .push(Traffic { to, word, interval: 1us, start: once, end: once + 1us })
+    once = Traffic.once(to, word, words.time())
+    @current_script().traffic.push(once)
     return
   }
 

@@ -19,9 +19,9 @@ test decision {
   [(2, 30), (1, 30)], 20          => (1, 30)
 }
 
-type Place = Int where 0 <= it <= 3
+type HostIndex = Int where 0 <= it <= 3
 
-test "no other host would have been cheaper" (counts: List<(Place, u8)>, cost: u8) {
+test "no other host would have been cheaper" (counts: List<(HostIndex, u8)>, cost: u8) {
   // For each host, what living there would have cost, the move included.
   prices = List.filled_by(4, host => {
     counts.filter(count => count.0 != host).sum(count => Int(count.1))

@@ -26,7 +26,8 @@ pub data Envelope {
   trail: List<HostId> = [],  // The hosts that have forwarded this.
 }
 
-// A retry is treated just as a letter is. It's only counted separately.
+// A retry is delivered just as a letter is. But it's counted separately, and only a retry shortens
+// a trail on its way (host/forwarding.stet).
 pub type Content = letter(Letter) | retry(Letter) | ack(number: Size)
 
 // An actor has one offer at a time, so the time at which it was made identifies it.

@@ -143,6 +143,12 @@ pub type Action =
 // The actor sends `word` at `start`, and then once in each `interval` until just before `end`.
 pub data Traffic { to: ActorId, word: Word, interval: Period, start: Duration, end: Duration? }
 
+// A single message is a stream that ends just as its second would fall due, so the actor, the audit
+// and the report need no special case for it. Any interval would do, and 1us is the shortest.
+pub fn Traffic.once(to: ActorId, word: Word, at: Duration) -> Traffic {
+  Traffic { to, word, interval: 1us, start: at, end: at + 1us }
+}
+
 // How many of its messages fall due from the one at `next` until just before `until`.
 pub fn Traffic.count_due(self, next: Duration, until: Duration) -> Int {
   end = min(@end else until, until)
