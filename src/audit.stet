@@ -39,18 +39,27 @@ pub data Violation { actor: ActorId?, broken: Broken }
 pub type Audit {
   pub readonly sent: Int = 0,
   pub readonly handled: Int = 0,
-  pub readonly loads: List<Load>,  // For each host.
-  promised: List<Promised>,        // For each host.
-  limits: List<Limit>,             // For each host.
   scenario: Frozen<Scenario>,
-  places: List<Whereabouts>,
-  // The hosts that each actor has been sent to, starting with its home.
-  routes: List<List<HostId>>,
-  measurements: List<Map<ActorId, Measurements>>,  // For each host.
+  hosts: List<HostBook>,
+  actors: List<ActorBook>,
   unhandled: Map<Pair, Deque<Unhandled>> = Map(),
-  timers: List<Timers>,
-  arrived_at: List<Duration>,  // When each actor last arrived somewhere.
-  up_since: List<Duration?>,   // For each host. It's none while the host is down.
+}
+
+// All that the audit knows of one host.
+type HostBook {
+  up_since: Duration? = 0s,  // It's none while the host is down.
+  load: Load,
+  promised: Promised = Promised {},
+  limit: Limit,
+  measurements: Map<ActorId, Measurements> = Map(),
+}
+
+// All that the audit knows of one actor, wherever it is.
+type ActorBook {
+  whereabouts: Whereabouts,
+  route: List<HostId>,        // The hosts that it has been sent to, starting with its home.
+  arrived_at: Duration = 0s,  // When it last arrived somewhere.
+  timers: Timers,
 }
 
 data Pair { from: ActorId, to: ActorId }
@@ -59,18 +68,16 @@ data Unhandled { letter: Letter, has_arrived: Bool }
 type Whereabouts = active(HostId) | heading(HostId)
 
 pub fn Audit.new(scenario: Frozen<Scenario>) -> Audit {
-  Audit {
-    loads: scenario.starting_loads().map(load => Load { start: load, peak: load, now: load }),
-    promised: scenario.hosts.map(_ => Promised {}),
-    limits: List.filled_by(scenario.hosts.size, index => Limit(scenario, HostId(index))),
-    scenario,
-    places: scenario.actors.map(script => Whereabouts.active(script.home)),
-    routes: scenario.actors.map(script => List.filled(1, script.home)),
-    measurements: scenario.hosts.map(_ => Map<ActorId, Measurements>()),
-    timers: scenario.actors.map(script => Timers(script)),
-    arrived_at: List.filled(scenario.actors.size, 0s),
-    up_since: List.filled(scenario.hosts.size, some(0s)),
-  }
+  loads = scenario.starting_loads().map(load => Load { start: load, peak: load, now: load })
+  hosts = List.filled_by(loads.size, index => {
+    HostBook { load: loads[index], limit: Limit(scenario, HostId(index)) }
+  })
+
+  actors = scenario.actors.map(script => {
+    ActorBook { whereabouts: :active(script.home), route: [script.home], timers: Timers(script) }
+  })
+
+  Audit { scenario, hosts, actors }
 }
 
 // Looks at a packet as it's sent.
@@ -85,7 +92,7 @@ pub fn Audit.inspect(edit self, trip: Trip, packet: Packet) {
     :offer(offer) => @check_offer(trip, offer.bid.actor)
     :answer(answer) => {
       @check_answer(trip, answer)
-      @follow_changes(trip.sent_at, trip.from)
+      @hosts[Int(trip.from)].follow_changes(trip.sent_at)
       @promise_room(trip.from, answer.actor)
     }
     :refusal(actor, made_at) => @note_refusal(trip, actor, made_at)
@@ -97,10 +104,10 @@ pub fn Audit.inspect(edit self, trip: Trip, packet: Packet) {
 
 pub fn Audit.observe(edit self, now: Duration, host: HostId, event: Event) {
   if event.doer() is some(actor) {
-    if @places[Int(actor)] != :active(host) { fail Violation { actor, broken: :place } }
+    if @actors[Int(actor)].whereabouts != :active(host) { fail Violation { actor, broken: :place } }
   }
 
-  @follow_changes(now, host)
+  @hosts[Int(host)].follow_changes(now)
   match event {
     :sent(from, to, letter) => {
       @sent += 1
@@ -113,7 +120,7 @@ pub fn Audit.observe(edit self, now: Duration, host: HostId, event: Event) {
       @count(now, host, actor, from)
     }
     :set_timer(actor, timer) => if timer.purpose is :reminder(_) {
-      @timers[Int(actor)].pending[timer.id] = timer
+      @actors[Int(actor)].timers.pending[timer.id] = timer
     }
     :rang(actor, timer) => @check_ring(now, actor, timer)
     :handled(actor, :message(from, letter)) => {
@@ -124,13 +131,13 @@ pub fn Audit.observe(edit self, now: Duration, host: HostId, event: Event) {
       }
     }
     :handled(actor, :reminder(id, word)) => {
-      reminded = @timers[Int(actor)].rung.swap_remove(id)
+      reminded = @actors[Int(actor)].timers.rung.swap_remove(id)
       if reminded != word { fail Violation { actor, broken: :timer } }
     }
     :closed_window(actor) => @check_window(now, host, actor)
     :refused(actor) => if @fits(host, actor) { fail Violation { actor, broken: :refusal } }
     :freed_room(actor) => @end_promise(host, actor)
-    :resized(capacity) => @resize(host, capacity)
+    :resized(capacity) => @hosts[Int(host)].resize(capacity)
     :heard_refusal(actor) => @reuse_window(now, host, actor)
     :departed(actor, move, _) => {
       script = @scenario.script(actor)
@@ -140,18 +147,18 @@ pub fn Audit.observe(edit self, now: Duration, host: HostId, event: Event) {
 
       @check_savings(host, actor, move)
       @change_place(actor, :active(host), :heading(move.to))
-      @routes[Int(actor)].push(move.to)
+      @actors[Int(actor)].route.push(move.to)
       @shift_load(actor, host, move.to)
     }
     :arrived(actor) => {
       @change_place(actor, :heading(host), :active(host))
-      @arrived_at[Int(actor)] = now
+      @actors[Int(actor)].arrived_at = now
     }
     :crashed => {
-      @measurements[Int(host)].clear()
-      @up_since[Int(host)] = none
+      @hosts[Int(host)].measurements.clear()
+      @hosts[Int(host)].up_since = none
     }
-    :started => @up_since[Int(host)] = now
+    :started => @hosts[Int(host)].up_since = now
     :straggler_arrived(_, _) | :shortened(_, _) => {}
   }
 }
@@ -174,8 +181,8 @@ fn Audit.check_ack(self, pair: Pair, number: Size) {
 }
 
 fn Audit.change_place(edit self, actor: ActorId, before: Whereabouts, after: Whereabouts) {
-  if @places[Int(actor)] != before { fail Violation { actor, broken: :place } }
-  @places[Int(actor)] = after
+  if @actors[Int(actor)].whereabouts != before { fail Violation { actor, broken: :place } }
+  @actors[Int(actor)].whereabouts = after
 }
 
 // What the hosts' disks say of an actor at the end of a run.
@@ -184,11 +191,11 @@ pub data Outcome { actor: Actor, active_on: List<HostId> }
 // Checks that each actor is only where it was seen to go, and that whatever hasn't been handled by
 // the end of a run is still kept by some actor. No change of capacity may be overdue.
 pub fn Audit.close(edit self, outcomes: [Outcome]) {
-  for index in 0..@limits.size { @follow_changes(@scenario.length, HostId(index)) }
+  for edit book in @hosts { book.follow_changes(@scenario.length) }
   var letters = Set<(Pair, Letter)>()
   for index, Outcome { actor, active_on } in outcomes {
     id = ActorId(index)
-    expected: List<HostId> = if @places[index] is :active(host) { [host] } else { [] }
+    expected: List<HostId> = if @actors[index].whereabouts is :active(host) { [host] } else { [] }
     if active_on != expected { fail Violation { actor: id, broken: :place } }
     @check_remaining_timers(id, actor)
     for mail in actor.mailbox {

@@ -191,8 +191,8 @@ test verdict_on_moves {
 // The cart has gone from host 0 to 1, back to 0, and on to 2. Ann writes to it from host 3.
 fn is_allowed(trail: List<Int>, from: Int, to: Int, aim: (Int, Size)) -> Bool {
   var audit = new_audit()
-  audit.routes[Int(cart)] = [0, 1, 0, 2].map(host => HostId(host))
-  audit.routes[Int(ann)] = [HostId(3)]
+  audit.actors[Int(cart)].route = [0, 1, 0, 2].map(host => HostId(host))
+  audit.actors[Int(ann)].route = [HostId(3)]
   envelope = Envelope {
     from: ann,
     to: cart,
@@ -275,8 +275,8 @@ fn ack(number: Size) -> Packet {
 fn verdict_on_packet(from: HostId, to: HostId, packet: Packet) -> Broken? {
   var audit = new_audit()
   for event in [sent(0), sent(1), got(1)] { audit.observe(1s, east, event) }
-  audit.routes[Int(cart)].push(west)
-  audit.places[Int(cart)] = :heading(west)
+  audit.actors[Int(cart)].route.push(west)
+  audit.actors[Int(cart)].whereabouts = :heading(west)
   audit.inspect(Trip { from, to, sent_at: 1s }, packet) catch violation { return violation.broken }
   none
 }

@@ -77,8 +77,9 @@ fn actors(run: Simulation) -> Text {
 
 fn hosts(run: Simulation, history: History) -> Text {
   var rows: List<List<Text>> = [["host", "capacity", "start", "peak", "end", "refused"]]
-  for index, load in run.audit.loads {
+  for index in 0..run.hosts.size {
     host = HostId(index)
+    load = run.audit.load(host)
     rows.push([
       run.scenario.host_name(host),
       if run.hosts[index].room?.capacity is some(limit) { limit.with_commas() } else { "none" },
@@ -100,7 +101,7 @@ fn waiting_changes(run: Simulation) -> Text {
     change = run.scenario.final_change(host) else continue
     if run.hosts[index].room is some(room) and room.has_made(change) { continue }
     capacity = change.capacity.with_commas()
-    load = run.audit.loads[index].now.with_commas()
+    load = run.audit.load(host).now.with_commas()
     held = run.audit.room_held(host).with_commas()
     text.add(
       "  {name} is still waiting for a capacity of {capacity} (load {load}, room held {held}).\n"

@@ -20,56 +20,56 @@ fn Limit.new(scenario: Scenario, host: HostId) -> Limit {
   Limit { capacity: scenario.capacity_of(host), upcoming }
 }
 
+pub fn Audit.load(self, host: HostId) -> Load { @hosts[Int(host)].load }
+
+// The room that a host holds for actors that haven't set out for it.
+pub fn Audit.room_held(self, host: HostId) -> Int { @hosts[Int(host)].promised.size }
+
+fn HostBook.taken(self) -> Int { @load.now + @promised.size }
+
 // This comes before each event or answer of the host's, so its room is the same between two calls.
-fn Audit.follow_changes(edit self, now: Duration, host: HostId) {
-  while @limits[Int(host)].upcoming.last() is some(change) and change.at <= now {
-    @pass_time(change.at, host)
-    edit limit = @limits[Int(host)]
-    limit.pending = change.capacity
-    _ = limit.upcoming.pop()
+fn HostBook.follow_changes(edit self, now: Duration) {
+  while @limit.upcoming.last() is some(change) and change.at <= now {
+    @pass_time(change.at)
+    @limit.pending = change.capacity
+    _ = @limit.upcoming.pop()
   }
 
-  @pass_time(now, host)
+  @pass_time(now)
 }
 
 // No time may pass while a host that's up could make a change.
-fn Audit.pass_time(edit self, until: Duration, host: HostId) {
-  since = replace(edit @limits[Int(host)].as_of, until)
-  capacity = @limits[Int(host)].pending else return
-  if since < until and @up_since[Int(host)] is not none and @taken(host) <= capacity {
+fn HostBook.pass_time(edit self, until: Duration) {
+  since = replace(edit @limit.as_of, until)
+  capacity = @limit.pending else return
+  if since < until and @up_since is not none and @taken() <= capacity {
     fail Violation { actor: none, broken: :late_change }
   }
 }
 
-fn Audit.resize(edit self, host: HostId, capacity: Capacity) {
-  if @taken(host) > capacity { fail Violation { actor: none, broken: :overload } }
-  edit limit = @limits[Int(host)]
-  if limit.pending != capacity { fail Violation { actor: none, broken: :change } }
-  limit.capacity = capacity
-  limit.pending = none
+fn HostBook.resize(edit self, capacity: Capacity) {
+  if @taken() > capacity { fail Violation { actor: none, broken: :overload } }
+  if @limit.pending != capacity { fail Violation { actor: none, broken: :change } }
+  @limit.capacity = capacity
+  @limit.pending = none
 }
-
-// The room that a host holds for actors that haven't set out for it.
-pub fn Audit.room_held(self, host: HostId) -> Int { @promised[Int(host)].size }
-
-fn Audit.taken(self, host: HostId) -> Int { @loads[Int(host)].now + @promised[Int(host)].size }
 
 // An offer is judged by the latest change that's due, even if that has to wait.
 fn Audit.fits(self, host: HostId, actor: ActorId) -> Bool {
-  limit = @limits[Int(host)]
-  capacity = limit.pending else limit.capacity else return true
-  @is_expected(host, actor) or @taken(host) + @scenario.script(actor).size <= capacity
+  book = @hosts[Int(host)]
+  capacity = book.limit.pending else book.limit.capacity else return true
+  @is_expected(host, actor) or book.taken() + @scenario.script(actor).size <= capacity
 }
 
 fn Audit.is_expected(self, host: HostId, actor: ActorId) -> Bool {
-  @promised[Int(host)].actors.has(actor) or @places[Int(actor)] == :heading(host)
+  @hosts[Int(host)].promised.actors.has(actor) or @actors[Int(actor)].whereabouts == :heading(host)
 }
 
 // To answer an offer is to promise the room.
 fn Audit.promise_room(edit self, host: HostId, actor: ActorId) {
   if not @scenario.is_ever_limited(host) or @is_expected(host, actor) { return }
   if not @fits(host, actor) { fail Violation { actor, broken: :capacity } }
-  edit promised = @promised[Int(host)]
+  edit promised = @hosts[Int(host)].promised
   _ = promised.actors.add(actor)
   promised.size += @scenario.script(actor).size
 }
@@ -77,7 +77,7 @@ fn Audit.promise_room(edit self, host: HostId, actor: ActorId) {
 // The room is used or freed. Only one of those can happen, so it's never freed under a move.
 fn Audit.end_promise(edit self, host: HostId, actor: ActorId) {
   if not @scenario.is_ever_limited(host) { return }
-  edit promised = @promised[Int(host)]
+  edit promised = @hosts[Int(host)].promised
   if not promised.actors.swap_remove(actor) { fail Violation { actor, broken: :unheld_room } }
   promised.size -= @scenario.script(actor).size
 }
@@ -85,8 +85,8 @@ fn Audit.end_promise(edit self, host: HostId, actor: ActorId) {
 fn Audit.shift_load(edit self, actor: ActorId, from: HostId, to: HostId) {
   @end_promise(to, actor)
   size = @scenario.script(actor).size
-  @loads[Int(from)].now -= size
-  edit load = @loads[Int(to)]
+  @hosts[Int(from)].load.now -= size
+  edit load = @hosts[Int(to)].load
   load.now += size
   load.peak = max(load.peak, load.now)
 }

@@ -11,7 +11,7 @@ type Window { end: Duration, messages: Map<ActorId, Int> = Map() }
 type OpenOffer { to: HostId, window: Window, answers: List<Answer> = [], is_refused: Bool = false }
 
 fn Audit.measurements_of(edit self, host: HostId, actor: ActorId) -> edit Measurements {
-  @measurements[Int(host)].get_or_insert(actor, Measurements {})
+  @hosts[Int(host)].measurements.get_or_insert(actor, Measurements {})
 }
 
 fn Audit.count(edit self, now: Duration, host: HostId, actor: ActorId, peer: ActorId) {
@@ -40,7 +40,7 @@ fn Audit.check_offer(edit self, trip: Trip, actor: ActorId) {
 
 // A host only vouches for correspondents that are active on it.
 fn Audit.check_answer(edit self, trip: Trip, answer: Answer) {
-  if answer.staying.any(peer => @places[Int(peer)] != :active(trip.from)) {
+  if answer.staying.any(peer => @actors[Int(peer)].whereabouts != :active(trip.from)) {
     fail Violation { actor: answer.actor, broken: :savings }
   }
 
@@ -64,7 +64,7 @@ fn Audit.reuse_window(edit self, now: Duration, host: HostId, actor: ActorId) {
 
 fn Audit.check_savings(edit self, host: HostId, actor: ActorId, move: Move) {
   violation = Violation { actor, broken: :savings }
-  measured = @measurements[Int(host)].swap_remove(actor) else fail violation
+  measured = @hosts[Int(host)].measurements.swap_remove(actor) else fail violation
   offer = measured.offer else fail violation
   is_measured = offer.answers.any(answer => @savings(offer.window, host, answer) == move.saved)
   if offer.to != move.to or not is_measured { fail violation }
@@ -74,7 +74,7 @@ fn Audit.check_savings(edit self, host: HostId, actor: ActorId, move: Move) {
 fn Audit.savings(self, window: Window, old_host: HostId, answer: Answer) -> Int {
   var saved = 0
   for peer, messages in window.messages {
-    if @places[Int(peer)] == :active(old_host) or answer.coming.has(peer) {
+    if @actors[Int(peer)].whereabouts == :active(old_host) or answer.coming.has(peer) {
       saved -= messages
     } else if answer.staying.has(peer) {
       saved += messages

@@ -15,7 +15,7 @@ fn Timers.new(script: Script) -> Timers {
 // A timer rings when it's due, or else as soon as its actor is active again.
 fn Audit.check_ring(edit self, now: Duration, actor: ActorId, timer: Timer) {
   violation = Violation { actor, broken: :timer }
-  edit timers = @timers[Int(actor)]
+  edit timers = @actors[Int(actor)].timers
   match timer.purpose {
     :reminder(word) => {
       if timers.pending.swap_remove(timer.id) != timer { fail violation }
@@ -40,8 +40,9 @@ fn Audit.check_ring(edit self, now: Duration, actor: ActorId, timer: Timer) {
 
 // Returns none if the actor is in transit, or its host is down.
 fn Audit.active_since(self, actor: ActorId) -> Duration? {
-  :active(host) = @places[Int(actor)] else return none
-  max(try @up_since[Int(host)], @arrived_at[Int(actor)])
+  book = @actors[Int(actor)]
+  :active(host) = book.whereabouts else return none
+  max(try @hosts[Int(host)].up_since, book.arrived_at)
 }
 
 // At the end, the actor has just the timers and reminders that it should, and none is overdue.
@@ -63,7 +64,7 @@ fn Audit.check_remaining_timers(self, id: ActorId, actor: Actor) {
     if mail is :reminder(timer, word) { rung[timer] = word }
   }
 
-  if (Timers { pending, rung, next_traffic }) != @timers[Int(id)] {
+  if (Timers { pending, rung, next_traffic }) != @actors[Int(id)].timers {
     fail Violation { actor: id, broken: :lost_timer }
   }
 }

@@ -5,7 +5,7 @@ part of audit
 // Its trail follows the actor's route, so it can't have more hops than the actor has made moves.
 fn Audit.check_envelope(self, trip: Trip, envelope: Envelope) {
   Envelope { to, origin, aim, trail, .. } = envelope
-  route = @routes[Int(to)]
+  route = @actors[Int(to)].route
   is_on_course = route.get(aim.moves) == aim.host
     and trip.to == aim.host
     and trip.from == (trail.last() else origin.host)
@@ -26,8 +26,8 @@ fn follows(trail: [HostId], route: [HostId]) -> Bool {
 
 // A host drops its parcel on hearing of an address, so the actor must have been active there.
 fn Audit.check_sighting(self, actor: ActorId, seen: Address) {
-  route = @routes[Int(actor)]
-  has_arrived = seen.moves < route.size - 1 or @places[Int(actor)] is :active(_)
+  ActorBook { route, whereabouts, .. } = @actors[Int(actor)]
+  has_arrived = seen.moves < route.size - 1 or whereabouts is :active(_)
   if route.get(seen.moves) != seen.host or not has_arrived {
     fail Violation { actor, broken: :rumor }
   }
@@ -35,7 +35,7 @@ fn Audit.check_sighting(self, actor: ActorId, seen: Address) {
 
 // A parcel only travels on the leg of the route that it was packed for.
 fn Audit.check_parcel(self, trip: Trip, actor: ActorId, to: Address) {
-  route = @routes[Int(actor)]
+  route = @actors[Int(actor)].route
   if route.get(to.moves - 1) != trip.from or route.get(to.moves) != trip.to or to.host != trip.to {
     fail Violation { actor, broken: :place }
   }

@@ -112,14 +112,14 @@ fn is_within_capacity(outcome: simulation.Simulation) -> Bool {
     loads[Int(outcome.find(ActorId(index)).host)] += script.size
   }
 
-  expect loads == outcome.audit.loads.map(load => load.now)
+  expect loads == List.filled_by(loads.size, host => outcome.audit.load(HostId(host)).now)
   for index, host in outcome.hosts {
     if host.room?.capacity is some(capacity) and loads[index] > capacity { return false }
   }
 
   outcome.scenario.capacities.all((host, capacity) => {
     outcome.scenario.changes.has(host)
-      or loads[Int(host)] <= outcome.audit.loads[Int(host)].peak <= capacity
+      or loads[Int(host)] <= outcome.audit.load(host).peak <= capacity
   })
 }
 
