@@ -1,6 +1,7 @@
 // Checks the runtime's promises on every run. The audit keeps its own books, from what it has seen
-// happen, and no host can read them.
-part audit/loads, audit/savings, audit/timers, audit/trails
+// happen, and no host can read them. This file hands each packet and event to the parts, which do
+// the checking.
+part audit/loads, audit/mail, audit/savings, audit/timers, audit/trails, audit/whereabouts
 
 import ./actor { Actor, Mail, Timer }
 import ./channel { Letter, Word }
@@ -62,11 +63,6 @@ type ActorBook {
   timers: Timers,
 }
 
-data Pair { from: ActorId, to: ActorId }
-data Unhandled { letter: Letter, has_arrived: Bool }
-
-type Whereabouts = active(HostId) | heading(HostId)
-
 pub fn Audit.new(scenario: Frozen<Scenario>) -> Audit {
   loads = scenario.starting_loads().map(load => Load { start: load, peak: load, now: load })
   hosts = List.filled_by(loads.size, index => {
@@ -103,125 +99,56 @@ pub fn Audit.inspect(edit self, trip: Trip, packet: Packet) {
 }
 
 pub fn Audit.observe(edit self, now: Duration, host: HostId, event: Event) {
-  if event.doer() is some(actor) {
-    if @actors[Int(actor)].whereabouts != :active(host) { fail Violation { actor, broken: :place } }
-  }
-
+  if event.doer() is some(actor) { @check_whereabouts(actor, :active(host)) }
   @hosts[Int(host)].follow_changes(now)
   match event {
     :sent(from, to, letter) => {
-      @sent += 1
-      @unhandled.get_or_insert(Pair { from, to }, Deque())
-        .push_back(Unhandled { letter, has_arrived: false })
+      @note_sent(Pair { from, to }, letter)
       @count(now, host, from, to)
     }
     :received(actor, from, letter) => {
-      @check_arrival(Pair { from, to: actor }, letter)
+      @check_received(Pair { from, to: actor }, letter)
       @count(now, host, actor, from)
     }
-    :set_timer(actor, timer) => if timer.purpose is :reminder(_) {
-      @actors[Int(actor)].timers.pending[timer.id] = timer
-    }
+    :handled(actor, :message(from, letter)) => @check_handled(Pair { from, to: actor }, letter)
+    :set_timer(actor, timer) => @note_timer(actor, timer)
     :rang(actor, timer) => @check_ring(now, actor, timer)
-    :handled(actor, :message(from, letter)) => {
-      @handled += 1
-      oldest = @unhandled.get_or_insert(Pair { from, to: actor }, Deque()).pop_front()
-      if oldest != Unhandled { letter, has_arrived: true } {
-        fail Violation { actor, broken: :order }
-      }
-    }
-    :handled(actor, :reminder(id, word)) => {
-      reminded = @actors[Int(actor)].timers.rung.swap_remove(id)
-      if reminded != word { fail Violation { actor, broken: :timer } }
-    }
+    :handled(actor, :reminder(id, word)) => @check_reminder(actor, id, word)
     :closed_window(actor) => @check_window(now, host, actor)
-    :refused(actor) => if @fits(host, actor) { fail Violation { actor, broken: :refusal } }
+    :refused(actor) => @check_refusal(host, actor)
     :freed_room(actor) => @end_promise(host, actor)
     :resized(capacity) => @hosts[Int(host)].resize(capacity)
     :heard_refusal(actor) => @reuse_window(now, host, actor)
     :departed(actor, move, _) => {
-      script = @scenario.script(actor)
-      if script.is_pinned or move.saved <= (script.cost else @scenario.cost) {
-        fail Violation { actor, broken: :cost }
-      }
-
+      @check_cost(actor, move)
       @check_savings(host, actor, move)
-      @change_place(actor, :active(host), :heading(move.to))
-      @actors[Int(actor)].route.push(move.to)
+      @check_departure(actor, host, move.to)
       @shift_load(actor, host, move.to)
     }
-    :arrived(actor) => {
-      @change_place(actor, :heading(host), :active(host))
-      @actors[Int(actor)].arrived_at = now
-    }
-    :crashed => {
-      @hosts[Int(host)].measurements.clear()
-      @hosts[Int(host)].up_since = none
-    }
-    :started => @hosts[Int(host)].up_since = now
+    :arrived(actor) => @check_arrival(now, host, actor)
+    :crashed => @hosts[Int(host)].crash()
+    :started => @hosts[Int(host)].start(now)
     :straggler_arrived(_, _) | :shortened(_, _) => {}
   }
 }
 
-fn Audit.check_arrival(edit self, pair: Pair, letter: Letter) {
-  violation = Violation { actor: pair.to, broken: :arrival }
-  edit waiting = @unhandled.get(pair) else fail violation
-  oldest = waiting.first()?.letter.number else fail violation
-  edit entry = waiting.get(letter.number - oldest) else fail violation
-  if entry != Unhandled { letter, has_arrived: false } { fail violation }
-  entry.has_arrived = true
+fn HostBook.crash(edit self) {
+  @up_since = none
+  @measurements.clear()
 }
 
-// A sender drops its copy when it's acknowledged, so the receiver must have the letter by then.
-fn Audit.check_ack(self, pair: Pair, number: Size) {
-  violation = Violation { actor: pair.to, broken: :ack }
-  waiting = @unhandled.get(pair) else fail violation
-  oldest = waiting.first()?.letter.number else return
-  if number >= oldest and waiting.get(number - oldest)?.has_arrived != true { fail violation }
-}
-
-fn Audit.change_place(edit self, actor: ActorId, before: Whereabouts, after: Whereabouts) {
-  if @actors[Int(actor)].whereabouts != before { fail Violation { actor, broken: :place } }
-  @actors[Int(actor)].whereabouts = after
-}
+fn HostBook.start(edit self, now: Duration) { @up_since = now }
 
 // What the hosts' disks say of an actor at the end of a run.
 pub data Outcome { actor: Actor, active_on: List<HostId> }
 
-// Checks that each actor is only where it was seen to go, and that whatever hasn't been handled by
-// the end of a run is still kept by some actor. No change of capacity may be overdue.
+// Checks that nothing is overdue, misplaced or missing at the end of a run.
 pub fn Audit.close(edit self, outcomes: [Outcome]) {
   for edit book in @hosts { book.follow_changes(@scenario.length) }
-  var letters = Set<(Pair, Letter)>()
   for index, Outcome { actor, active_on } in outcomes {
-    id = ActorId(index)
-    expected: List<HostId> = if @actors[index].whereabouts is :active(host) { [host] } else { [] }
-    if active_on != expected { fail Violation { actor: id, broken: :place } }
-    @check_remaining_timers(id, actor)
-    for mail in actor.mailbox {
-      if mail is :message(from, letter) { letters.add((Pair { from, to: id }, letter)) }
-    }
-
-    for from, inbox in actor.inboxes {
-      for number, word in inbox.held {
-        letters.add((Pair { from, to: id }, Letter { number, word }))
-      }
-    }
-
-    for to, outbox in actor.outboxes {
-      // The receiver would drop a letter below this number as a repeat.
-      wanted = outcomes[Int(to)].actor.inboxes.get(id)?.released else 0
-      for number, word in outbox.unacked {
-        if number >= wanted {
-          letters.add((Pair { from: id, to }, Letter { number, word }))
-        }
-      }
-    }
+    @check_final_whereabouts(ActorId(index), active_on)
+    @check_remaining_timers(ActorId(index), actor)
   }
 
-  for pair, waiting in @unhandled {
-    if waiting.any(entry => not letters.has((pair, entry.letter))) {
-      fail Violation { actor: pair.to, broken: :lost_mail }
-    }
-  }
+  @check_remaining_mail(outcomes)
 }

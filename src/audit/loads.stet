@@ -65,6 +65,10 @@ fn Audit.is_expected(self, host: HostId, actor: ActorId) -> Bool {
   @hosts[Int(host)].promised.actors.has(actor) or @actors[Int(actor)].whereabouts == :heading(host)
 }
 
+fn Audit.check_refusal(self, host: HostId, actor: ActorId) {
+  if @fits(host, actor) { fail Violation { actor, broken: :refusal } }
+}
+
 // To answer an offer is to promise the room.
 fn Audit.promise_room(edit self, host: HostId, actor: ActorId) {
   if not @scenario.is_ever_limited(host) or @is_expected(host, actor) { return }

@@ -62,6 +62,13 @@ fn Audit.reuse_window(edit self, now: Duration, host: HostId, actor: ActorId) {
   measured.closed = Window { ..offer.window, end: now }
 }
 
+fn Audit.check_cost(self, actor: ActorId, move: Move) {
+  script = @scenario.script(actor)
+  if script.is_pinned or move.saved <= (script.cost else @scenario.cost) {
+    fail Violation { actor, broken: :cost }
+  }
+}
+
 fn Audit.check_savings(edit self, host: HostId, actor: ActorId, move: Move) {
   violation = Violation { actor, broken: :savings }
   measured = @hosts[Int(host)].measurements.swap_remove(actor) else fail violation

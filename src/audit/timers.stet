@@ -12,6 +12,10 @@ fn Timers.new(script: Script) -> Timers {
   Timers { next_traffic: script.traffic.map(traffic => some(traffic.start)) }
 }
 
+fn Audit.note_timer(edit self, actor: ActorId, timer: Timer) {
+  if timer.purpose is :reminder(_) { @actors[Int(actor)].timers.pending[timer.id] = timer }
+}
+
 // A timer rings when it's due, or else as soon as its actor is active again.
 fn Audit.check_ring(edit self, now: Duration, actor: ActorId, timer: Timer) {
   violation = Violation { actor, broken: :timer }
@@ -36,6 +40,12 @@ fn Audit.check_ring(edit self, now: Duration, actor: ActorId, timer: Timer) {
   if now < timer.due { fail violation }
   since = @active_since(actor) else fail Violation { actor, broken: :place }
   if now > max(timer.due, since) { fail Violation { actor, broken: :late_timer } }
+}
+
+// A reminder is handled once, and only after its timer has rung.
+fn Audit.check_reminder(edit self, actor: ActorId, timer: Size, word: Word) {
+  reminded = @actors[Int(actor)].timers.rung.swap_remove(timer)
+  if reminded != word { fail Violation { actor, broken: :timer } }
 }
 
 // Returns none if the actor is in transit, or its host is down.
