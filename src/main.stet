@@ -2,6 +2,7 @@
 import cli
 import io
 import system
+import ./findings { Findings }
 import ./history { History }
 import ./parser
 import ./report
@@ -48,7 +49,7 @@ fn run(options: Options) {
 
   if options.trace { Console.print("") }
   baseline = run_audited(scenario.without_moves(), options.seed, _ => {})
-  for line in report.report(outcome, history, baseline).lines() { Console.print(line) }
+  for line in report.report(Findings(outcome, history, baseline)) { Console.print(line) }
 }
 
 fn main() -> u8 {

@@ -1,118 +1,55 @@
-// Puts the outcome of a run into words.
+// Puts the findings of a run into words. Each section is a list of lines.
 import unicode { Align }
+import ./findings { Caveat, Counts, FinalActor, FinalHost, Findings, Overdue, Verdict }
 import ./history { History, Relocation }
-import ./protocol { Purpose }
-import ./scenario { ActorId, HostId, Scenario }
-import ./simulation { Simulation }
+import ./scenario { Scenario }
 
-// `baseline` is a run of the same scenario in which no actor moved.
-pub fn report(run: Simulation, history: History, baseline: Simulation) -> Text {
+pub fn report(findings: Findings) -> List<Text> {
   [
-    summary(run) + still_down(run) + overdue(run),
-    moves(run.scenario, history),
-    forwarding(history),
-    actors(run),
-    hosts(run, history),
-    traffic(run, baseline),
-    verdict(run, baseline, history),
-  ].join("\n")
+    summary(findings),
+    moves(findings.scenario, findings.history),
+    forwarding(findings.history),
+    actors(findings.actors),
+    hosts(findings.hosts),
+    traffic(findings),
+    conclusion(findings.verdict),
+  ].join([""])
 }
 
-fn summary(run: Simulation) -> Text {
-  host_count = run.scenario.hosts.size.with_noun("host", "hosts")
-  actor_count = run.scenario.actors.size.with_noun("actor", "actors")
-  sent = run.audit.sent.with_commas()
-  handled = run.audit.handled.with_commas()
-  unhandled = (run.audit.sent - run.audit.handled).with_commas()
-  lost = run.network.lost.with_noun("packet", "packets")
-  duplicated = run.network.duplicated.with_commas()
-  crashes = run.crashes.with_noun("crash", "crashes")
-  """
-    Ran {actor_count} on {host_count} for {run.scenario.length}.
-    Messages: {sent} sent, {handled} handled once and in order, {unhandled} still waiting.
-    Faults: {lost} lost, {duplicated} duplicated, {crashes}.
-
-    """
+fn summary(findings: Findings) -> List<Text> {
+  Findings { scenario, totals, .. } = findings
+  host_count = scenario.hosts.size.with_noun("host", "hosts")
+  actor_count = scenario.actors.size.with_noun("actor", "actors")
+  sent = totals.sent.with_commas()
+  handled = totals.handled.with_commas()
+  unhandled = (totals.sent - totals.handled).with_commas()
+  lost = totals.lost.with_noun("packet", "packets")
+  duplicated = totals.duplicated.with_commas()
+  crashes = totals.crashes.with_noun("crash", "crashes")
+  var lines: List<Text> = [
+    "Ran {actor_count} on {host_count} for {scenario.length}.",
+    "Messages: {sent} sent, {handled} handled once and in order, {unhandled} still waiting.",
+    "Faults: {lost} lost, {duplicated} duplicated, {crashes}.",
+  ]
+  if still_down(findings.hosts) is some(line) { lines.push(line) }
+  if overdue_line(findings.overdue) is some(line) { lines.push(line) }
+  lines
 }
 
-fn still_down(run: Simulation) -> Text {
-  var names = List<Text>()
-  for index, name in run.scenario.hosts {
-    if not run.is_up(HostId(index)) { names.push(name) }
-  }
-
-  if names.is_empty() { "" } else { "Still down: {names.join(", ")}.\n" }
+fn still_down(all: [FinalHost]) -> Text? {
+  names = all.filter(host => not host.is_up).map(host => host.name)
+  if names.is_empty() { none } else { "Still down: {names.join(", ")}." }
 }
 
-// A line of traffic has a timer for just its next message. In the longest run, a few such lines
-// would overflow an Int.
-fn overdue(run: Simulation) -> Text {
-  end = run.scenario.length
-  var messages: i128 = 0, timers = 0
-  for index, script in run.scenario.actors {
-    for timer in run.find(ActorId(index)).actor.timers.unordered() {
-      match timer.purpose {
-        :traffic(line) => messages += script.traffic[line].count_due(timer.due, end)
-        :reminder(_) => if timer.due < end { timers += 1 }
-      }
-    }
-  }
-
-  if messages == 0 and timers == 0 { return "" }
+fn overdue_line(overdue: Overdue) -> Text? {
+  Overdue { messages, timers } = overdue
+  if messages == 0 and timers == 0 { return none }
   unsent = "{messages.text().with_commas()} {if messages == 1 { "message" } else { "messages" }}"
-  "Overdue: {unsent} of traffic and {timers.with_noun("timer", "timers")}.\n"
+  "Overdue: {unsent} of traffic and {timers.with_noun("timer", "timers")}."
 }
 
-fn actors(run: Simulation) -> Text {
-  var rows: List<List<Text>> = [["actor", "host", "state"]]
-  for index, script in run.scenario.actors {
-    found = run.find(ActorId(index))
-    var state = List<Text>()
-    for i, name in script.variables { state.push("{name}={found.actor.variables[i]}") }
-    rows.push([script.name, run.scenario.host_name(found.host), state.join(" ")])
-  }
-
-  section("Actors", rows, [])
-}
-
-fn hosts(run: Simulation, history: History) -> Text {
-  var rows: List<List<Text>> = [["host", "capacity", "start", "peak", "end", "refused"]]
-  for index in 0..run.hosts.size {
-    host = HostId(index)
-    load = run.audit.load(host)
-    rows.push([
-      run.scenario.host_name(host),
-      if run.hosts[index].room?.capacity is some(limit) { limit.with_commas() } else { "none" },
-      load.start.with_commas(),
-      load.peak.with_commas(),
-      load.now.with_commas(),
-      history.refused_by(host).with_commas(),
-    ])
-  }
-
-  section("Hosts", rows, [:left, :right, :right, :right, :right, :right]) + waiting_changes(run)
-}
-
-// A host that's down may not have heard of its change, so this goes by the scenario.
-fn waiting_changes(run: Simulation) -> Text {
-  var text = ""
-  for index, name in run.scenario.hosts {
-    host = HostId(index)
-    change = run.scenario.final_change(host) else continue
-    if run.hosts[index].room is some(room) and room.has_made(change) { continue }
-    capacity = change.capacity.with_commas()
-    load = run.audit.load(host).now.with_commas()
-    held = run.audit.room_held(host).with_commas()
-    text.add(
-      "  {name} is still waiting for a capacity of {capacity} (load {load}, room held {held}).\n"
-    )
-  }
-
-  text
-}
-
-fn moves(scenario: Scenario, history: History) -> Text {
-  if history.relocations.is_empty() { return "Moves\n  none\n" }
+fn moves(scenario: Scenario, history: History) -> List<Text> {
+  if history.relocations.is_empty() { return section("Moves", ["none"]) }
   var rows: List<List<Text>> = [
     ["at", "actor", "from", "to", "savings", "cost", "mail", "timers", "pause"],
   ]
@@ -130,7 +67,8 @@ fn moves(scenario: Scenario, history: History) -> Text {
     ])
   }
 
-  section("Moves", rows, [:right, :left, :left, :left, :right, :right, :right, :right, :right])
+  lines = line_up(rows, [:right, :left, :left, :left, :right, :right, :right, :right, :right])
+  section("Moves", lines)
 }
 
 // Times are whole microseconds, so three decimals are exact.
@@ -138,8 +76,8 @@ fn milliseconds(time: Duration) -> Text {
   "{(time.micros() / 1000).with_commas()}.{(time.micros() % 1000).zero_pad(3)}ms"
 }
 
-fn forwarding(history: History) -> Text {
-  if history.stragglers.is_empty() { return "Forwarding\n  no stragglers delivered\n" }
+fn forwarding(history: History) -> List<Text> {
+  if history.stragglers.is_empty() { return section("Forwarding", ["no stragglers delivered"]) }
   var rows = List<List<Text>>()
   for hops in history.stragglers.keys().sorted() {
     label = "stragglers delivered after {hops.with_noun("hop", "hops")}"
@@ -147,55 +85,91 @@ fn forwarding(history: History) -> Text {
   }
 
   rows.push(["shortcuts taken", history.shortcuts.with_commas()])
-  section("Forwarding", rows, [:left, :right])
+  section("Forwarding", line_up(rows, [:left, :right]))
 }
 
-fn traffic(run: Simulation, baseline: Simulation) -> Text {
-  var rows: List<List<Text>> = [["", "without moves", "with moves", "saved"]]
-  for purpose in Purpose.all {
-    rows.push(
-      compare(purpose.label, baseline.network.packets(purpose), run.network.packets(purpose))
-    )
+fn actors(all: [FinalActor]) -> List<Text> {
+  var rows: List<List<Text>> = [["actor", "host", "state"]]
+  for actor in all {
+    state = actor.variables.map(((name, value)) => "{name}={value}")
+    rows.push([actor.name, actor.host, state.join(" ")])
   }
 
-  rows.push(compare("all packets", baseline.network.all_packets(), run.network.all_packets()))
-  section("Traffic between hosts", rows, [:left, :right, :right, :right])
+  section("Actors", line_up(rows, []))
 }
 
-fn compare(label: Str, before: Int, after: Int) -> List<Text> {
-  [label, before.with_commas(), after.with_commas(), (before - after).with_commas()]
+fn hosts(all: [FinalHost]) -> List<Text> {
+  var rows: List<List<Text>> = [["host", "capacity", "start", "peak", "end", "refused"]]
+  var notes = List<Text>()
+  for host in all {
+    rows.push([
+      host.name,
+      if host.capacity is some(limit) { limit.with_commas() } else { "none" },
+      host.load.start.with_commas(),
+      host.load.peak.with_commas(),
+      host.load.now.with_commas(),
+      host.refused.with_commas(),
+    ])
+    if still_waiting(host) is some(note) { notes.push(note) }
+  }
+
+  section("Hosts", line_up(rows, [:left, :right, :right, :right, :right, :right]) + notes)
 }
 
-// Past traffic doesn't promise future traffic, so the moves may turn out to have been a loss.
-fn verdict(run: Simulation, baseline: Simulation, history: History) -> Text {
-  before = baseline.network.packets(:message)
-  saved = before - run.network.packets(:message)
-  cost = history.relocations.sum(relocation => relocation.move.cost).with_commas()
-  count = history.relocations.size.with_noun("move", "moves")
+fn still_waiting(host: FinalHost) -> Text? {
+  capacity = (try host.waiting_for).with_commas()
+  reason = "load {host.load.now.with_commas()}, room held {host.room_held.with_commas()}"
+  "{host.name} is still waiting for a capacity of {capacity} ({reason})."
+}
+
+fn traffic(findings: Findings) -> List<Text> {
+  var rows: List<List<Text>> = [["", "without moves", "with moves", "saved"]]
+  for (purpose, counts) in findings.packets { rows.push(traffic_row(purpose.label, counts)) }
+  rows.push(traffic_row("all packets", findings.all_packets))
+  section("Traffic between hosts", line_up(rows, [:left, :right, :right, :right]))
+}
+
+fn traffic_row(label: Str, counts: Counts) -> List<Text> {
+  Counts { without_moves, with_moves } = counts
+  [label, without_moves.with_commas(), with_moves.with_commas(), counts.saved().with_commas()]
+}
+
+fn conclusion(verdict: Verdict) -> List<Text> {
+  [headline(verdict)] + verdict.caveats.map(caveat => warning(caveat))
+}
+
+fn headline(verdict: Verdict) -> Text {
+  count = verdict.moves.with_noun("move", "moves")
+  saved = verdict.messages.saved()
   outcome = if saved < 0 {
     "added {(-saved).with_commas()} to"
   } else {
     "saved {saved.with_commas()} of"
   }
 
-  total = before.with_noun("message", "messages")
-  var text = "{count} {outcome} the {total} between hosts, for a stated cost of {cost}.\n"
-  (without, with_moves) = (baseline.network.all_packets(), run.network.all_packets())
-  if saved > 0 and with_moves > without {
-    growth = "from {without.with_commas()} to {with_moves.with_commas()}"
-    text.add("But all packets between hosts grew {growth}.\n")
-  }
-
-  if baseline.audit.sent != run.audit.sent {
-    sent = baseline.audit.sent.with_noun("message", "messages")
-    text.add("The runs did different amounts of work: without moves, the actors sent {sent}.\n")
-  }
-
-  text
+  total = verdict.messages.without_moves.with_noun("message", "messages")
+  "{count} {outcome} the {total} between hosts, for a stated cost of {verdict.cost.with_commas()}."
 }
 
-fn section(title: Str, rows: [List<Text>], alignments: [Align]) -> Text {
-  var text = "{title}\n"
-  for line in unicode.format_table(rows, alignments).lines() { text.add("  {line.trim_end()}\n") }
-  text
+fn warning(caveat: Caveat) -> Text {
+  match caveat {
+    :packets_grew(counts) => {
+      growth = "from {counts.without_moves.with_commas()} to {counts.with_moves.with_commas()}"
+      "But all packets between hosts grew {growth}."
+    }
+    :different_work(sent) => {
+      messages = sent.with_noun("message", "messages")
+      "The runs did different amounts of work: without moves, the actors sent {messages}."
+    }
+  }
+}
+
+fn section(title: Str, lines: [Text]) -> List<Text> {
+  var indented: List<Text> = [title]
+  for line in lines { indented.push("  {line}") }
+  indented
+}
+
+fn line_up(rows: [List<Text>], alignments: [Align]) -> List<Text> {
+  unicode.format_table(rows, alignments).lines().map(line => copy line.trim_end())
 }

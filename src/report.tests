@@ -6,7 +6,7 @@ import ./channel { Word }
 import ./tests/cases { run_case }
 import ./tests/chaos { Milliseconds, World }
 import ./main { command }
-import ./scenario { Traffic }
+import ./scenario { ActorId, HostId, Traffic }
 import ./simulation { Entry }
 import ./tests/runs { Run }
 
@@ -14,7 +14,7 @@ fn report_on(run: Run, seed: Int) -> List<Text> {
   var history = History()
   for entry in run.entries { history.record(entry) }
   baseline = simulation.run(run.simulation.scenario.without_moves(), seed, _ => {})
-  report(run.simulation, history, baseline).lines().map(line => copy line)
+  report(Findings(run.simulation, history, baseline))
 }
 
 fn stopped_world(seed: Int, length: Milliseconds) -> Run {
