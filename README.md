@@ -1,20 +1,18 @@
 # movehouse
 
-A simulated actor runtime, in which actors move toward their most frequent correspondents. You
-describe hosts, scripted actors, traffic and faults. Each host counts who its actors talk to, moves
-an actor with its unread mail and timers when that pays, forwards stragglers, and shortens the
-trails. The report shows the moves, the forwarding hops, and the traffic saved against a second run
-in which nothing moves.
+movehouse shows how much traffic a service would save if its actors moved to the machines that they
+talk to most. An actor is a small object that holds some state and handles one message at a time.
 
-    stet build
-    tmp/main examples/shop.txt
-    tmp/main examples/follow-the-sun.txt --seed 7 --trace
+You write a scenario, which describes the machines (called hosts), the actors, their traffic and the
+faults. movehouse simulates it. Each host counts who its actors talk to, and moves an actor, with its
+unread mail and timers, when that saves more messages than the move costs. The report compares that
+run with a second one in which nothing moves.
 
-`--seed` picks the network's luck, and `--trace` prints each event. With no file, it reads standard
-input. It exits with 2 for bad input, and with 1 if it catches itself breaking a promise.
+## Running it
 
-## A scenario
+This scenario is in examples/cart.txt:
 
+    # Ann is in the east, and her shopping cart starts in the west.
     hosts east west
     loss 5%
     crash west at 600ms for 200ms
@@ -26,6 +24,53 @@ input. It exits with 2 for bad input, and with 1 if it catches itself breaking a
       on put if items = 9: set items 0; add orders 1; after 1s bill
       on put: add items 1; reply ok
       on bill: send ann invoice
+
+Build the program, and give it the file:
+
+    stet build
+    tmp/main examples/cart.txt
+
+It prints this report, which shows that the cart joined Ann after half a second:
+
+    Ran 2 actors on 2 hosts for 10s.
+    Messages: 600 sent, 600 handled once and in order, 0 still waiting.
+    Faults: 10 packets lost, 0 duplicated, 1 crash.
+
+    Moves
+          at  actor  from  to    savings  cost  mail  timers    pause
+      0.511s  cart   west  east       96    30     0       5  4.406ms
+
+    Forwarding
+      stragglers delivered after 1 hop  1
+      shortcuts taken                   0
+
+    Actors
+      actor  host  state
+      ann    east
+      cart   east  items=0 orders=30
+
+    Hosts
+      host  capacity  start  peak  end  refused
+      east      none      1     2    2        0
+      west      none      1     1    0        0
+
+    Traffic between hosts
+                         without moves  with moves  saved
+      messages                     600          98    502
+      acknowledgements             632         103    529
+      retries                       94          10     84
+      forwarding hops                0           1     -1
+      shortening trails              0           0      0
+      arranging moves                0           4     -4
+      all packets                1,326         216  1,110
+
+    1 move saved 502 of the 600 messages between hosts, for a stated cost of 30.
+
+With no file, it reads standard input. `--trace` prints each event before the report. `--seed N`
+picks the network's luck, and is 1 if you leave it out. The program exits with 2 for bad input, and
+with 1 if it catches itself breaking a promise. There are two larger scenarios in examples/.
+
+## Writing a scenario
 
 A `#` starts a comment, and indentation is optional. A time is a whole number of `us`, `ms`, `s`,
 `m` or `h`.
@@ -112,128 +157,104 @@ itself), `add VARIABLE N` and `set VARIABLE N`. Variables start at 0.
 
 ## How it works
 
-src/host.stet has the rules that each host follows, and src/simulation.stet drives them. Messages
-are numbered from sender to receiver, and retried until acknowledged (src/channel.stet). An address
-includes the number of moves that the actor has made, so old news and repeated parcels are harmless
-(src/custody.stet). Before a move, the new host confirms who is really there and who is coming the
-other way, which stops two actors from swapping places to join each other (src/host/moving.stet).
+**Messages.** Each message is numbered, and its sender tries again until it's acknowledged. The
+*usual wait* before a retry is four times the longest delay. After 16 unanswered retries in a row to
+one correspondent, each wait is twice the last, up to 32 usual waits. So after a long outage, mail
+can take that long to start flowing again.
 
-A straggler that reaches its actor has the hosts on its trail pointed straight there. A retry doesn't
-have to get that far: each later host that forwards it tells the first one where it went next. So the
-next try starts further on, and under steady losses the wait is in proportion to the trail
-(src/host/forwarding.stet).
+**Moves.** When a window closes, an actor's host makes an *offer* to the host that the actor talked to
+most, if a move there would pay. That host answers with which of the actor's correspondents are
+really there, and which are coming the other way, so that two actors don't just swap places. If the
+move still pays, the old host stops the actor, and sends it in a *parcel*. The parcel goes again on
+the timetable of retries until the new host has it. After a move or a restart, an actor is given
+*time to catch up* on its mail before it makes another offer.
 
-A host with a capacity holds room on its disk before it answers an offer, or else refuses it, and the
-actor tries the next best host. If the actor doesn't come, the host asks the old one, and frees the
-room when that calls the move off (src/host/admission.stet). A host that only gets a capacity later
-in the run does all that from the start, so that it knows who's on the way.
+**Trails.** An old host forwards the stragglers that still come to it, so an actor that has moved
+leaves a *trail*. A straggler that reaches its actor has the hosts on its trail pointed straight
+there. A retry doesn't have to get that far: each later host that forwards it tells the first one
+where it went next, so the next try starts further on.
 
-The usual wait before a retry is four times the longest delay. After 16 unanswered retries in a row
-to one correspondent, each wait is twice the last, up to 32 usual waits. So after a long outage,
-mail can take that long to start flowing again (src/host/delivery.stet). The parcel that carries an
-actor keeps to the same timetable, unless its old host restarts, which sends it at once.
+**Room.** A host with a capacity holds room on its disk before it answers an offer. If it has none, it
+refuses, and the actor tries the next best host. If the actor doesn't come, the host asks the old one
+about it, on the timetable of retries, and frees the room when that host calls the move off.
 
-## What's proved, and what isn't
+NOTES.md has the finer rules.
 
-**Proved of the code that runs,** one actor or one host at a time:
-- An actor handles each sender's letters in the order of their numbers, with no repeat and no gap,
-  and loses none between its inbox and its handler. It gives its host each letter that it sends, and
-  keeps a copy until it's told of an acknowledgement (src/actor.stet).
-- Each timer that was set is still waiting, or has rung exactly once. Told the time, an actor rings
-  all that are due and no others. An `after` timer is set for its delay and leaves one reminder, and
-  a timer of `traffic` sends one message (src/actor.stet).
-- An actor departs exactly when its open offer is answered and the savings exceed its cost, and in no
-  other way. The savings are its messages with those whom the new host vouches for, less those with
-  its neighbors and with those said to be coming. Each window's count starts from nothing, and is the
-  one that its first offer goes by (src/host/moving.stet).
-- A host says that a correspondent is coming exactly when it has that actor's open offer, or else
-  its parcel, for the host that asked (src/host/moving.stet).
-- The time that an actor is given to catch up is at least eight times the longest delay if it has
-  unacknowledged letters, and nothing if it has neither those nor unread mail. That it makes no
-  offer in that time is only tested (src/host.stet).
-- When a retry is set, it's for at most 32 usual waits away, and for exactly one if fewer than 16
-  have been counted as unanswered. Setting it and counting them are only tested
-  (src/host/delivery.stet).
-- Each time that a host sends a parcel, it sets the next try for at most 32 usual waits away. That the
-  try is then made is only tested (src/host/moving.stet).
-- A host only gains an actor from a parcel that's newer than any address it knew, and never turns
-  such a parcel away. It only gives one up by saving a parcel with its state, mail and timers, and
-  sends no other parcel. A crash leaves its disk as it was, the record of its room included
-  (src/host.stet).
-- A host delivers each envelope that it gets, or forwards it to a newer address than it was aimed
-  at, or keeps it in memory if it knows of none. So no hop leads back to an older address
-  (src/host/forwarding.stet).
-- In a host's record of its room, the places given to actors never add up to more than the capacity
-  in force. The record denies a place exactly when the actor has none, and either it doesn't fit or a
-  change is waiting. Calling off an offer frees only the room held for that offer (src/room.stet).
-- A host that keeps such a record answers an offer only if the actor has a place in it. An offer that
-  it doesn't answer changes no actor's plans there (src/host/admission.stet).
-- No change of capacity is taken on before it's due. The record never takes one twice, or goes back
-  to an older one. Its capacity only changes to the one that's waiting, and when the host tries that
-  change, it's made exactly if the places fit (src/room.stet, src/host/admission.stet).
-- When a host deals with a question about a move, it calls the move off exactly if it has neither an
-  open offer nor a parcel for the host that asked (src/host/admission.stet).
-- A run only succeeds if its audit was closed at the end, and nothing uses the real clock or the
-  machine's random numbers (src/simulation.stet, src/main.stet).
+## What's proved, and what's only tested
 
-**Proved of three models,** which main doesn't run. They join the real `Actor`, `Custody` and `Room`
-by a wire that loses, repeats and reorders whatever it's given:
-- Among any number of actors, what one has handled from another is the start of what that one sent
-  it, and one of the two still has each of the rest (src/proofs/stream.stet).
-- Over any number of hosts and moves, an actor is never active on two hosts and never lost, and it
-  arrives with exactly the state, mail and timers that it left with (src/proofs/journey.stet).
-- Among any number of actors, those that are on a host or on their way to it never exceed the
-  capacity in force, and each that sets out finds its room. A smaller capacity that's still waiting
-  isn't in force (src/proofs/booking.stet).
+There are three degrees of certainty:
+- **Proved** means that the compiler has shown it for every input. Each proof is about one actor, one
+  host or a *model*, and none covers a whole run. A model joins parts of the real code by a network
+  that loses, repeats and reorders anything, and assumes that the hosts use those parts properly.
+- **Checked on every run** means that an audit, which keeps its own books, stops a run that breaks it.
+- **Only tested** means that it held in the tests, which include made-up worlds with every kind of
+  fault.
 
-**Where the proofs stop.** They cover the parts, and not all of how a host uses them. These aren't
-proved, and are left to the audit:
-- That a host passes on only real letters, acknowledgements and addresses, each to the right place,
-  as the models assume.
-- That it counts each message once, closes a window on time, goes by the same count after a refusal,
-  looks up the right cost, and knows who its neighbors are.
-- That it wakes an actor for its timers, and goes by the right time.
-- That its record of room has the scenario's capacity, and each of its actors at the right size. So
-  a real run's loads are checked to fit, and not proved to.
-- That it refuses an actor only when the record denies it a place.
-- That it makes the latest change that's due, as soon as it can, and that starting again after a
-  crash undoes none.
+### SPEC.md's promises
 
-Nothing is proved about progress, or about panics.
+**An actor handles each sender's messages once and in order.** It's proved that an actor handles them
+in the order of their numbers, with no repeat and no gap. It's proved of a model that they're the
+messages that were sent, and that none is lost. Every run checks that the real hosts keep the promise
+too. That every message gets through in the end, and how soon, is only tested.
 
-**Checked on every run,** by an audit that keeps its own books from the hosts' events and packets
-(src/audit.stet):
-- Each message is received once, acknowledged over the network only after that, and handled once
-  and in order.
-- An actor acts only on the one host that has it, and at the end no other host's disk has it active.
-- Each move's savings exceed that actor's cost, and equal the audit's own count of one window's
-  messages, with correspondents that were really on the two hosts, or were said to be coming.
-- A host promises only room that it has, and refuses only an actor that doesn't fit, going by any
-  change that's waiting. An actor sets out only for room that's still promised to it, and a new
-  capacity covers the host's load and its promises, so no load exceeds its capacity.
-- A host makes only the latest change of capacity that's due, once, and at the first moment that it's
-  up and fits it.
-- Each envelope follows its actor's route, so it makes no more hops than the actor has made moves.
-  No host is told that an actor has been at an address that it hasn't reached.
-- Each timer, of `after` or of `traffic`, rings once: when it's due, or as soon after that as its
-  actor is active.
-- No message or timer is missing at the end.
+**An actor is never active on two hosts.** This is proved of a model with any number of hosts and
+moves. It's proved of a real host that it only gains an actor from a parcel that's newer than all it
+knew, and only gives one up by saving its parcel. Every run checks the promise as a whole.
 
-**Only tested:**
-- Choosing the best host, and the next best after a refusal. That two actors meet where there's room,
-  and don't swap places.
-- That no actor makes two offers at one moment, which the model of loads assumes.
-- That a host replies to each offer and deals with each question about a move. That room that isn't
-  used is freed, and within 40 usual waits.
-- That everything arrives in the end, even after a long outage, and soon after the faults are over,
-  even if its actors keep moving. That under steady losses, each move on a trail only adds to a
-  message's wait (src/tests/progress.tests).
-- That a host takes up its mail, retries and parcels again after a restart.
-- The timetable of retries and parcels, and that an acknowledgement brings on the other lost messages
-  (src/host.tests). That nothing floods the network in a long outage (src/tests/chaos.tests).
-- Shortening trails, that a seed repeats a run, what scripts do (and so an actor's variables), the
-  parser and the report.
+**An actor moves only when the measured savings exceed the stated cost.** It's proved that it leaves
+exactly when its offer is answered and the savings that its host works out exceed the cost, and in no
+other way. Every run checks that the host counted the right messages, and went by the right cost and
+the right neighbors. Choosing the best host, and not swapping places, are only tested.
 
-The tests include made-up worlds with every kind of fault, and with capacities that are fixed,
-changing or absent. They're compared with a model, or stopped at any moment (src/tests/chaos.tests).
-What the report says is waiting, down or overdue is held against their traces (src/report.tests).
+**An actor takes its unread mail and timers along.** It's proved that a parcel holds exactly the
+state, mail and timers that the actor had, and of a model that it arrives with those and is never
+lost. It's proved that an actor loses no timer and rings none twice. Every run checks that each timer
+rings on time, and that no message or timer is missing at the end.
+
+**An old host forwards stragglers, despite losses and restarts.** It's proved that a host delivers
+each one, forwards it to a newer address, or keeps it in memory if it knows of none, and that a crash
+leaves its disk as it was. Every run checks that each straggler follows its actor's route. That
+stragglers arrive in the end, and that trails get shorter, is only tested.
+
+**The report shows the moves, the forwarding hops and the traffic saved.** The report is only tested,
+and so are reading a scenario and what the actors' scripts do.
+
+### Other rules
+
+**No host's load exceeds its capacity.** It's proved that a host's record of its room never gives out
+more than the capacity in force, and of a model that each actor that sets out finds its room. Every
+run checks that the real loads fit, and that a host refuses only an actor that doesn't fit. That
+unused room is freed, and that no actor makes two offers at one moment, which the model assumes, is
+only tested.
+
+**A change of capacity is never early, and never undone.** It's proved that a host takes on no change
+before it's due, and that its record never goes back to an older one. Every run checks that the host
+makes the latest change that's due, once, and as soon as it can. That a restart undoes none isn't
+proved, and is left to the audit and the tests.
+
+**Retries slow down, but never stop.** It's proved that whenever a host sets a retry, of a message or
+a parcel, that's for at most 32 usual waits away. That the retry is then made, and the rest of the
+timetable, is only tested.
+
+**A seed repeats a run.** It's proved that the program uses neither the real clock nor the machine's
+random numbers. That the same seed gives the same report is only tested.
+
+It's also proved that a run only succeeds if the audit found nothing. Nothing is proved about panics.
+`stet prove --list-claims` prints every claim in full, including smaller ones that are left out here.
+
+## Where things are
+
+| In src/ | What's there |
+|-|-|
+| host.stet, host/ | The rules that each host follows. |
+| actor.stet, channel.stet | An actor, and the numbering of its messages. |
+| custody.stet, room.stet | What a host has on disk about each actor, and about its room. |
+| simulation.stet, network.stet | The simulated clock and network that drive the hosts. |
+| audit.stet, audit/ | The checks that are made on every run. |
+| findings.stet, report.stet | What there is to say about a run, and the words for it. |
+| proofs/ | The three models, which the program doesn't run. |
+| tests/ | Tests of whole runs, with a file for each subject. Their expected output is in tests/outputs/. |
+
+A module's own tests are beside it, and the scripts in test/ run the built program on large inputs.
+The audit, the models and the claims repeat the code on purpose, so don't merge them with it. To check
+a change, run `stet prove --thorough` and then `stet test --thorough --scripts`.

@@ -107,3 +107,16 @@ test "the examples do what their comments say" with scenarios {
   expect editing.contains("tokyo: the trail of document now leads straight to boston\n")
   expect editing.contains("boston: a straggler reaches document by way of tokyo\n")
 }
+
+const readme: Str = embed "../README.md"
+const cart_example: Str = embed "../examples/cart.txt"
+
+// Returns the text as a block of code in Markdown.
+fn indented(text: Str) -> Text {
+  text.lines().map(line => if line.is_empty() { "\n" } else { "    {line}\n" }).join("")
+}
+
+test "README.md shows its example, and the report that it prints" with scenarios {
+  expect readme.contains(":\n\n{indented(cart_example)}\n")
+  expect readme.contains(":\n\n{indented(command("", cart_example).stdout)}\n")
+}
