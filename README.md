@@ -93,11 +93,11 @@ A capacity is from 0 and a size from 1, both up to a billion. No host may start 
 Size doesn't change the cost of a move.
 
 A host may have any number of changes, in any order, but no two at one time. Until the first, it has
-the capacity that the lines without `at` give it. A change comes before any offer of the same moment,
-and one at or after the `run` time never happens. A change waits while its host is down, or while the
-host's load and the room that it holds add up to more than N. Meanwhile the host takes on nobody new.
-If several have fallen due, only the latest is made. `--trace` shows when:
-`2.000000s b: now has a capacity of 3`.
+the capacity that the lines without `at` give it. If an actor's offer to move there arrives at the
+same moment, the change comes first. One at or after the `run` time never happens. A change waits
+while its host is down, or while the host's actors and the room that it holds for newcomers add up
+to more than N. Meanwhile the host takes on nobody new. If several have fallen due, only the latest
+is made. `--trace` shows when: `2.000000s b: now has a capacity of 3`.
 
 These lines belong to the actor above them:
 
@@ -183,9 +183,10 @@ NOTES.md has the finer rules.
 ## What's proved, and what's only tested
 
 There are three degrees of certainty:
-- **Proved** means that the compiler has shown it for every input. Each proof is about one actor, one
-  host or a *model*, and none covers a whole run. A model joins parts of the real code by a network
-  that loses, repeats and reorders anything, and assumes that the hosts use those parts properly.
+- **Proved** means that the compiler has shown it for every input. The proofs are about one actor, one
+  host or a *model*, so no promise is proved of a whole run. A model joins parts of the real code by a
+  network that loses, repeats and reorders anything, and assumes that the hosts use those parts
+  properly.
 - **Checked on every run** means that an audit, which keeps its own books, stops a run that breaks it.
 - **Only tested** means that it held in the tests, which include made-up worlds with every kind of
   fault.
@@ -202,8 +203,8 @@ moves. It's proved of a real host that it only gains an actor from a parcel that
 knew, and only gives one up by saving its parcel. Every run checks the promise as a whole.
 
 **An actor moves only when the measured savings exceed the stated cost.** It's proved that it leaves
-exactly when its offer is answered and the savings that its host works out exceed the cost, and in no
-other way. Every run checks that the host counted the right messages, and went by the right cost and
+exactly when an offer that's still open is answered, and the savings that its host works out exceed
+the cost. Every run checks that the host counted the right messages, and went by the right cost and
 the right neighbors. Choosing the best host, and not swapping places, are only tested.
 
 **An actor takes its unread mail and timers along.** It's proved that a parcel holds exactly the
@@ -212,9 +213,9 @@ lost. It's proved that an actor loses no timer and rings none twice. Every run c
 rings on time, and that no message or timer is missing at the end.
 
 **An old host forwards stragglers, despite losses and restarts.** It's proved that a host delivers
-each one, forwards it to a newer address, or keeps it in memory if it knows of none, and that a crash
-leaves its disk as it was. Every run checks that each straggler follows its actor's route. That
-stragglers arrive in the end, and that trails get shorter, is only tested.
+each one that reaches it, forwards it to a newer address, or keeps it in memory if it knows of none.
+It's also proved that a crash leaves its disk as it was. Every run checks that each straggler follows
+its actor's route. That stragglers arrive in the end, and that trails get shorter, is only tested.
 
 **The report shows the moves, the forwarding hops and the traffic saved.** The report is only tested,
 and so are reading a scenario and what the actors' scripts do.
@@ -239,8 +240,9 @@ timetable, is only tested.
 **A seed repeats a run.** It's proved that the program uses neither the real clock nor the machine's
 random numbers. That the same seed gives the same report is only tested.
 
-It's also proved that a run only succeeds if the audit found nothing. Nothing is proved about panics.
-`stet prove --list-claims` prints every claim in full, including smaller ones that are left out here.
+It's also proved that a run only succeeds if the audit's last check was made, and passed. Nothing is
+proved about panics. `stet prove --list-claims` prints every claim, including smaller ones that are
+left out here.
 
 ## Where things are
 
