@@ -3,11 +3,11 @@
 import random
 import server/scenarios
 import ./channel { Word }
-import ./tests/cases { run_case }
-import ./tests/chaos { Milliseconds, World }
 import ./main { command }
 import ./scenario { ActorId, HostId, Traffic }
 import ./simulation { Entry }
+import ./tests/cases { run_case }
+import ./tests/chaos { Milliseconds, World }
 import ./tests/runs { Run }
 
 fn report_on(run: Run, seed: Int) -> List<Text> {
